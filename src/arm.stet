@@ -1,0 +1,77 @@
+// An arm's joints, the combinations of positions that are forbidden, and the one test of safety.
+//
+// A pose is a position for each joint. Poses and lists of ranges are in the order of the joints.
+import ./range { Position, Range }
+
+// In steps a second.
+pub type Speed = Int where 1 <= it <= 1_000_000
+
+// Just past each of its limits, a joint hits a hard stop.
+pub data Joint { name: Text, limits: Range, switch: Position, speed: Speed }
+
+// A forbidden combination: the poses in which every joint is inside its span.
+pub data Zone { name: Text, spans: List<Range> }
+
+pub data Arm { joints: List<Joint>, zones: List<Zone> }
+  where every zone in zones { zone.spans.size == joints.size }
+
+pub type Obstacle = hard_stop(joint: Size) | zone(Size)
+
+// An obstacle that the arm might hit, and a pose in which it would.
+pub data Hazard { obstacle: Obstacle, pose: List<Int> }
+
+pub spec fn is_within(pose: [Int], ranges: [Range]) -> Bool {
+  pose.size == ranges.size
+    and every joint in 0..ranges.size { ranges[joint].low <= pose[joint] <= ranges[joint].high }
+}
+
+pub spec fn is_allowed(arm: Arm, pose: [Int]) -> Bool {
+  pose.size == arm.joints.size
+    and every index, joint in arm.joints { joint.limits.low <= pose[index] <= joint.limits.high }
+    and every zone in arm.zones { not is_within(pose, zone.spans) }
+}
+
+// Returns a pose that's both in this zone and within the ranges.
+pub fn Zone.contact(self, ranges: [Range]) -> List<Int>? {
+  require ranges.size == @spans.size
+  claim if result is some(pose) { is_within(pose, ranges) and is_within(pose, @spans) }
+  claim if result is none {
+    every pose: List<Int> { not (is_within(pose, ranges) and is_within(pose, @spans)) }
+  }
+
+  for joint, range in ranges {
+    if not range.overlaps(@spans[joint]) { return none }
+  }
+
+  List.filled_by(ranges.size, joint => max(ranges[joint].low, @spans[joint].low))
+}
+
+// Returns what the arm might hit, if each joint may be anywhere in its range.
+pub fn Arm.hazard(self, ranges: [Range]) -> Hazard? {
+  require ranges.size == @joints.size
+
+  // No danger is missed, and no alarm is false.
+  claim if result is none {
+    every pose: List<Int> {
+      if is_within(pose, ranges) { is_allowed(self, pose) }
+    }
+  }
+
+  claim if result is some(hazard) {
+    is_within(hazard.pose, ranges) and not is_allowed(self, hazard.pose)
+  }
+
+  for index, joint in @joints {
+    if not joint.limits.covers(ranges[index]) {
+      var pose = ranges.map(range => range.low)
+      if ranges[index].high > joint.limits.high { pose[index] = ranges[index].high }
+      return Hazard { obstacle: :hard_stop(index), pose }
+    }
+  }
+
+  for index, zone in @zones {
+    if zone.contact(ranges) is some(pose) { return Hazard { obstacle: :zone(index), pose } }
+  }
+
+  none
+}
