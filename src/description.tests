@@ -1,0 +1,36 @@
+const rover: [u8] = embed "../examples/rover.json"
+
+// Returns why the example is refused once a part of it has been replaced.
+fn refusal(part: Str, replacement: Str) -> Text {
+  _ = parse(rover.replace(part, replacement)) catch e { return e.reason }
+  "accepted"
+}
+
+test "a zone spans the whole travel of a joint that it doesn't name" {
+  arm = parse(rover)
+  expect arm.joints[1]
+    == Joint { name: "elbow", limits: Range { low: -600, high: 900 }, switch: 0, speed: 600 }
+  expect arm.zones.size == 3
+  expect arm.zones[0].spans.map(span => (span.low, span.high))
+    == [(0, 700), (-600, 900), (150, 400)]
+}
+
+test refusal {
+  `"name": "drill",`, `"name": "elbow",` => "two joints are named elbow"
+  "[0, 1800]", "[1, 1800]"               => "the switch of shoulder is outside its limits"
+  `"drill": [`, `"dril": [`              => `"drill against the deck" names dril, which isn't a joint`
+  "[150, 400]", "[401, 500]"             => `"drill against the deck" is outside the limits of drill`
+  "[150, 400]", "[0, 400]"               => `the arm starts at its switches, which "drill against the deck" forbids`
+  "[150, 400]", "[150, 9999]"            => "accepted"
+}
+
+test "a mistake in a field is refused" {
+  expect refusal("[0, 1800]", "[1800, 0]").contains("must have its low end first")
+  expect refusal("1800", "1000000001").contains("joints[0].limits")
+  expect refusal(`"speed": 400`, `"speed": 0`).contains("joints[0].speed")
+  expect refusal(`"name": "elbow"`, `"name": "-x"`).contains("must be a letter")
+  expect refusal("the deck", `the\ndeck`).contains("must be one line")
+  expect refusal("forbidden", "forbiden").contains("forbid")
+  expect refusal(`"drill": [150`, `"shoulder": [150`).contains("forbidden[0].when")
+  expect parse(`{"joints": [], "forbidden": []}`) fails Invalid { reason: "there are no joints" }
+}
