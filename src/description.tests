@@ -1,13 +1,13 @@
-const rover: [u8] = embed "../examples/rover.json"
+import ./samples { rover_json }
 
 // Returns why the example is refused once a part of it has been replaced.
 fn refusal(part: Str, replacement: Str) -> Text {
-  _ = parse(rover.replace(part, replacement)) catch e { return e.reason }
+  _ = parse(rover_json.replace(part, replacement)) catch e { return e.reason }
   "accepted"
 }
 
 test "a zone spans the whole travel of a joint that it doesn't name" {
-  arm = parse(rover)
+  arm = parse(rover_json)
   expect arm.joints[1]
     == Joint { name: "elbow", limits: Range { low: -600, high: 900 }, switch: 0, speed: 600 }
   expect arm.zones.size == 3

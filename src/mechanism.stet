@@ -1,0 +1,49 @@
+// The simulated arm itself. It knows where every joint truly is, which the controller never sees.
+import ./arm { Arm, Obstacle }
+import ./motion { Direction, Motion, Move, Steps }
+import ./range { Position }
+
+pub data Motor { switch: Position, position: Int, travel: Int }
+
+pub data Mechanism { arm: Arm, motors: List<Motor>, collisions: Int }
+  where motors.size == arm.joints.size
+
+pub fn Motor.new(switch: Position) -> Motor { Motor { switch, position: switch, travel: 0 } }
+
+pub fn Motor.is_on_switch(self) -> Bool { @position == @switch }
+
+pub fn Motor.has_finished(self, motion: Motion, taken: Steps) -> Bool {
+  taken >= motion.steps or (motion.stops_at_switch and @is_on_switch())
+}
+
+pub fn Motor.step(edit self, direction: Direction) {
+  @position += if direction is :up { 1 } else { -1 }
+  @travel += 1
+}
+
+pub fn Mechanism.new(arm: Arm) -> Mechanism {
+  Mechanism { arm, motors: arm.joints.map(joint => Motor.new(joint.switch)), collisions: 0 }
+}
+
+// This is the judge of the controller's safety test, so it shares no code with that.
+fn Mechanism.obstacle_at(self, joint: Size, position: Int) -> Obstacle? {
+  limits = @arm.joints[joint].limits
+  if position < limits.low or position > limits.high { return :hard_stop(joint) }
+
+  var pose = @motors.map(motor => motor.position)
+  pose[joint] = position
+  index = try @arm.zones.find_where(zone => {
+    every each, span in zone.spans { span.low <= pose[each] <= span.high }
+  })
+
+  :zone(index)
+}
+
+// Takes one step of a move. If something is in the way, this counts a collision and returns it.
+pub fn Mechanism.step(edit self, move: Move) -> Obstacle? {
+  var motor = @motors[move.joint]
+  motor.step(move.motion.direction)
+  obstacle = @obstacle_at(move.joint, motor.position)
+  if obstacle is none { @motors[move.joint] = motor } else { @collisions += 1 }
+  obstacle
+}
