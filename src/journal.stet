@@ -1,4 +1,5 @@
 // The controller's saved state: the arm's description, and a track for each joint.
+import json { Json }
 import ./arm { Arm, Hazard, is_allowed, is_within }
 import ./motion { Move, Steps, can_take, position_after }
 import ./range { Range }
@@ -6,6 +7,8 @@ import ./track { Intent, Track }
 
 pub type Journal { pub readonly arm: Arm, pub readonly tracks: List<Track> }
   where tracks.size == arm.joints.size
+
+pub Journal is Json { is_saved = true }
 
 pub data Unsafe { hazard: Hazard }
 

@@ -1,4 +1,5 @@
 // The simulated arm itself. It knows where every joint truly is, which the controller never sees.
+import json { Json }
 import ./arm { Arm, Obstacle }
 import ./motion { Direction, Motion, Move, Steps }
 import ./range { Position }
@@ -7,6 +8,8 @@ pub data Motor { switch: Position, position: Int, travel: Int }
 
 pub data Mechanism { arm: Arm, motors: List<Motor>, collisions: Int }
   where motors.size == arm.joints.size
+
+pub Mechanism is Json { is_saved = true }
 
 pub fn Motor.new(switch: Position) -> Motor { Motor { switch, position: switch, travel: 0 } }
 

@@ -2,6 +2,7 @@
 //
 // A track is right whether its last motion is still running or was cut short, so nothing has to be
 // repaired after a kill.
+import json { Json }
 import ./motion { Motion, Steps }
 import ./range { Position, Range }
 
@@ -17,6 +18,8 @@ pub type Track {
   pub readonly confirmed_travel: Int,   // Its lifetime travel was no more than this by then.
   pub readonly unfinished: Intent?,
 }
+
+pub Track is Json
 
 pub fn Intent.rest(self) -> Motion { Motion { ..@motion, steps: @motion.steps - @confirmed } }
 

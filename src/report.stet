@@ -1,0 +1,43 @@
+// The words and tables that an engineer reads.
+import unicode
+import ./journal { Journal }
+import ./mechanism { Mechanism }
+import ./motion { Motion }
+import ./range { Range }
+
+fn range_text(range: Range) -> Text {
+  if range.low == range.high { "{range.low}" } else { "{range.low}..{range.high}" }
+}
+
+fn motion_text(motion: Motion) -> Text {
+  sign = if motion.direction is :up { "+" } else { "-" }
+  ending = if motion.stops_at_switch { " or until its switch" } else { "" }
+  "{sign}{motion.steps}{ending}"
+}
+
+pub fn status(journal: Journal) -> Text {
+  var rows: List<List<Text>> = [["joint", "position", "travel"]]
+  for index, track in journal.tracks {
+    var row: List<Text> = [
+      journal.arm.joints[index].name,
+      range_text(track.range()),
+      "{track.travel()}",
+    ]
+    if track.unfinished is some(intent) {
+      row.push("unfinished: {intent.confirmed} confirmed of {motion_text(intent.motion)}")
+    }
+
+    rows.push(row)
+  }
+
+  unicode.format_table(rows, [:left, :right, :right])
+}
+
+pub fn truth(mechanism: Mechanism) -> Text {
+  var rows: List<List<Text>> = [["joint", "position", "travel"]]
+  for index, motor in mechanism.motors {
+    rows.push([mechanism.arm.joints[index].name, "{motor.position}", "{motor.travel}"])
+  }
+
+  "{unicode.format_table(rows, [:left, :right, :right])}collisions: {mechanism.collisions}\n"
+}
