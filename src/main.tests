@@ -1,8 +1,12 @@
 // These tests run the real main on a simulated machine.
+import net
 import server/scenarios {
-  CommandResult, check_all_or_nothing, read_file_bytes, run_command, write_file,
+  CommandResult, HostProcess, becomes_true, check_all_or_nothing, main_host, read_file_bytes,
+  run_command, start_command, wait, write_file,
 }
-import ./samples { rover_json }
+import ./link { Link, Lost, Report }
+import ./motion { Move }
+import ./samples { drill, move_by, rover_json, shoulder }
 
 with scenarios
 
@@ -59,5 +63,63 @@ test "a journal with a flipped bit or a lost end is refused" (place: u16, bit: u
     if bit is some(number) { saved[index] ^= u8(1) << (number % 8) } else { saved.truncate(index) }
     write_file("rig/controller/journal", saved)
     expect run_command("status rig") == refusal(1, "rig/controller/journal is damaged")
+  })
+}
+
+fn start_simulator(options: Str = "") -> HostProcess {
+  process = start_command("simulate rig {options}")
+  expect becomes_true(5s, () => process.stdout() == "the simulator is ready\n")
+  process
+}
+
+// Plays a controller that has no journal, and hangs up after at most this many reports.
+fn send_unchecked(move: Move, max_reports: Int) -> List<Report> {
+  var reports = List<Report>()
+  main_host().run_function(() => {
+    {
+      var link = Link.new(net.connect_at(rig.socket("rig")))
+      expect link.receive_report() == :ready
+      link.send_move(move)
+      while reports.size < max_reports and reports.last() is none | some(:progress(_)) {
+        reports.push(link.receive_report())
+      }
+    } catch _ {}
+  })
+
+  reports
+}
+
+fn true_position(joint: Size) -> Int {
+  main_host()
+    .run_function(() => rig.read_truth("rig").motors[joint].position catch e { panic("{e}") })
+}
+
+test "the simulator moves at the joint's speed, and reports only steps" {
+  with_rig(() => {
+    _ = start_simulator()
+    expect send_unchecked(move_by(shoulder, 20), 9)
+      == [:progress(8), :progress(16), :stopped(20, false)]
+    expect send_unchecked(move_by(shoulder, -20), 9).last() == :stopped(20, true)
+    expect run_command("simulate rig") == refusal(1, "another simulator is using this rig")
+  })
+}
+
+test "the simulator reports a collision, and hangs up on a move of a joint that it doesn't have" {
+  with_rig(() => {
+    process = start_simulator()
+    expect send_unchecked(move_by(3, 1), 99) == []
+    expect send_unchecked(move_by(drill, 400), 99).last() == :collided
+    expect process.stderr() == "collision: \"drill against the deck\"\n"
+    expect run_command("truth rig").stdout.ends_with("collisions: 1\n")
+  })
+}
+
+test "a joint that loses its controller stops, or finishes its move if it's told to" {
+  (on_loss, position) = each(("stop", 16), ("finish", 200))
+  with_rig(() => {
+    _ = start_simulator("--on-loss {on_loss}")
+    expect send_unchecked(move_by(shoulder, 200), 1) == [:progress(8)]
+    wait(2s)
+    expect true_position(shoulder) == position
   })
 }

@@ -1,4 +1,5 @@
 // What a motor can be told to do, and where that may take a joint whose position is uncertain.
+import json { Json }
 import ./range { Range }
 
 // A count of steps. The most is the distance between the lowest position and the highest.
@@ -9,7 +10,7 @@ pub type Direction = down | up
 // With `stops_at_switch`, the motor takes no step while the joint's switch is closed.
 pub data Motion { direction: Direction, steps: Steps, stops_at_switch: Bool }
 
-pub data Move { joint: Size, motion: Motion }
+pub data Move is Json { joint: Size, motion: Motion }
 
 pub fn Motion.by(offset: Int, stops_at_switch: Bool = false) -> Motion {
   Motion { direction: if offset < 0 { :down } else { :up }, steps: offset.abs(), stops_at_switch }

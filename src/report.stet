@@ -1,5 +1,6 @@
 // The words and tables that an engineer reads.
 import unicode
+import ./arm { Arm, Obstacle }
 import ./journal { Journal }
 import ./mechanism { Mechanism }
 import ./motion { Motion }
@@ -13,6 +14,13 @@ fn motion_text(motion: Motion) -> Text {
   sign = if motion.direction is :up { "+" } else { "-" }
   ending = if motion.stops_at_switch { " or until its switch" } else { "" }
   "{sign}{motion.steps}{ending}"
+}
+
+pub fn obstacle_name(arm: Arm, obstacle: Obstacle) -> Text {
+  match obstacle {
+    :hard_stop(joint) => "{arm.joints[joint].name} against its hard stop"
+    :zone(zone) => arm.zones[zone].name
+  }
 }
 
 pub fn status(journal: Journal) -> Text {

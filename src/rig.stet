@@ -2,6 +2,7 @@
 //
 //     controller/journal   what the controller knows
 //     simulator/truth      where the arm really is
+//     simulator/socket     where the controller reaches the simulator
 //
 // Each file is a line of JSON and a line with its checksum. It's replaced whole at every save, so a
 // crash can't tear it, and a bad checksum always means damage. In a log that's appended to, a
@@ -15,7 +16,17 @@ import ./arm { Arm }
 import ./journal { Journal }
 import ./mechanism { Mechanism }
 
+// Each side has a folder of its name.
+pub table Side | file: Str {
+  controller   | "journal"
+  simulator    | "truth"
+}
+
 pub data Damaged { file: Text }
+pub data InUse { side: Side }
+
+// The sole right to change one side's file. The kernel releases it however the process ends.
+pub unique type Store { side: Side, folder: io.Folder, _lock: io.Lock }
 
 fn checksum_line(body: [u8]) -> Text { "{crc.crc32(0, body).hex(8)}\n" }
 
@@ -40,10 +51,26 @@ pub fn create(rig: Path, arm: Arm) {
   })
 }
 
-pub fn read_journal(rig: Path) -> Journal {
-  load<Journal>(io.Folder.open_to_read("{rig}/controller"), "journal")
+pub fn socket(rig: Path) -> Path { "{rig}/simulator/socket" }
+
+// A reader takes no lock, so it can watch a move.
+fn peek<T: Json + Owned>(rig: Path, side: Side) -> T {
+  load<T>(io.Folder.open_to_read("{rig}/{side.name}"), side.file)
 }
 
-pub fn read_truth(rig: Path) -> Mechanism {
-  load<Mechanism>(io.Folder.open_to_read("{rig}/simulator"), "truth")
+pub fn read_journal(rig: Path) -> Journal { peek<Journal>(rig, :controller) }
+
+pub fn read_truth(rig: Path) -> Mechanism { peek<Mechanism>(rig, :simulator) }
+
+pub fn lock(rig: Path, side: Side) -> Store {
+  folder = io.Folder.open_to_edit("{rig}/{side.name}")
+
+  // The wait is for a process that has just been killed, and hasn't quite gone.
+  held = folder.lock(wait: 1s) catch io.Error { reason: :busy, .. } { fail InUse { side } }
+  Store { side, folder, _lock: held }
 }
+
+pub fn Store.load<T: Json + Owned>(self) -> T { load<T>(@folder, @side.file) }
+
+// Once this returns, the value survives a power cut.
+pub fn Store.save<T: Json>(self, value: T) { @folder.save(@side.file, seal(value)) }

@@ -1,0 +1,44 @@
+// The Unix socket between the controller and the simulator, which carries a line of JSON for each
+// message. The controller sends a Move, and the simulator sends Reports.
+import json { Json }
+import net
+import streams
+import ./motion { Move, Steps }
+
+// A report never has a position in it, since the joints don't know theirs.
+pub type Report =
+  | ready  // The greeting. The arm is still, and no earlier controller can move it again.
+  | progress(taken: Steps)
+  | stopped(taken: Steps, is_on_switch: Bool)
+  | collided
+
+Report is Json
+
+// The other side has gone, has taken too long, or has sent something that isn't a message.
+pub data Lost {}
+
+pub unique type Link { connection: net.Conn, lines: streams.LineReader }
+
+const max_message_bytes = 1024
+
+pub fn Link.new(take connection: net.Conn) -> Link {
+  Link { connection, lines: streams.LineReader.new_fail_fast(max_message_bytes) }
+}
+
+fn Link.send<T: Json>(self, message: T) {
+  @connection.add("{json.encode(message)}\n") catch _ { fail Lost {} }
+}
+
+fn Link.receive<T: Json + Owned>(edit self) -> T {
+  has_line = @connection.next_line(edit @lines) catch _ { fail Lost {} }
+  if not has_line { fail Lost {} }
+  json.decode<T>(@lines.line()) catch _ { fail Lost {} }
+}
+
+pub fn Link.send_move(self, move: Move) { @send(move) }
+
+pub fn Link.receive_move(edit self) -> Move { @receive<Move>() }
+
+pub fn Link.send_report(self, report: Report) { @send(report) }
+
+pub fn Link.receive_report(edit self) -> Report { @receive<Report>() }
