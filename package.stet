@@ -6,3 +6,7 @@ limits src/main.stet
   may read args
   may edit $1
   may listen on $1
+  may connect to $1
+
+  // The controller can't look at the true positions.
+  only src/main may use src/rig.read_truth

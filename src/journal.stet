@@ -18,6 +18,10 @@ pub fn Journal.new(arm: Arm) -> Journal {
 
 pub fn Journal.ranges(self) -> List<Range> { @tracks.map(track => track.range()) }
 
+pub spec fn Journal.intends(self, move: Move) -> Bool {
+  @tracks.get(move.joint)?.unfinished == Intent { motion: move.motion, confirmed: 0 }
+}
+
 // From every pose in these ranges, every step of the move is allowed.
 pub spec fn is_safe_from(arm: Arm, ranges: [Range], move: Move, switch: Int) -> Bool {
   every pose: List<Int> {
@@ -55,9 +59,7 @@ pub fn Journal.begin(edit self, move: Move) {
   // Every unsafe move is refused, and no other.
   claim succeeds == is_safe_from(@arm, (old self).ranges(), move, @tracks[move.joint].switch)
   claim if fails { self == old self }
-  claim if succeeds {
-    @tracks[move.joint].unfinished == Intent { motion: move.motion, confirmed: 0 }
-  }
+  claim if succeeds { @intends(move) }
 
   var track = @tracks[move.joint], ranges = @ranges()
   spec before = ranges

@@ -2,32 +2,71 @@
 import cli
 import error
 import io
+import ./controller { Controller }
 import ./description
+import ./journal { Journal }
+import ./link { Link }
+import ./motion { Motion, Move }
 import ./report
 import ./rig
 import ./simulator
+import ./track
+
+// A move is sent only after the journal has accepted it as safe, and has been saved with it.
+claim before Link.send_move(_, sent) inside Controller.perform {
+  Journal.begin(_, sent) returned _
+    and last rig.Store.save<Journal>(_, saved) returned _
+    and saved.intends(sent)
+}
 
 // A motion journal for a simulated rover arm.
 type Command =
   | init(rig: cli.File, description: cli.File)  // make a rig, with each joint on its switch
   | simulate(rig: cli.File, SimulateOptions)    // play the arm, until killed
-  | status(rig: cli.File)                       // print where each joint might be
-  | truth(rig: cli.File)                        // print where each joint really is
+  // move a joint up or down, if that's safe
+  | move(rig: cli.File, joint: Text, steps: Offset, MoveOptions)
+  | status(rig: cli.File)  // print where each joint might be
+  | truth(rig: cli.File)   // print where each joint really is
 
 data SimulateOptions {
   on_loss: simulator.OnLoss = :stop,  // what a moving joint does when its controller dies
 }
+
+data MoveOptions {
+  save_every: Interval = 250ms,  // how often to save progress
+}
+
+type Offset = Int where -motion.max_steps <= it <= motion.max_steps
+type Interval = Duration where it >= 0s
 
 Command is cli.Cli
 SimulateOptions is cli.Cli { on_loss as "--on-loss" }
 
 const failed: u8 = 1
 const bad_input: u8 = 2
+const not_safe: u8 = 3
+
+// A failure that already has its exit code and its message.
+data Refusal { exit_code: u8, message: Text }
+
+fn move_joint(folder: Path, name: Str, offset: Offset, options: MoveOptions) {
+  var control = Controller.open(folder, options.save_every)
+  joint = control.journal.arm.joints.find_where(each => each.name == name)
+    else fail Refusal { exit_code: bad_input, message: "no joint is named {name}" }
+
+  control.perform(Move { joint, motion: Motion.by(offset) }) catch journal.Unsafe(e) {
+    risk = report.hazard_text(control.journal.arm, e.hazard)
+    fail Refusal { exit_code: not_safe, message: "refused: that move risks {risk}" }
+  }
+
+  io.write_stdout(report.status(control.journal))
+}
 
 fn run(command: Command) {
   match command {
     :init(folder, file) => rig.create(folder.path(), description.parse(io.read(file.path())))
     :simulate(folder, options) => simulator.run(folder.path(), options.on_loss)
+    :move(folder, joint, offset, options) => move_joint(folder.path(), joint, offset, options)
     :status(folder) => io.write_stdout(report.status(rig.read_journal(folder.path())))
     :truth(folder) => io.write_stdout(report.truth(rig.read_truth(folder.path())))
   }
@@ -37,9 +76,14 @@ fn main() -> u8 {
   command = cli.read<Command>("arm") catch e { return cli.report(e) }
   run(command) catch failure {
     (exit_code, message) = match failure {
+      Refusal(e) => (e.exit_code, e.message)
       description.Invalid(e) => (bad_input, "invalid description: {e.reason}")
       rig.Damaged(e) => (failed, "{e.file} is damaged")
       rig.InUse(e) => (failed, "another {e.side.name} is using this rig")
+      controller.NoSimulator(e) => (failed, "can't reach the simulator: {e.reason}")
+      controller.Collided(_) => (failed, "the arm hit something that the journal didn't foresee")
+      track.Contradiction(_) => (failed, "the simulator's report contradicts the journal")
+      link.Lost(_) => (failed, "lost contact with the simulator")
       io.Error(e) => (failed, "{e.unquoted()}")
       error.Error(e) => (failed, e.operator_message())
     }

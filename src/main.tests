@@ -1,11 +1,11 @@
 // These tests run the real main on a simulated machine.
 import net
+import sim
 import server/scenarios {
   CommandResult, HostProcess, becomes_true, check_all_or_nothing, main_host, read_file_bytes,
   run_command, start_command, wait, write_file,
 }
-import ./link { Link, Lost, Report }
-import ./motion { Move }
+import ./link { Report }
 import ./samples { drill, move_by, rover_json, shoulder }
 
 with scenarios
@@ -121,5 +121,90 @@ test "a joint that loses its controller stops, or finishes its move if it's told
     expect send_unchecked(move_by(shoulder, 200), 1) == [:progress(8)]
     wait(2s)
     expect true_position(shoulder) == position
+  })
+}
+
+fn with_simulator(scene: fn()) {
+  with_rig(() => {
+    _ = start_simulator()
+    scene()
+  })
+}
+
+fn kill_after(delay: Duration, command: Str) {
+  process = start_command(command)
+  wait(delay)
+  process.signal(:kill)
+  expect process.wait_for_exit(1s) is not none
+}
+
+test "finished moves leave exact positions and exact travel" {
+  with_simulator(() => {
+    expect run_command("move rig shoulder +100").exit_code == 0
+    expect run_command("move rig shoulder -30").exit_code == 0
+    moved = """
+      joint     position  travel
+      shoulder        70     130
+      elbow          -50      50
+      drill            0       0
+
+      """
+    expect run_command("move rig elbow -50") == CommandResult { stdout: moved }
+    expect run_command("status rig").stdout == moved
+    expect run_command("truth rig").stdout == "{moved}collisions: 0\n"
+  })
+}
+
+test "a move that's refused says why, and changes nothing" {
+  with_rig(() => {
+    expect run_command("move rig drill 1").stderr.starts_with("arm: can't reach the simulator: ")
+    _ = start_simulator()
+    expect run_command("move rig drill 200")
+      == refusal(3, "refused: that move risks drill against the deck (shoulder at 0, drill at 150)")
+    expect run_command("move rig drill -2000000000")
+      == refusal(3, "refused: that move risks drill against its hard stop (drill at -2000000000)")
+    expect run_command("move rig wrist 1") == refusal(2, "no joint is named wrist")
+    expect run_command("move rig drill 2000000001").exit_code == 2
+    expect run_command("status rig").stdout == at_switches
+    expect run_command("truth rig").stdout == "{at_switches}collisions: 0\n"
+  })
+}
+
+test "a kill leaves a range, and a move has to be safe for all of it" {
+  sim.set_max_delay(0ms)  // The last progress that's saved depends on exact times.
+  with_rig(() => {
+    _ = start_simulator("--on-loss finish")
+    kill_after(1s, "move rig shoulder 800")
+    expect run_command("status rig").stdout.lines()[1]
+      == "shoulder  312..800     800  unfinished: 312 confirmed of +800"
+
+    // The shoulder is clear of the deck, but the controller can't know that.
+    expect run_command("move rig drill 200") == refusal(
+      3,
+      "refused: that move risks drill against the deck (shoulder at 312, drill at 150)",
+    )
+    expect true_position(shoulder) == 800
+  })
+}
+
+test "a second controller is turned away, but anyone may watch" {
+  with_simulator(() => {
+    first = start_command("move rig shoulder 800")
+    wait(100ms)
+    expect run_command("status rig").stdout.contains("0..800")
+    expect run_command("move rig elbow 5") == refusal(1, "another controller is using this rig")
+    expect first.wait_for_exit(5s) == 0
+  })
+}
+
+test "a move whose simulator dies is left unfinished" {
+  with_rig(() => {
+    arm = start_simulator()
+    moving = start_command("move rig shoulder 800 --save-every 1h")
+    wait(500ms)
+    arm.signal(:kill)
+    expect moving.wait_for_exit(1s) == 1
+    expect moving.stderr() == "arm: lost contact with the simulator\n"
+    expect run_command("status rig").stdout.contains(" 0..800")
   })
 }

@@ -2,8 +2,10 @@
 import json { Json }
 import ./range { Range }
 
-// A count of steps. The most is the distance between the lowest position and the highest.
-pub type Steps = Int where 0 <= it <= 2_000_000_000
+// The distance between the lowest position and the highest.
+pub const max_steps = 2_000_000_000
+
+pub type Steps = Int where 0 <= it <= max_steps
 
 pub type Direction = down | up
 

@@ -1,6 +1,6 @@
 // The words and tables that an engineer reads.
 import unicode
-import ./arm { Arm, Obstacle }
+import ./arm { Arm, Hazard, Obstacle }
 import ./journal { Journal }
 import ./mechanism { Mechanism }
 import ./motion { Motion }
@@ -21,6 +21,21 @@ pub fn obstacle_name(arm: Arm, obstacle: Obstacle) -> Text {
     :hard_stop(joint) => "{arm.joints[joint].name} against its hard stop"
     :zone(zone) => arm.zones[zone].name
   }
+}
+
+// Names the obstacle, and the positions of just those joints that have a part in hitting it.
+pub fn hazard_text(arm: Arm, hazard: Hazard) -> Text {
+  var positions = List<Text>()
+  for index, joint in arm.joints {
+    has_part = match hazard.obstacle {
+      :hard_stop(stopped) => stopped == index
+      :zone(zone) => not arm.zones[zone].spans[index].covers(joint.limits)
+    }
+
+    if has_part { positions.push("{joint.name} at {hazard.pose[index]}") }
+  }
+
+  "{obstacle_name(arm, hazard.obstacle)} ({positions.join(", ")})"
 }
 
 pub fn status(journal: Journal) -> Text {

@@ -1,0 +1,62 @@
+// Carries out moves, and keeps the saved journal ahead of the arm.
+//
+// It handles no signals and cleans nothing up. However it ends, the saved journal is already right.
+import net
+import tasks
+import ./journal { Journal }
+import ./link { Link }
+import ./motion { Move }
+import ./rig { Store }
+import ./track { Contradiction }
+
+pub data NoSimulator { reason: Text }
+pub data Collided {}
+
+// A simulator that's moving a joint reports many times a second.
+const max_silence = 10s
+
+pub unique type Controller {
+  pub readonly journal: Journal,
+  store: Store,
+  link: Link,
+  save_every: Duration,
+}
+
+pub fn Controller.open(folder: Path, save_every: Duration) -> Controller {
+  store = rig.lock(folder, :controller)
+  journal = store.load<Journal>()
+  connection = net.connect_at(rig.socket(folder)) catch e {
+    fail NoSimulator { reason: e.operator_message() }
+  }
+
+  // There's no time limit, since the arm may be finishing a long move of an earlier controller's.
+  var link = Link.new(connection)
+  if link.receive_report() is not :ready { fail Contradiction {} }
+
+  Controller { journal, store, link, save_every }
+}
+
+// If this fails after the move was saved, the journal keeps it as unfinished, as after a kill.
+pub fn Controller.perform(edit self, move: Move) {
+  @journal.begin(move)
+  @store.save(@journal)
+  @link.send_move(move)
+
+  var saved_at = Clock.monotonic()
+  loop {
+    match tasks.limit_waits(max_silence, () => @link.receive_report()) {
+      :progress(taken) => if Clock.monotonic() - saved_at >= @save_every {
+        @journal.confirm(move.joint, taken)
+        @store.save(@journal)
+        saved_at = Clock.monotonic()
+      }
+      :stopped(taken, is_on_switch) => {
+        @journal.finish(move.joint, taken, is_on_switch)
+        @store.save(@journal)
+        return
+      }
+      :collided => fail Collided {}
+      :ready => fail Contradiction {}
+    }
+  }
+}
