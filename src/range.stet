@@ -13,3 +13,7 @@ pub fn Range.has(self, position: Int) -> Bool { @low <= position <= @high }
 pub fn Range.covers(self, other: Range) -> Bool { @low <= other.low and other.high <= @high }
 
 pub fn Range.overlaps(self, other: Range) -> Bool { @low <= other.high and other.low <= @high }
+
+pub fn Range.shifted(self, offset: Int) -> Range {
+  Range { low: @low + offset, high: @high + offset }
+}

@@ -1,0 +1,139 @@
+// Finds the shortest safe way to shift one joint's range, moving others aside where that's needed.
+//
+// Together the ranges are a box, which slides along one joint at a time among the boxes of the
+// zones. A way around only ever has to turn where the box just clears a zone, so a search of those
+// stops misses nothing. There are exponentially many combinations of stops, so the search begins
+// with no zones, and adds each one only when the best way so far runs into it.
+import ./arm { Arm }
+import ./range { Range }
+
+pub data Leg { joint: Size, offset: Int }
+
+// Shift `joint` from its range by any one of the offsets in `goals`.
+pub data Problem { arm: read Arm, ranges: [Range], joint: Size, goals: List<Int> }
+
+// Zones that are enough, with the hard stops, to close every way to a goal.
+pub data Enclosure { zones: List<Size> }
+
+pub type Outcome = found(List<Leg>) | enclosed(Enclosure)
+
+// A place that the search has reached, as each joint's offset, and the way that it came.
+data Node { offsets: List<Int>, legs: List<Leg>, estimate: Int }
+
+pub fn length(legs: [Leg]) -> Int { legs.sum(leg => leg.offset.abs()) }
+
+// Everywhere that the joints may be during a leg.
+pub fn Leg.swept(self, take ranges: List<Range>) -> List<Range> {
+  start = ranges[@joint]
+  ranges[@joint] = Range { low: start.low + min(@offset, 0), high: start.high + max(@offset, 0) }
+  ranges
+}
+
+// Adds a leg to a way, as part of the last leg if it carries straight on.
+pub fn extended(take legs: List<Leg>, leg: Leg) -> List<Leg> {
+  if edit legs.last() is some(last)
+      and last.joint == leg.joint
+      and last.offset.sign() == leg.offset.sign() {
+    last.offset += leg.offset
+  } else {
+    legs.push(leg)
+  }
+
+  legs
+}
+
+// The offsets at which a joint may have to stop, in order.
+fn Problem.stops(self, joint: Size, zones: [Size]) -> List<Int> {
+  range = @ranges[joint]
+  var stops: List<Int> = [0]
+  if joint == @joint { stops.extend(@goals) }
+  for zone in zones {
+    span = @arm.zones[zone].spans[joint]
+    stops.extend([span.low - 1 - range.high, span.high + 1 - range.low])
+  }
+
+  stops.retain(offset => @arm.joints[joint].limits.covers(range.shifted(offset)))
+  stops.sort()
+  stops.dedup()
+  stops
+}
+
+// The legs from these offsets to the next stop of each joint, each way, that touch none of the
+// zones.
+fn Problem.open_legs(self, offsets: [Int], stops: [List<Int>], zones: [Size]) -> List<Leg> {
+  here = List.filled_by(offsets.size, joint => @ranges[joint].shifted(offsets[joint]))
+  var legs = List<Leg>()
+  for joint, offset in offsets {
+    index = stops[joint].partition_point(stop => stop < offset)
+    for neighbor in [index - 1, index + 1] {
+      stop = stops[joint].get(neighbor) else continue
+      leg = Leg { joint, offset: stop - offset }
+      swept = leg.swept(here)
+      if zones.all(zone => @arm.zones[zone].contact(swept) is none) { legs.push(leg) }
+    }
+  }
+
+  legs
+}
+
+fn Problem.node(self, take offsets: List<Int>, take legs: List<Leg>) -> Node {
+  to_go = @goals.map(goal => (goal - offsets[@joint]).abs()).min() else panic("there's no goal")
+  Node { estimate: length(legs) + to_go, offsets, legs }
+}
+
+// The joint that moved last is part of the key, since carrying on with it adds no leg.
+fn Node.key(self) -> (List<Int>, Size?) { (@offsets, @legs.last()?.joint) }
+
+// The least travel wins, and then the fewest legs.
+fn is_better(a: Node, b: Node) -> Bool { (a.estimate, a.legs.size) < (b.estimate, b.legs.size) }
+
+// An A* search that heeds only these zones.
+fn Problem.solve_among(self, zones: [Size]) -> Outcome {
+  stops = List.filled_by(@ranges.size, joint => @stops(joint, zones))
+  var frontier = Heap<Node>(), visited = Set<(List<Int>, Size?)>()
+  frontier.push(@node(List.filled(@ranges.size, 0), []), is_better)
+  while frontier.pop(is_better) is some(node) {
+    if @goals.has(node.offsets[@joint]) { return :found(node.legs) }
+    if not visited.add(node.key()) { continue }
+
+    for leg in @open_legs(node.offsets, stops, zones) {
+      var offsets = copy node.offsets
+      offsets[leg.joint] += leg.offset
+      next = @node(offsets, extended(node.legs, leg))
+      if not visited.has(next.key()) { frontier.push(next, is_better) }
+    }
+  }
+
+  :enclosed(Enclosure { zones })
+}
+
+fn Problem.first_zone_hit(self, legs: [Leg]) -> Size? {
+  var here = copy @ranges
+  for leg in legs {
+    swept = leg.swept(here)
+    if @arm.zones.find_where(zone => zone.contact(swept) is not none) is some(zone) { return zone }
+    here[leg.joint] = here[leg.joint].shifted(leg.offset)
+  }
+
+  none
+}
+
+pub fn Problem.solve(self) -> Outcome {
+  var zones = List<Size>()
+  loop {
+    outcome = @solve_among(zones)
+    :found(legs) = outcome else return outcome
+    zones.push(@first_zone_hit(legs) else return outcome)
+  }
+}
+
+// Leaves out each zone that the enclosure is closed without, so that the rest all matter.
+pub fn Problem.needed_zones(self, enclosure: Enclosure) -> List<Size> {
+  var needed = enclosure.zones
+  for zone in enclosure.zones {
+    others = needed.filter(other => other != zone)
+    if @solve_among(others) is :enclosed(_) { needed = others }
+  }
+
+  needed
+}
