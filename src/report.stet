@@ -7,7 +7,7 @@ import ./motion { Motion }
 import ./range { Range }
 
 fn range_text(range: Range) -> Text {
-  if range.low == range.high { "{range.low}" } else { "{range.low}..{range.high}" }
+  if range.is_exact() { "{range.low}" } else { "{range.low}..{range.high}" }
 }
 
 fn motion_text(motion: Motion) -> Text {
