@@ -51,6 +51,8 @@ pub fn Controller.perform(edit self, move: Move) {
         saved_at = Clock.monotonic()
       }
       :stopped(taken, is_on_switch) => {
+        may_stop_short = move.motion.stops_at_switch and is_on_switch
+        if taken < move.motion.steps and not may_stop_short { fail Contradiction {} }
         @journal.finish(move.joint, taken, is_on_switch)
         @store.save(@journal)
         return

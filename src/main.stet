@@ -7,6 +7,8 @@ import ./description
 import ./journal { Journal }
 import ./link { Link }
 import ./motion { Motion, Move }
+import ./planner { Blockage }
+import ./recovery
 import ./report
 import ./rig
 import ./simulator
@@ -25,14 +27,21 @@ type Command =
   | simulate(rig: cli.File, SimulateOptions)    // play the arm, until killed
   // move a joint up or down, if that's safe
   | move(rig: cli.File, joint: Text, steps: Offset, MoveOptions)
-  | status(rig: cli.File)  // print where each joint might be
-  | truth(rig: cli.File)   // print where each joint really is
+  | status(rig: cli.File)                   // print where each joint might be
+  | plan(rig: cli.File)                     // print how recover would go about it
+  | recover(rig: cli.File, RecoverOptions)  // bring each uncertain joint to its switch
+  | truth(rig: cli.File)                    // print where each joint really is
 
 data SimulateOptions {
   on_loss: simulator.OnLoss = :stop,  // what a moving joint does when its controller dies
 }
 
 data MoveOptions {
+  save_every: Interval = 250ms,  // how often to save progress
+}
+
+data RecoverOptions {
+  stride: recovery.Stride = 25,  // the most steps in one move
   save_every: Interval = 250ms,  // how often to save progress
 }
 
@@ -62,12 +71,40 @@ fn move_joint(folder: Path, name: Str, offset: Offset, options: MoveOptions) {
   io.write_stdout(report.status(control.journal))
 }
 
+fn refuse_if_blocked(blockages: [Blockage]) {
+  if blockages.is_empty() { return }
+  fail Refusal {
+    exit_code: not_safe,
+    message: "no safe recovery for {blockages.size.with_noun("joint", "joints")}",
+  }
+}
+
+fn print_plan(folder: Path) {
+  saved = rig.read_journal(folder)
+  plan = planner.plan(saved.arm, saved.ranges())
+  io.write_stdout(report.plan_text(saved.arm, plan))
+  refuse_if_blocked(plan.blockages)
+}
+
+fn recover(folder: Path, options: RecoverOptions) {
+  var control = Controller.open(folder, options.save_every)
+  blockages = recovery.recover(edit control, options.stride)
+  io.write_stdout(report.status(control.journal))
+  for blockage in blockages {
+    io.write_stdout(report.explanation(control.journal.arm, blockage))
+  }
+
+  refuse_if_blocked(blockages)
+}
+
 fn run(command: Command) {
   match command {
     :init(folder, file) => rig.create(folder.path(), description.parse(io.read(file.path())))
     :simulate(folder, options) => simulator.run(folder.path(), options.on_loss)
     :move(folder, joint, offset, options) => move_joint(folder.path(), joint, offset, options)
     :status(folder) => io.write_stdout(report.status(rig.read_journal(folder.path())))
+    :plan(folder) => print_plan(folder.path())
+    :recover(folder, options) => recover(folder.path(), options)
     :truth(folder) => io.write_stdout(report.truth(rig.read_truth(folder.path())))
   }
 }

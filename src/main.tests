@@ -6,7 +6,7 @@ import server/scenarios {
   run_command, start_command, wait, write_file,
 }
 import ./link { Report }
-import ./samples { drill, move_by, rover_json, shoulder }
+import ./samples { drill, elbow, move_by, rover_json, shoulder }
 
 with scenarios
 
@@ -206,5 +206,60 @@ test "a move whose simulator dies is left unfinished" {
     expect moving.wait_for_exit(1s) == 1
     expect moving.stderr() == "arm: lost contact with the simulator\n"
     expect run_command("status rig").stdout.contains(" 0..800")
+  })
+}
+
+fn make_moves(moves: [Str]) {
+  for move in moves { expect run_command("move rig {move}").exit_code == 0 }
+}
+
+// Swings the shoulder past the mast and over the wheel to 1100, and puts out the drill.
+fn reach_the_ground() {
+  make_moves(["shoulder 600", "elbow 400", "shoulder 500", "drill 200"])
+}
+
+test "there's nothing to recover while every joint is known" {
+  with_simulator(() => {
+    expect run_command("plan rig") == CommandResult { stdout: "every joint is known exactly\n" }
+    expect run_command("recover rig") == CommandResult { stdout: at_switches }
+  })
+}
+
+test "recovery pulls in the drill, and lowers the elbow between the wheel and the mast" {
+  with_simulator(() => {
+    reach_the_ground()
+    kill_after(200ms, "move rig shoulder 300")
+    steps = """
+      to find the switch of shoulder:
+        drill -51
+        shoulder -599 or until its switch
+        elbow -201
+        shoulder -801 or until its switch
+
+      """
+    expect run_command("plan rig") == CommandResult { stdout: steps }
+
+    recovered = run_command("recover rig")
+    expect recovered.exit_code == 0 and recovered.stdout.contains("shoulder is on its switch\n")
+    expect [shoulder, elbow, drill].map(joint => true_position(joint)) == [0, 199, 149]
+    expect run_command("plan rig").stdout == "every joint is known exactly\n"
+    expect run_command("truth rig").stdout.ends_with("collisions: 0\n")
+  })
+}
+
+test "a range that's too wide for that is explained, and nothing moves" {
+  with_simulator(() => {
+    reach_the_ground()
+    kill_after(200ms, "move rig shoulder 700")
+    why = """
+      shoulder has no safe way from 1100..1800 to its switch at 0:
+        moving -1100 risks drill against the deck (shoulder at 0, drill at 200)
+        every way between the hard stops risks forearm against the mast or forearm against the wheel
+
+      """
+    blocked = refusal(3, "no safe recovery for 1 joint")
+    before = run_command("status rig").stdout
+    expect run_command("plan rig") == CommandResult { ..blocked, stdout: why }
+    expect run_command("recover rig") == CommandResult { ..blocked, stdout: before + why }
   })
 }

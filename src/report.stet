@@ -3,7 +3,8 @@ import unicode
 import ./arm { Arm, Hazard, Obstacle }
 import ./journal { Journal }
 import ./mechanism { Mechanism }
-import ./motion { Motion }
+import ./motion { Motion, Move }
+import ./planner { Blockage, Plan }
 import ./range { Range }
 
 fn range_text(range: Range) -> Text {
@@ -14,6 +15,10 @@ fn motion_text(motion: Motion) -> Text {
   sign = if motion.direction is :up { "+" } else { "-" }
   ending = if motion.stops_at_switch { " or until its switch" } else { "" }
   "{sign}{motion.steps}{ending}"
+}
+
+pub fn move_text(arm: Arm, move: Move) -> Text {
+  "{arm.joints[move.joint].name} {motion_text(move.motion)}"
 }
 
 pub fn obstacle_name(arm: Arm, obstacle: Obstacle) -> Text {
@@ -63,4 +68,35 @@ pub fn truth(mechanism: Mechanism) -> Text {
   }
 
   "{unicode.format_table(rows, [:left, :right, :right])}collisions: {mechanism.collisions}\n"
+}
+
+pub fn explanation(arm: Arm, blockage: Blockage) -> Text {
+  joint = arm.joints[blockage.joint]
+  var text = "{joint.name} has no safe way from {range_text(blockage.range)} to its switch at {joint.switch}:\n"
+  for (motion, hazard) in blockage.straight {
+    text.add("  moving {motion_text(motion)} risks {hazard_text(arm, hazard)}\n")
+  }
+
+  if not blockage.zones.is_empty() {
+    names = blockage.zones.map(zone => arm.zones[zone].name)
+    text.add("  every way between the hard stops risks {names.join(" or ")}\n")
+  }
+
+  text
+}
+
+pub fn plan_text(arm: Arm, plan: Plan) -> Text {
+  if plan.stages.is_empty() and plan.blockages.is_empty() {
+    return "every joint is known exactly\n"
+  }
+
+  var text = ""
+  for stage in plan.stages {
+    text.add("to find the switch of {arm.joints[stage.joint].name}:\n")
+    for move in stage.moves { text.add("  {move_text(arm, move)}\n") }
+  }
+
+  for blockage in plan.blockages { text.add(explanation(arm, blockage)) }
+
+  text
 }

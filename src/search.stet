@@ -23,10 +23,11 @@ data Node { offsets: List<Int>, legs: List<Leg>, estimate: Int }
 pub fn length(legs: [Leg]) -> Int { legs.sum(leg => leg.offset.abs()) }
 
 // Everywhere that the joints may be during a leg.
-pub fn Leg.swept(self, take ranges: List<Range>) -> List<Range> {
+pub fn Leg.swept(self, ranges: [Range]) -> List<Range> {
   start = ranges[@joint]
-  ranges[@joint] = Range { low: start.low + min(@offset, 0), high: start.high + max(@offset, 0) }
-  ranges
+  var swept = copy ranges
+  swept[@joint] = Range { low: start.low + min(@offset, 0), high: start.high + max(@offset, 0) }
+  swept
 }
 
 // Adds a leg to a way, as part of the last leg if it carries straight on.
