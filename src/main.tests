@@ -263,3 +263,16 @@ test "a range that's too wide for that is explained, and nothing moves" {
     expect run_command("recover rig") == CommandResult { ..blocked, stdout: before + why }
   })
 }
+
+test "a joint with no room for a whole search finds its switch only if that's near" {
+  (start, exit_code) = each((-150, 0), (-500, 3))
+  with_simulator(() => {
+    make_moves(["elbow {start}"])
+    kill_after(200ms, "move rig elbow {800 - start}")
+    planned = run_command("plan rig")
+    expect planned.exit_code == 3
+    expect planned.stdout.starts_with("to look for the switch of elbow, which may be out of reach:")
+    expect run_command("recover rig").exit_code == exit_code
+    expect run_command("truth rig").stdout.ends_with("collisions: 0\n")
+  })
+}

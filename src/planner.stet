@@ -10,11 +10,12 @@ import ./motion { Motion, Move }
 import ./range { Range }
 import ./search { Leg, Problem }
 
-// The moves that find one joint's switch.
-pub data Stage { joint: Size, moves: List<Move> }
+// The moves that look for one joint's switch. Later stages suppose that it was found if this one
+// `is_sure`, and otherwise that it wasn't.
+pub data Stage { joint: Size, moves: List<Move>, is_sure: Bool = true }
 
-// Why a joint can't be brought to its switch: what it might hit by heading straight there, and the
-// zones that close every way around.
+// Why a joint can't be sure to reach its switch: what it might hit by heading straight there, and
+// the zones that close every way around.
 pub data Blockage { joint: Size, range: Range, straight: List<(Motion, Hazard)>, zones: List<Size> }
 
 pub data Plan { stages: List<Stage>, blockages: List<Blockage> }
@@ -71,19 +72,48 @@ fn explain(arm: Arm, ranges: [Range], joint: Size) -> Blockage {
   Blockage { joint, range: ranges[joint], straight, zones: problem.needed_zones(enclosure) }
 }
 
+// Takes one end of the joint's range to its switch, and then the other.
+fn sure_stage(joint: Size, switch: Int, approach: [Leg], edit ranges: List<Range>) -> Stage {
+  shift = approach.filter(leg => leg.joint == joint).sum(leg => leg.offset)
+  touching = ranges[joint].shifted(shift)
+  far_end = if touching.low == switch { touching.high } else { touching.low }
+  moves =
+    follow(search.extended(copy approach, Leg { joint, offset: switch - far_end }), edit ranges)
+  ranges[joint] = Range.at(switch)
+  Stage { joint, moves }
+}
+
+// A joint whose range has the switch inside it may be close enough to find it, even though there's
+// no room for a whole search. So it goes as far as it safely can, each way.
+fn hopeful_stage(arm: Arm, joint: Size, edit ranges: List<Range>) -> Stage {
+  switch = arm.joints[joint].switch
+  down = search.as_far_as_possible(arm, ranges, joint, toward: switch - ranges[joint].high)
+  var moves = follow(down, edit ranges)
+  up = search.as_far_as_possible(arm, ranges, joint, toward: switch - ranges[joint].low)
+  moves += follow(up, edit ranges)
+
+  // With no room at all, a move of no steps still reads the switch.
+  if moves.is_empty() {
+    moves.push(Move { joint, motion: Motion.by(0, stops_at_switch: true) })
+  }
+
+  Stage { joint, moves, is_sure: false }
+}
+
 pub fn plan(arm: Arm, take ranges: List<Range>) -> Plan {
   require arm.hazard(ranges) is none
 
   var stages = List<Stage>()
   while nearest_homing(arm, ranges) is some((joint, approach)) {
-    switch = arm.joints[joint].switch
-    touching =
-      ranges[joint].shifted(approach.sum(leg => if leg.joint == joint { leg.offset } else { 0 }))
-    far_end = if touching.low == switch { touching.high } else { touching.low }
-    legs = search.extended(approach, Leg { joint, offset: switch - far_end })
-    stages.push(Stage { joint, moves: follow(legs, edit ranges) })
-    ranges[joint] = Range.at(switch)
+    stages.push(sure_stage(joint, arm.joints[joint].switch, approach, edit ranges))
   }
 
-  Plan { stages, blockages: uncertain_joints(ranges).map(joint => explain(arm, ranges, joint)) }
+  blocked = uncertain_joints(ranges)
+  for joint in blocked {
+    if ranges[joint].has(arm.joints[joint].switch) {
+      stages.push(hopeful_stage(arm, joint, edit ranges))
+    }
+  }
+
+  Plan { stages, blockages: blocked.map(joint => explain(arm, ranges, joint)) }
 }

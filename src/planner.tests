@@ -30,7 +30,13 @@ test "a joint that may be on either side of its switch searches one way, and the
 
 test "a joint with no room to search either way is blocked by its hard stops" {
   [blockage] = plan(rover(), [span(0, 0), span(-400, 800), span(0, 0)]).blockages else panic("one")
+  expect blockage.range == span(-300, 900)  // This is where it is once it has looked both ways.
   expect blockage.zones == []
   expect blockage.straight.map(((motion, hazard)) => (motion, hazard.obstacle))
-    == [(Motion.by(-800), :hard_stop(elbow)), (Motion.by(400), :hard_stop(elbow))]
+    == [(Motion.by(-900), :hard_stop(elbow)), (Motion.by(300), :hard_stop(elbow))]
+}
+
+test "such a joint still looks as far as it safely can each way" {
+  expect plan(rover(), [span(0, 0), span(-400, 800), span(0, 0)]).stages
+    == [Stage { joint: elbow, moves: [seek(elbow, -200), seek(elbow, 300)], is_sure: false }]
 }

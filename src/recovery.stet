@@ -16,7 +16,7 @@ fn creep(edit control: Controller, move: Move, stride: Stride) -> Bool {
   claim before Controller.perform(_, piece) { piece.motion.steps <= stride }
 
   var left = move.motion.steps
-  while left > 0 {
+  loop {
     steps = min(left, stride)
     control.perform(Move { ..move, motion: Motion { ..move.motion, steps } }) catch Unsafe(_) {
       panic("the planner proposed an unsafe move, which wasn't made")
@@ -25,9 +25,8 @@ fn creep(edit control: Controller, move: Move, stride: Stride) -> Bool {
     track = control.journal.tracks[move.joint]
     if move.motion.stops_at_switch and track.range() == Range.at(track.switch) { return true }
     left -= steps
+    if left == 0 { return false }
   }
-
-  false
 }
 
 // Returns true as soon as any joint finds its switch, since the rest of the plan is then stale.

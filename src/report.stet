@@ -92,10 +92,18 @@ pub fn plan_text(arm: Arm, plan: Plan) -> Text {
 
   var text = ""
   for stage in plan.stages {
-    text.add("to find the switch of {arm.joints[stage.joint].name}:\n")
+    name = arm.joints[stage.joint].name
+    text.add(
+      if stage.is_sure {
+        "to find the switch of {name}:\n"
+      } else {
+        "to look for the switch of {name}, which may be out of reach:\n"
+      }
+    )
     for move in stage.moves { text.add("  {move_text(arm, move)}\n") }
   }
 
+  if plan.stages.any(stage => not stage.is_sure) { text.add("if that finds nothing,\n") }
   for blockage in plan.blockages { text.add(explanation(arm, blockage)) }
 
   text

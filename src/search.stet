@@ -12,8 +12,9 @@ pub data Leg { joint: Size, offset: Int }
 // Shift `joint` from its range by any one of the offsets in `goals`.
 pub data Problem { arm: read Arm, ranges: [Range], joint: Size, goals: List<Int> }
 
-// Zones that are enough, with the hard stops, to close every way to a goal.
-pub data Enclosure { zones: List<Size> }
+// Zones that are enough, with the hard stops, to keep the joint's offset within `reach`, which has
+// no goal in it.
+pub data Enclosure { zones: List<Size>, reach: Range }
 
 pub type Outcome = found(List<Leg>) | enclosed(Enclosure)
 
@@ -46,14 +47,18 @@ pub fn extended(take legs: List<Leg>, leg: Leg) -> List<Leg> {
 // The offsets at which a joint may have to stop, in order.
 fn Problem.stops(self, joint: Size, zones: [Size]) -> List<Int> {
   range = @ranges[joint]
+  limits = @arm.joints[joint].limits
   var stops: List<Int> = [0]
-  if joint == @joint { stops.extend(@goals) }
+  if joint == @joint {
+    stops.extend(@goals + [limits.low - range.low, limits.high - range.high])
+  }
+
   for zone in zones {
     span = @arm.zones[zone].spans[joint]
     stops.extend([span.low - 1 - range.high, span.high + 1 - range.low])
   }
 
-  stops.retain(offset => @arm.joints[joint].limits.covers(range.shifted(offset)))
+  stops.retain(offset => limits.covers(range.shifted(offset)))
   stops.sort()
   stops.dedup()
   stops
@@ -91,11 +96,13 @@ fn is_better(a: Node, b: Node) -> Bool { (a.estimate, a.legs.size) < (b.estimate
 // An A* search that heeds only these zones.
 fn Problem.solve_among(self, zones: [Size]) -> Outcome {
   stops = List.filled_by(@ranges.size, joint => @stops(joint, zones))
-  var frontier = Heap<Node>(), visited = Set<(List<Int>, Size?)>()
+  var frontier = Heap<Node>(), visited = Set<(List<Int>, Size?)>(), reach = Range.at(0)
   frontier.push(@node(List.filled(@ranges.size, 0), []), is_better)
   while frontier.pop(is_better) is some(node) {
-    if @goals.has(node.offsets[@joint]) { return :found(node.legs) }
+    offset = node.offsets[@joint]
+    if @goals.has(offset) { return :found(node.legs) }
     if not visited.add(node.key()) { continue }
+    reach = Range { low: min(reach.low, offset), high: max(reach.high, offset) }
 
     for leg in @open_legs(node.offsets, stops, zones) {
       var offsets = copy node.offsets
@@ -105,7 +112,7 @@ fn Problem.solve_among(self, zones: [Size]) -> Outcome {
     }
   }
 
-  :enclosed(Enclosure { zones })
+  :enclosed(Enclosure { zones, reach })
 }
 
 fn Problem.first_zone_hit(self, legs: [Leg]) -> Size? {
@@ -125,6 +132,22 @@ pub fn Problem.solve(self) -> Outcome {
     outcome = @solve_among(zones)
     :found(legs) = outcome else return outcome
     zones.push(@first_zone_hit(legs) else return outcome)
+  }
+}
+
+// Returns the way to shift a joint as far toward an offset as it can safely go.
+pub fn as_far_as_possible(arm: Arm, ranges: [Range], joint: Size, toward: Int) -> List<Leg> {
+  var goal = toward
+  loop {
+    problem = Problem { arm, ranges, joint, goals: [goal] }
+    match problem.solve() {
+      :found(legs) => return legs
+      :enclosed(enclosure) => goal = if goal < 0 {
+        enclosure.reach.low
+      } else {
+        enclosure.reach.high
+      }
+    }
   }
 }
 
