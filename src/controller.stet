@@ -25,6 +25,10 @@ pub unique type Controller {
 pub fn Controller.open(folder: Path, save_every: Duration) -> Controller {
   store = rig.lock(folder, :controller)
   journal = store.load<Journal>()
+
+  // A kill in the middle of a save can leave a journal that a power cut would still take back.
+  store.save(journal)
+
   connection = net.connect_at(rig.socket(folder)) catch e {
     fail NoSimulator { reason: e.operator_message() }
   }

@@ -1,6 +1,7 @@
 // These tests run the real main on a simulated machine.
 import net
 import sim
+import tasks
 import server/scenarios {
   CommandResult, HostProcess, becomes_true, check_all_or_nothing, main_host, read_file_bytes,
   run_command, start_command, wait, write_file,
@@ -274,5 +275,77 @@ test "a joint with no room for a whole search finds its switch only if that's ne
     expect planned.stdout.starts_with("to look for the switch of elbow, which may be out of reach:")
     expect run_command("recover rig").exit_code == exit_code
     expect run_command("truth rig").stdout.ends_with("collisions: 0\n")
+  })
+}
+
+// Compares the two saved files, and returns whether every joint is known exactly.
+fn check_rules() -> Bool {
+  (saved, truth) = main_host().run_function(() => {
+    (rig.read_journal("rig"), rig.read_truth("rig")) catch e { panic("{e}") }
+  })
+
+  expect truth.collisions == 0
+  for joint, motor in truth.motors {
+    expect saved.tracks[joint].range().has(motor.position)
+    expect saved.tracks[joint].travel() >= motor.travel
+  }
+
+  saved.ranges().all(range => range.is_exact())
+}
+
+// A service is started again after a fault has ended it.
+fn with_simulator_service(scene: fn()) {
+  with_rig(() => {
+    main_host().start_service("simulate rig --on-loss {each("stop", "finish")}")
+    scene()
+  })
+}
+
+fn check_rules_and_recover() {
+  _ = check_rules()
+  expect run_command("recover rig").exit_code == 0
+  main_host().power_loss()
+  expect check_rules()
+}
+
+test "the rules hold whatever fails during a move" {
+  with_simulator_service(() => {
+    make_moves(["elbow -20"])
+    _ = simulate(() => run_command("move rig elbow 35 --save-every 0s"))
+    check_rules_and_recover()
+  })
+}
+
+test "the rules hold whatever fails during a recovery" {
+  set_time_limit(120s)
+  with_simulator_service(() => {
+    make_moves(["elbow -10"])
+    kill_after(70ms, "move rig elbow 50")
+    expect not check_rules()
+    _ = simulate(() => run_command("recover rig --save-every 0s"))
+    check_rules_and_recover()
+  })
+}
+
+test "controllers that start together take turns, or are turned away" {
+  with_simulator(() => {
+    results = simulate(only: [], () => tasks.map_index(3, _ => run_command("move rig elbow 20")))
+    made = results.count(result => result.exit_code == 0)
+    busy = results.count(result => result == refusal(1, "another controller is using this rig"))
+    expect made >= 1 and made + busy == 3
+    expect check_rules() and true_position(elbow) == 20 * made
+  })
+}
+
+test "a simulator that freezes is given up on, and the journal covers what it does on waking" {
+  with_simulator(() => {
+    moving = start_command("move rig shoulder 800")
+    wait(500ms)
+    main_host().set_disk_fault(:stalled("rig/simulator"))
+    expect moving.wait_for_exit(15s) == 1
+    expect moving.stderr() == "arm: lost contact with the simulator\n"
+    main_host().set_disk_fault(:ok)
+    wait(5s)
+    check_rules_and_recover()
   })
 }
