@@ -1,0 +1,50 @@
+#!/usr/bin/env python3
+"""Sends SIGKILL to real controllers and simulators, during moves and during recoveries."""
+import random
+import time
+
+from rigs import check_rules, init, reported, run, simulator, start
+
+rng = random.Random(1)
+init(
+    "rig",
+    [
+        {"name": "shoulder", "limits": [-900, 900], "switch": 0, "speed": 2000},
+        {"name": "drill", "limits": [0, 400], "switch": 0, "speed": 2000},
+    ],
+    [{"name": "drill against the deck", "when": {"shoulder": [-50, 50], "drill": [150, 400]}}],
+)
+
+
+def interrupt(arm, *words):
+    """Starts a command, and soon kills it or, if one is given, its simulator."""
+    with start(*words, "--save-every", "30ms") as controller:
+        time.sleep(rng.uniform(0, 0.15))
+        (arm or controller).kill()
+        _, errors = controller.communicate(timeout=60)
+    outcome = controller.returncode
+    was_refused = outcome == 3 and errors.startswith("arm: refused:")
+    was_cut_short = outcome == 1 and "the simulator" in errors if arm else outcome == -9
+    assert outcome == 0 or was_refused or was_cut_short, (words, outcome, errors)
+    assert "contradicts" not in errors
+    return check_rules("rig")
+
+
+# A slow machine may take more rounds, since more of its kills come before the move has begun.
+kills_that_left_a_range = 0
+for _ in range(300):
+    with simulator("rig", rng.choice(["stop", "finish"])) as arm:
+        for joint, low, high in [("shoulder", -300, 300), ("drill", 0, 400)]:
+            steps = rng.randint(low, high) - reported("rig")[joint][0]
+            interrupt(None, "move", "rig", joint, steps)
+        for victim in [None, None, arm]:
+            kills_that_left_a_range += not interrupt(victim, "recover", "rig", "--stride", 60)
+
+    with simulator("rig"):
+        run("recover", "rig", "--stride", 60)
+        assert check_rules("rig")
+
+    if kills_that_left_a_range >= 30:
+        break
+
+assert kills_that_left_a_range >= 30

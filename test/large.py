@@ -1,0 +1,33 @@
+#!/usr/bin/env python3
+"""Recovers an arm with the widest limits, the top speed, seven joints and a thousand zones."""
+import random
+
+from rigs import check_rules, init, reported, run, simulator, start
+
+LIMIT = 1_000_000_000
+NAMES = [f"joint{index}" for index in range(7)]
+
+rng = random.Random(1)
+joints = [{"name": name, "limits": [-LIMIT, LIMIT], "switch": 0, "speed": 1_000_000} for name in NAMES]
+zones = [
+    {
+        "name": f"zone {index}",
+        "when": {name: sorted(rng.sample(range(-LIMIT, 0), 2)) for name in rng.sample(NAMES, 3)},
+    }
+    for index in range(1000)
+]
+init("rig", joints, zones)
+
+with simulator("rig"):
+    run("move", "rig", "joint0", 2 * LIMIT, exit_code=3)
+    for name in NAMES:
+        with start("move", "rig", name, LIMIT, "--save-every", "0s") as controller:
+            while reported("rig")[name][0] == 0:
+                assert controller.poll() is None
+            controller.kill()
+        assert not check_rules("rig")
+        assert reported("rig")[name][1:] == (LIMIT, LIMIT)
+
+    assert run("plan", "rig").count("to find the switch") == len(NAMES)
+    run("recover", "rig", "--stride", 2 * LIMIT)
+    assert check_rules("rig")
