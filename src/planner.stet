@@ -42,12 +42,7 @@ fn uncertain_joints(ranges: [Range]) -> List<Size> {
 }
 
 fn nearest_homing(arm: Arm, ranges: [Range]) -> (Size, List<Leg>)? {
-  var ways = List<(Size, List<Leg>)>()
-  for joint in uncertain_joints(ranges) {
-    if homing(arm, ranges, joint).solve() is :found(legs) { ways.push((joint, legs)) }
-  }
-
-  copy ways.min_by(((_, legs)) => search.length(legs))
+  search.solve_nearest(uncertain_joints(ranges).map(joint => homing(arm, ranges, joint)))
 }
 
 // Shifts the ranges along the legs, and returns them as moves. An uncertain joint always stops at

@@ -1,4 +1,4 @@
-// Finds the shortest safe way to shift one joint's range, moving others aside where that's needed.
+// Finds a short, safe way to shift one joint's range, moving others aside where that's needed.
 //
 // Together the ranges are a box, which slides along one joint at a time among the boxes of the
 // zones. A way around only ever has to turn where the box just clears a zone, so a search of those
@@ -44,21 +44,44 @@ pub fn extended(take legs: List<Leg>, leg: Leg) -> List<Leg> {
   legs
 }
 
-// The offsets at which a joint may have to stop, in order.
-fn Problem.stops(self, joint: Size, zones: [Size]) -> List<Int> {
+// An end of a stretch of offsets in which a joint's range is clear of a zone's span or a hard stop.
+data Edge { offset: Int, is_upper_end: Bool }
+
+fn Problem.edges(self, joint: Size, zones: [Size]) -> List<Edge> {
   range = @ranges[joint]
   limits = @arm.joints[joint].limits
-  var stops: List<Int> = [0]
-  if joint == @joint {
-    stops.extend(@goals + [limits.low - range.low, limits.high - range.high])
-  }
+  var edges: List<Edge> = [
+    Edge { offset: limits.low - range.low, is_upper_end: false },
+    Edge { offset: limits.high - range.high, is_upper_end: true },
+  ]
 
   for zone in zones {
     span = @arm.zones[zone].spans[joint]
-    stops.extend([span.low - 1 - range.high, span.high + 1 - range.low])
+    edges.push(Edge { offset: span.low - 1 - range.high, is_upper_end: true })
+    edges.push(Edge { offset: span.high + 1 - range.low, is_upper_end: false })
   }
 
-  stops.retain(offset => limits.covers(range.shifted(offset)))
+  edges.retain(edge => limits.covers(range.shifted(edge.offset)))
+  edges.sorted_by(edge => (edge.offset, edge.is_upper_end))
+}
+
+// The offsets at which a joint may have to stop, in order. One that's only moving aside needs just
+// a stop in each gap between a lower end and the upper end that comes next. From anywhere else it
+// can slide into such a gap without entering any span.
+fn Problem.stops(self, joint: Size, zones: [Size]) -> List<Int> {
+  edges = @edges(joint, zones)
+  var stops: List<Int> = [0]
+  if joint == @joint {
+    stops += @goals.filter(goal => @arm.joints[joint].limits.covers(@ranges[joint].shifted(goal)))
+    stops += edges.map(edge => edge.offset)
+  } else {
+    for index in 1..edges.size {
+      (lower, upper) = (edges[index - 1], edges[index])
+      is_gap = not lower.is_upper_end and upper.is_upper_end
+      if is_gap { stops.push(max(lower.offset, min(0, upper.offset))) }
+    }
+  }
+
   stops.sort()
   stops.dedup()
   stops
@@ -132,6 +155,30 @@ pub fn Problem.solve(self) -> Outcome {
     outcome = @solve_among(zones)
     :found(legs) = outcome else return outcome
     zones.push(@first_zone_hit(legs) else return outcome)
+  }
+}
+
+// The best way so far for one of several problems, and the zones that it heeds.
+data Attempt { problem: Size, zones: List<Size>, legs: List<Leg> }
+
+// Returns the joint with the shortest way, and that way. It always works on the attempt that's
+// shortest so far, so no time goes to a hard problem while there's an easy one.
+pub fn solve_nearest(problems: [Problem]) -> (Size, List<Leg>)? {
+  var attempts = List<Attempt>()
+  for index, problem in problems {
+    if problem.solve_among([]) is :found(legs) {
+      attempts.push(Attempt { problem: index, zones: [], legs })
+    }
+  }
+
+  loop {
+    best = attempts.remove(try attempts.find_min_by(attempt => length(attempt.legs)))
+    problem = problems[best.problem]
+    hit = problem.first_zone_hit(best.legs) else return (problem.joint, best.legs)
+    zones = best.zones + [hit]
+    if problem.solve_among(zones) is :found(legs) {
+      attempts.push(Attempt { problem: best.problem, zones, legs })
+    }
   }
 }
 
