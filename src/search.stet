@@ -19,7 +19,11 @@ pub data Enclosure { zones: List<Size>, reach: Range }
 pub type Outcome = found(List<Leg>) | enclosed(Enclosure)
 
 // A place that the search has reached, as each joint's offset, and the way that it came.
-data Node { offsets: List<Int>, legs: List<Leg>, estimate: Int }
+data Node { offsets: List<Int>, legs: List<Leg>, rank: (Int, Int) }
+
+// Among more zones than this, the search settles for any way, since the best takes too long to
+// find.
+const few_zones = 12
 
 pub fn length(legs: [Leg]) -> Int { legs.sum(leg => leg.offset.abs()) }
 
@@ -105,33 +109,35 @@ fn Problem.open_legs(self, offsets: [Int], stops: [List<Int>], zones: [Size]) ->
   legs
 }
 
-fn Problem.node(self, take offsets: List<Int>, take legs: List<Leg>) -> Node {
+// A hasty search prefers what's nearest to a goal. Otherwise it's A*, and prefers the least travel
+// and then the fewest legs.
+fn Problem.node(self, take offsets: List<Int>, take legs: List<Leg>, is_hasty: Bool) -> Node {
   to_go = @goals.map(goal => (goal - offsets[@joint]).abs()).min() else panic("there's no goal")
-  Node { estimate: length(legs) + to_go, offsets, legs }
+  rank = if is_hasty { (to_go, length(legs)) } else { (length(legs) + to_go, Int(legs.size)) }
+  Node { offsets, legs, rank }
 }
 
-// The joint that moved last is part of the key, since carrying on with it adds no leg.
-fn Node.key(self) -> (List<Int>, Size?) { (@offsets, @legs.last()?.joint) }
+fn is_better(a: Node, b: Node) -> Bool { a.rank < b.rank }
 
-// The least travel wins, and then the fewest legs.
-fn is_better(a: Node, b: Node) -> Bool { (a.estimate, a.legs.size) < (b.estimate, b.legs.size) }
-
-// An A* search that heeds only these zones.
+// A best-first search that heeds only these zones.
 fn Problem.solve_among(self, zones: [Size]) -> Outcome {
+  is_hasty = zones.size > few_zones
   stops = List.filled_by(@ranges.size, joint => @stops(joint, zones))
   var frontier = Heap<Node>(), visited = Set<(List<Int>, Size?)>(), reach = Range.at(0)
-  frontier.push(@node(List.filled(@ranges.size, 0), []), is_better)
+  frontier.push(@node(List.filled(@ranges.size, 0), [], is_hasty), is_better)
   while frontier.pop(is_better) is some(node) {
     offset = node.offsets[@joint]
     if @goals.has(offset) { return :found(node.legs) }
-    if not visited.add(node.key()) { continue }
+
+    // The joint that moved last matters to the count of legs, since carrying on with it adds none.
+    last_joint = if is_hasty { none } else { node.legs.last()?.joint }
+    if not visited.add((node.offsets, last_joint)) { continue }
     reach = Range { low: min(reach.low, offset), high: max(reach.high, offset) }
 
     for leg in @open_legs(node.offsets, stops, zones) {
       var offsets = copy node.offsets
       offsets[leg.joint] += leg.offset
-      next = @node(offsets, extended(node.legs, leg))
-      if not visited.has(next.key()) { frontier.push(next, is_better) }
+      frontier.push(@node(offsets, extended(node.legs, leg), is_hasty), is_better)
     }
   }
 
