@@ -3,13 +3,13 @@
 import io
 import ./controller { Controller }
 import ./journal { Unsafe }
-import ./motion { Motion, Move, Steps }
+import ./motion { Motion, Move }
 import ./planner { Blockage, Plan }
 import ./range { Range }
 import ./report
 
 // The most steps in one piece.
-pub type Stride = Steps where it >= 1
+pub type Stride = Int where 1 <= it <= motion.max_steps
 
 // Returns true as soon as the joint finds its switch.
 fn creep(edit control: Controller, move: Move, stride: Stride) -> Bool {
