@@ -16,7 +16,12 @@ pub fn Journal.new(arm: Arm) -> Journal {
   Journal { arm, tracks: arm.joints.map(joint => Track.new(joint.switch)) }
 }
 
-pub fn Journal.ranges(self) -> List<Range> { @tracks.map(track => track.range()) }
+pub fn Journal.ranges(self) -> List<Range> {
+  claim result.size == @tracks.size
+  claim every joint, track in @tracks { result[joint] == track.range() }
+
+  @tracks.map(track => track.range())
+}
 
 pub spec fn Journal.intends(self, move: Move) -> Bool {
   @tracks.get(move.joint)?.unfinished == Intent { motion: move.motion, confirmed: 0 }
