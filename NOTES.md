@@ -16,3 +16,23 @@
 4. The arm never makes a move that the journal hasn't saved first.
 5. Recovery ends with every joint known exactly, unless there's no safe way, and then it says why.
 6. A journal that's damaged is refused, and never guessed at.
+
+## Other rules that a user would notice
+- `move` takes steps up or down from wherever the joint is, and works on an uncertain joint too.
+- A `move` passes over the switch without reading it. It makes a joint exact only by ending there.
+- An unfinished move counts in full toward lifetime travel. If it then stops early at its switch, and
+  that's saved, the steps that it didn't take come off again.
+- Recovery moves a known joint only to clear the way, and leaves it there. It keeps no margin from a
+  zone, so put any clearance in the description.
+- Recovery finds the switches that it can, even if another joint is blocked.
+- A joint that may be on either side of its switch, with no room for a whole search, still looks as
+  far as it safely can each way. So `recover` may succeed where `plan` exited with 3.
+- A kill during recovery can widen a range by one stride, which may close a narrow way.
+- Nobody can tell the journal a position by hand. A rig that's blocked is replaced by a new one.
+- A rig keeps the description that it was made from, and `init` never replaces a folder.
+- `init` refuses an arm whose starting pose is forbidden, and a zone that's wholly outside its limits.
+- A rig has one controller and one simulator at a time. Another waits a second, and then gives up.
+  `status`, `plan` and `truth` work at any time, and need no simulator.
+- A new controller waits for as long as the arm takes to stop. During a move, it gives up after ten
+  seconds of silence, and leaves the move unfinished.
+- Ctrl-C and SIGTERM are kills like any other.

@@ -1,3 +1,86 @@
 # Where the Arm Might Be
 
-A motion journal for a simulated rover arm. SPEC.md says what it's for.
+A motion journal for a simulated rover arm, whose joints know their position only at a reference
+switch. Kill the controller in the middle of a move, and the journal gives a range for every joint,
+refuses any move that's unsafe anywhere in those ranges, and finds a safe way back to the switches
+or says why there's none. It runs on Linux.
+
+## Rehearse a reset
+
+Build it, make a rig from [an arm's description](examples/rover.json), and start the simulator:
+
+    stet build && mkdir -p run && cp tmp/main run/arm && cd run
+    ./arm init rig ../examples/rover.json
+    ./arm simulate rig &
+    sleep 1
+
+Reach past the mast and over the wheel, put out the drill, and kill the controller in mid-swing:
+
+    ./arm move rig shoulder 600
+    ./arm move rig elbow 400
+    ./arm move rig shoulder 500
+    ./arm move rig drill 200
+    timeout -s KILL 0.4 ./arm move rig shoulder 300
+
+Your numbers will depend on when the kill lands.
+
+    $ ./arm status rig
+    joint       position  travel
+    shoulder  1204..1400    1400  unfinished: 104 confirmed of +300
+    elbow            400     400
+    drill            200     200
+    $ ./arm move rig shoulder -550
+    arm: refused: that move risks drill against the deck (shoulder at 654, drill at 200)
+    $ ./arm plan rig
+    to find the switch of shoulder:
+      drill -51
+      shoulder -703 or until its switch
+      elbow -201
+      shoulder -697 or until its switch
+
+`./arm recover rig` carries that out in moves of 25 steps, and you may kill it too. `./arm truth rig`
+shows where the simulator's joints really are, and counts its collisions. Had the interrupted move
+been 700 steps, the range would be too wide for the elbow to come down between the wheel and the mast:
+
+    shoulder has no safe way from 1204..1800 to its switch at 0:
+      moving -1204 risks drill against the deck (shoulder at 0, drill at 200)
+      every way between the hard stops risks forearm against the mast or forearm against the wheel
+
+| Option | Of | Sets |
+|-|-|-|
+| `--save-every 250ms` | `move`, `recover` | how often progress is saved |
+| `--stride 25` | `recover` | the most steps in one move |
+| `--on-loss stop` | `simulate` | whether a joint will `stop` or `finish` its move if the controller dies |
+
+The exit code is 3 if a move is unsafe or a joint has no sure way to its switch, 2 for a bad command
+line or description, and 1 for any other failure.
+
+## Describe an arm
+
+Positions are motor steps, within a billion of zero, and a range includes both ends. Each joint has
+`limits`, a `switch` where it starts, and a `speed` of up to a million steps a second. An entry in
+`forbidden` rules out every pose in which all the joints that it names are in their ranges.
+
+Planning took under a second on arms with seven joints and 100 random zones. The search is
+exhaustive, so a dense maze of several hundred zones can take 20 seconds or far longer.
+
+## How sure it is
+
+**Proved:**
+- Through any history of moves, saves and kills, a joint's record gives a range that has its
+  simulated motor inside it, and a lifetime travel no less than the motor's
+  ([rehearsal.stet](src/rehearsal.stet)). This supposes that one move stops before the next starts.
+- The journal accepts a move if, and only if, every step of it is clear of the zones and hard stops
+  from every pose in the ranges ([journal.stet](src/journal.stet)).
+- The controller sends a move only after the journal has accepted it and a save of it has returned.
+- No move of a recovery is longer than the stride.
+
+**Only tested:**
+- That the two processes, their files and their socket act as those proofs suppose. Tests inject
+  kills, power cuts and disk faults into moves and recoveries, and scripts send real SIGKILLs.
+- That recovery makes as many joints certain as any safe moves could. It's compared with a model that
+  tries every sequence of steps on small arms.
+- Reading a description, and all that's printed.
+
+**Checked at run time:** each file's checksum, each report that's saved against what the journal
+already knows, and each planned move, by the same proved test as any other move.
