@@ -109,7 +109,7 @@ fn run(command: Command) {
   }
 }
 
-fn main() -> u8 {
+pub fn main() -> u8 {
   command = cli.read<Command>("arm") catch e { return cli.report(e) }
   run(command) catch failure {
     (exit_code, message) = match failure {

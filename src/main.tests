@@ -7,24 +7,13 @@ import server/scenarios {
   run_command, start_command, wait, write_file,
 }
 import ./link { Report }
-import ./samples { drill, elbow, move_by, rover_json, shoulder }
+import ./samples { drill, elbow, move_by, shoulder }
+import ./scenes {
+  check_rules, kill_after, make_moves, refusal, start_simulator, true_position, with_machine,
+  with_rig, with_simulator,
+}
 
 with scenarios
-
-fn with_machine(scene: fn()) {
-  scenarios.run(main, autostart: false, files: [("rover.json", rover_json)], scene)
-}
-
-fn with_rig(scene: fn()) {
-  with_machine(() => {
-    expect run_command("init rig rover.json") == CommandResult {}
-    scene()
-  })
-}
-
-fn refusal(exit_code: Int, message: Str) -> CommandResult {
-  CommandResult { exit_code, stderr: "arm: {message}\n" }
-}
 
 const at_switches = """
   joint     position  travel
@@ -67,12 +56,6 @@ test "a journal with a flipped bit or a lost end is refused" (place: u16, bit: u
   })
 }
 
-fn start_simulator(options: Str = "") -> HostProcess {
-  process = start_command("simulate rig {options}")
-  expect becomes_true(5s, () => process.stdout() == "the simulator is ready\n")
-  process
-}
-
 // Plays a controller that has no journal, and hangs up after at most this many reports.
 fn send_unchecked(move: Move, max_reports: Int) -> List<Report> {
   var reports = List<Report>()
@@ -88,11 +71,6 @@ fn send_unchecked(move: Move, max_reports: Int) -> List<Report> {
   })
 
   reports
-}
-
-fn true_position(joint: Size) -> Int {
-  main_host()
-    .run_function(() => rig.read_truth("rig").motors[joint].position catch e { panic("{e}") })
 }
 
 test "the simulator moves at the joint's speed, and reports only steps" {
@@ -123,20 +101,6 @@ test "a joint that loses its controller stops, or finishes its move if it's told
     wait(2s)
     expect true_position(shoulder) == position
   })
-}
-
-fn with_simulator(scene: fn()) {
-  with_rig(() => {
-    _ = start_simulator()
-    scene()
-  })
-}
-
-fn kill_after(delay: Duration, command: Str) {
-  process = start_command(command)
-  wait(delay)
-  process.signal(:kill)
-  expect process.wait_for_exit(1s) is not none
 }
 
 test "finished moves leave exact positions and exact travel" {
@@ -210,10 +174,6 @@ test "a move whose simulator dies is left unfinished" {
   })
 }
 
-fn make_moves(moves: [Str]) {
-  for move in moves { expect run_command("move rig {move}").exit_code == 0 }
-}
-
 // Swings the shoulder past the mast and over the wheel to 1100, and puts out the drill.
 fn reach_the_ground() {
   make_moves(["shoulder 600", "elbow 400", "shoulder 500", "drill 200"])
@@ -276,21 +236,6 @@ test "a joint with no room for a whole search finds its switch only if that's ne
     expect run_command("recover rig").exit_code == exit_code
     expect run_command("truth rig").stdout.ends_with("collisions: 0\n")
   })
-}
-
-// Compares the two saved files, and returns whether every joint is known exactly.
-fn check_rules() -> Bool {
-  (saved, truth) = main_host().run_function(() => {
-    (rig.read_journal("rig"), rig.read_truth("rig")) catch e { panic("{e}") }
-  })
-
-  expect truth.collisions == 0
-  for joint, motor in truth.motors {
-    expect saved.tracks[joint].range().has(motor.position)
-    expect saved.tracks[joint].travel() >= motor.travel
-  }
-
-  saved.ranges().all(range => range.is_exact())
 }
 
 // A service is started again after a fault has ended it.

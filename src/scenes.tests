@@ -1,0 +1,70 @@
+// Helpers for the tests that run the real main on a simulated machine.
+import server/scenarios {
+  CommandResult, HostProcess, becomes_true, main_host, run_command, start_command, wait,
+}
+import ./journal { Journal }
+import ./main as program
+import ./mechanism { Mechanism }
+import ./rig
+import ./samples { rover_json }
+
+pub fn with_machine(scene: fn()) {
+  scenarios.run(program.main, autostart: false, files: [("rover.json", rover_json)], scene)
+}
+
+pub fn with_rig(scene: fn()) {
+  with_machine(() => {
+    expect run_command("init rig rover.json") == CommandResult {}
+    scene()
+  })
+}
+
+pub fn start_simulator(options: Str = "") -> HostProcess {
+  process = start_command("simulate rig {options}")
+  expect becomes_true(5s, () => process.stdout() == "the simulator is ready\n")
+  process
+}
+
+pub fn with_simulator(scene: fn()) {
+  with_rig(() => {
+    _ = start_simulator()
+    scene()
+  })
+}
+
+pub fn refusal(exit_code: Int, message: Str) -> CommandResult {
+  CommandResult { exit_code, stderr: "arm: {message}\n" }
+}
+
+pub fn make_moves(moves: [Str]) {
+  for move in moves { expect run_command("move rig {move}").exit_code == 0 }
+}
+
+pub fn kill_after(delay: Duration, command: Str) {
+  process = start_command(command)
+  wait(delay)
+  process.signal(:kill)
+  expect process.wait_for_exit(1s) is not none
+}
+
+pub fn saved_journal() -> Journal {
+  main_host().run_function(() => rig.read_journal("rig") catch e { panic("{e}") })
+}
+
+pub fn saved_truth() -> Mechanism {
+  main_host().run_function(() => rig.read_truth("rig") catch e { panic("{e}") })
+}
+
+pub fn true_position(joint: Size) -> Int { saved_truth().motors[joint].position }
+
+// Compares the two saved files, and returns whether every joint is known exactly.
+pub fn check_rules() -> Bool {
+  (saved, truth) = (saved_journal(), saved_truth())
+  expect truth.collisions == 0
+  for joint, motor in truth.motors {
+    expect saved.tracks[joint].range().has(motor.position)
+    expect saved.tracks[joint].travel() >= motor.travel
+  }
+
+  saved.ranges().all(range => range.is_exact())
+}
