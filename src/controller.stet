@@ -49,10 +49,13 @@ pub fn Controller.perform(edit self, move: Move) {
   var saved_at = Clock.monotonic()
   loop {
     match tasks.limit_waits(max_silence, () => @link.receive_report()) {
-      :progress(taken) => if Clock.monotonic() - saved_at >= @save_every {
+      :progress(taken) => {
+        // Even a report that isn't saved has to agree with those before and after it.
         @journal.confirm(move.joint, taken)
-        @store.save(@journal)
-        saved_at = Clock.monotonic()
+        if Clock.monotonic() - saved_at >= @save_every {
+          @store.save(@journal)
+          saved_at = Clock.monotonic()
+        }
       }
       :stopped(taken, is_on_switch) => {
         may_stop_short = move.motion.stops_at_switch and is_on_switch
