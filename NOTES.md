@@ -35,4 +35,6 @@
   `status`, `plan` and `truth` work at any time, and need no simulator.
 - A new controller waits for as long as the arm takes to stop. During a move, it gives up after ten
   seconds of silence, and leaves the move unfinished.
+- A report that can't be true, or that comes out of turn, ends the command and leaves the move
+  unfinished.
 - Ctrl-C and SIGTERM are kills like any other.

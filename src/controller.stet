@@ -4,7 +4,7 @@
 import net
 import tasks
 import ./journal { Journal }
-import ./link { Link }
+import ./link { Link, OutOfTurn }
 import ./motion { Move }
 import ./rig { Store }
 import ./track { Contradiction }
@@ -35,7 +35,7 @@ pub fn Controller.open(folder: Path, save_every: Duration) -> Controller {
 
   // There's no time limit, since the arm may be finishing a long move of an earlier controller's.
   var link = Link.new(connection)
-  if link.receive_report() is not :ready { fail Contradiction {} }
+  if link.receive_report() is not :ready { fail OutOfTurn {} }
 
   Controller { journal, store, link, save_every }
 }
@@ -65,7 +65,7 @@ pub fn Controller.perform(edit self, move: Move) {
         return
       }
       :collided => fail Collided {}
-      :ready => fail Contradiction {}
+      :ready => fail OutOfTurn {}
     }
   }
 }

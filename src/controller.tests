@@ -2,7 +2,7 @@
 import json
 import streams
 import server/scenarios { CommandResult, main_host, run_command, start_command }
-import ./link { Report }
+import ./link { Reply, Report }
 import ./samples { elbow }
 import ./scenes { refusal, saved_journal, with_rig }
 
@@ -32,9 +32,11 @@ fn run_against(command: Str, replies: [Text]) -> CommandResult {
   CommandResult { exit_code, stdout: process.stdout(), stderr: process.stderr() }
 }
 
-fn lines(reports: [Report]) -> Text { reports.map(report => "{json.encode(report)}\n").join("") }
+fn lines(reports: [Report], turn: Int = 1) -> Text {
+  reports.map(report => "{json.encode(Reply { turn, report })}\n").join("")
+}
 
-fn greeting() -> Text { lines([:ready]) }
+fn greeting() -> Text { lines([:ready], turn: 0) }
 
 // The ends of the elbow's range, and its travel.
 fn elbow_record() -> (Int, Int, Int) {
@@ -43,6 +45,8 @@ fn elbow_record() -> (Int, Int, Int) {
 }
 
 fn contradiction() -> CommandResult { refusal(1, "the simulator's report contradicts the journal") }
+
+fn out_of_turn() -> CommandResult { refusal(1, "the simulator's report came out of turn") }
 
 fn lost_contact() -> CommandResult { refusal(1, "lost contact with the simulator") }
 
@@ -63,7 +67,6 @@ test "a report that can't be true is refused, whether or not it was due to be sa
     :stopped(100, true),
     :progress(39),
     :progress(101),
-    :ready,
   )
 
   with_rig(() => {
@@ -130,12 +133,33 @@ test "a collision leaves the move unfinished" {
 test "no move is begun without a greeting" {
   (first, outcome) = each(
     ("", lost_contact()),
-    (lines([:progress(5), :ready]), contradiction()),
-    (lines([:stopped(100, false)]), contradiction()),
+    (lines([:progress(5), :ready], turn: 0), out_of_turn()),
+    (lines([:stopped(100, false)], turn: 0), out_of_turn()),
+    (lines([:ready], turn: 1), out_of_turn()),
   )
 
   with_rig(() => {
     expect run_against("move rig elbow 100", [first]) == outcome
     expect elbow_record() == (0, 0, 0)
+  })
+}
+
+test "a second greeting, or a report of another move, is refused" {
+  end: Report = :stopped(100, false)
+  wrong = each(lines([:ready]), greeting(), lines([end], turn: 0), lines([end], turn: 2))
+  with_rig(() => {
+    reports = lines([:progress(40)]) + wrong + lines([end])
+    expect run_against("move rig elbow 100 --save-every 0s", [greeting(), reports]) == out_of_turn()
+    expect elbow_record() == (40, 100, 100)
+  })
+}
+
+test "a repeat of one move's end isn't taken for the end of the next" {
+  with_rig(() => {
+    _ = run_against("move rig elbow 100 --save-every 0s", [greeting(), lines([:progress(60)])])
+    end = lines([:stopped(25, false)])
+    expect run_against("recover rig --stride 25", [greeting(), end + end, ""])
+      == CommandResult { ..out_of_turn(), stdout: "elbow -100 or until its switch\n" }
+    expect elbow_record() == (10, 75, 150)
   })
 }

@@ -12,12 +12,16 @@ pub type Report =
   | stopped(taken: Steps, is_on_switch: Bool)
   | collided
 
-Report is Json
+// Each report says how many moves the simulator had received on this link. Recovery makes many
+// moves that are alike, so a late or repeated report could otherwise pass for a later move's.
+pub data Reply is Json { turn: Int, report: Report }
+
+pub data OutOfTurn {}
 
 // The other side has gone, has taken too long, or has sent something that isn't a message.
 pub data Lost {}
 
-pub unique type Link { connection: net.Conn, lines: streams.LineReader }
+pub unique type Link { connection: net.Conn, lines: streams.LineReader, turn: Int = 0 }
 
 const max_message_bytes = 1024
 
@@ -35,10 +39,21 @@ fn Link.receive<T: Json + Owned>(edit self) -> T {
   json.decode<T>(@lines.line()) catch _ { fail Lost {} }
 }
 
-pub fn Link.send_move(self, move: Move) { @send(move) }
+pub fn Link.send_move(edit self, move: Move) {
+  @turn += 1
+  @send(move)
+}
 
-pub fn Link.receive_move(edit self) -> Move { @receive<Move>() }
+pub fn Link.receive_move(edit self) -> Move {
+  move = @receive<Move>()
+  @turn += 1
+  move
+}
 
-pub fn Link.send_report(self, report: Report) { @send(report) }
+pub fn Link.send_report(self, report: Report) { @send(Reply { turn: @turn, report }) }
 
-pub fn Link.receive_report(edit self) -> Report { @receive<Report>() }
+pub fn Link.receive_report(edit self) -> Report {
+  reply = @receive<Reply>()
+  if reply.turn != @turn { fail OutOfTurn {} }
+  reply.report
+}
