@@ -1,0 +1,102 @@
+// Damages each saved file, and tries every command that reads it.
+import server/scenarios { read_file_bytes, remove_file, run_command, wait, write_file }
+import ./scenes { kill_after, make_moves, refusal, start_simulator, with_rig }
+
+with scenarios
+
+fn Side.path(self) -> Text { "rig/{@name}/{@file}" }
+
+fn Side.contents(self) -> List<u8> { read_file_bytes(@path()) else panic("the file is there") }
+
+fn Side.other(self) -> Side {
+  if self is :controller { :simulator } else { :controller }
+}
+
+fn Side.readers(self) -> List<Text> {
+  match self {
+    :controller => ["status rig", "plan rig", "move rig elbow 5", "recover rig"]
+    :simulator => ["truth rig", "simulate rig"]
+  }
+}
+
+// A move has finished and another hasn't. The simulator is left running if its file is to be
+// spared, so that nothing but the damage could stop a move.
+fn with_used_rig(victim: Side, scene: fn()) {
+  with_rig(() => {
+    arm = start_simulator()
+    make_moves(["shoulder 10"])
+    kill_after(70ms, "move rig elbow 100 --save-every 0s")
+    wait(1s)
+    if victim is :simulator { arm.signal(:kill) }
+    scene()
+  })
+}
+
+// Every command that reads the file refuses it, and neither file changes.
+fn check_refused(victim: Side, contents: [u8]) {
+  write_file(victim.path(), contents)
+  spared = victim.other().contents()
+  for command in victim.readers() {
+    expect run_command(command) == refusal(1, "{victim.path()} is damaged")
+    expect victim.contents() == contents and victim.other().contents() == spared
+  }
+}
+
+type Damage = flip_bit(u8) | lose_end | lose_start | lose_byte | add_byte(u8) | zero_end
+
+test "a damaged file is refused by every command that reads it" (damage: Damage, place: u16) {
+  victim = each(Side.all)
+  with_used_rig(victim, () => {
+    var saved = victim.contents()
+    index = Int(place) % saved.size
+    match damage {
+      :flip_bit(bit) => saved[index] ^= u8(1) << (bit % 8)
+      :lose_end => saved.truncate(index)
+      :lose_start => saved.remove_range(0, index + 1)
+      :lose_byte => _ = saved.remove(index)
+      :add_byte(byte) => saved.insert(index, byte)
+      :zero_end => for edit byte in saved[index..] { byte = 0 }
+    }
+
+    check_refused(victim, saved)
+  })
+}
+
+test "a changed number is refused, and so is a lost checksum or anything after it" {
+  victim = each(Side.all)
+  with_used_rig(victim, () => {
+    saved = victim.contents()
+    (body, _) = saved.cut('\n')
+    check_refused(victim, saved.replace(`travel":10`, `travel":11`))
+    for ending in ["", "\n"] { check_refused(victim, concat([body, ending])) }
+    check_refused(victim, saved + saved)
+  })
+}
+
+test "a good checksum doesn't excuse what no save could have written" {
+  victim = each(Side.all)
+  with_used_rig(victim, () => {
+    saved = victim.contents()
+    (body, _) = saved.cut('\n')
+    check_refused(victim, victim.other().contents())
+    for (part, wrong) in [
+      (`"low":0,"high":1800`, `"low":1800,"high":0`),
+      (`"spans":[`, `"spans":[{"low":0,"high":0},`),
+      (`"zones":`, `"lost":`),
+    ] {
+      edited = body.replace(part, wrong)
+      check_refused(victim, concat([edited, "\n", checksum_line(edited)]))
+    }
+  })
+}
+
+test "a file that's missing isn't made afresh" {
+  victim = each(Side.all)
+  with_used_rig(victim, () => {
+    remove_file(victim.path())
+    for command in victim.readers() {
+      expect run_command(command) == refusal(1, "{victim.path()}: no such file or folder")
+      expect read_file_bytes(victim.path()) is none
+    }
+  })
+}
