@@ -16,6 +16,7 @@
 4. The arm never makes a move that the journal hasn't saved first.
 5. Recovery ends with every joint known exactly, unless there's no safe way, and then it says why.
 6. A journal that's damaged is refused, and never guessed at.
+7. Nothing moves on the word of an old copy of the journal that the arm has moved on from.
 
 ## Other rules that a user would notice
 - `move` takes steps up or down from wherever the joint is, and works on an uncertain joint too.
@@ -29,6 +30,8 @@
   far as it safely can each way. So `recover` may succeed where `plan` exited with 3.
 - A kill during recovery can widen a range by one stride, which may close a narrow way.
 - Nobody can tell the journal a position by hand. A rig that's blocked is replaced by a new one.
+- `move` and `recover` exit with 1 if the journal doesn't match the moves that the arm has received.
+  Putting the latest journal back mends that. A copy from during the last move is still accepted.
 - A rig keeps the description that it was made from, and `init` never replaces a folder.
 - `init` refuses an arm whose starting pose is forbidden, and a zone that's wholly outside its limits.
 - A rig has one controller and one simulator at a time. Another waits a second, and then gives up.

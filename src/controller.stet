@@ -24,7 +24,7 @@ pub unique type Controller {
 
 pub fn Controller.open(folder: Path, save_every: Duration) -> Controller {
   store = rig.lock(folder, :controller)
-  journal = store.load<Journal>()
+  var journal = store.load<Journal>()
 
   // A kill in the middle of a save can leave a journal that a power cut would still take back.
   store.save(journal)
@@ -35,7 +35,8 @@ pub fn Controller.open(folder: Path, save_every: Duration) -> Controller {
 
   // There's no time limit, since the arm may be finishing a long move of an earlier controller's.
   var link = Link.new(connection)
-  if link.receive_report() is not :ready { fail OutOfTurn {} }
+  :ready(tally) = link.receive_report() else fail OutOfTurn {}
+  journal.resume(tally)
 
   Controller { journal, store, link, save_every }
 }
@@ -65,7 +66,7 @@ pub fn Controller.perform(edit self, move: Move) {
         return
       }
       :collided => fail Collided {}
-      :ready => fail OutOfTurn {}
+      :ready(_) => fail OutOfTurn {}
     }
   }
 }

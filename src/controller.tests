@@ -36,7 +36,9 @@ fn lines(reports: [Report], turn: Int = 1) -> Text {
   reports.map(report => "{json.encode(Reply { turn, report })}\n").join("")
 }
 
-fn greeting() -> Text { lines([:ready], turn: 0) }
+fn ready() -> Report { :ready(saved_journal().tally) }
+
+fn greeting() -> Text { lines([ready()], turn: 0) }
 
 // The ends of the elbow's range, and its travel.
 fn elbow_record() -> (Int, Int, Int) {
@@ -131,14 +133,14 @@ test "a collision leaves the move unfinished" {
 }
 
 test "no move is begun without a greeting" {
-  (first, outcome) = each(
-    ("", lost_contact()),
-    (lines([:progress(5), :ready], turn: 0), out_of_turn()),
-    (lines([:stopped(100, false)], turn: 0), out_of_turn()),
-    (lines([:ready], turn: 1), out_of_turn()),
-  )
-
   with_rig(() => {
+    (first, outcome) = each(
+      ("", lost_contact()),
+      (lines([:progress(5), ready()], turn: 0), out_of_turn()),
+      (lines([:stopped(100, false)], turn: 0), out_of_turn()),
+      (lines([ready()], turn: 1), out_of_turn()),
+    )
+
     expect run_against("move rig elbow 100", [first]) == outcome
     expect elbow_record() == (0, 0, 0)
   })
@@ -146,8 +148,8 @@ test "no move is begun without a greeting" {
 
 test "a second greeting, or a report of another move, is refused" {
   end: Report = :stopped(100, false)
-  wrong = each(lines([:ready]), greeting(), lines([end], turn: 0), lines([end], turn: 2))
   with_rig(() => {
+    wrong = each(lines([ready()]), greeting(), lines([end], turn: 0), lines([end], turn: 2))
     reports = lines([:progress(40)]) + wrong + lines([end])
     expect run_against("move rig elbow 100 --save-every 0s", [greeting(), reports]) == out_of_turn()
     expect elbow_record() == (40, 100, 100)

@@ -3,14 +3,22 @@ import json { Json }
 import ./arm { Arm, Hazard, is_allowed, is_within }
 import ./motion { Move, Steps, can_take, position_after }
 import ./range { Range }
+import ./tally { Tally }
 import ./track { Intent, Track }
 
-pub type Journal { pub readonly arm: Arm, pub readonly tracks: List<Track> }
-  where tracks.size == arm.joints.size
+pub type Journal {
+  pub readonly arm: Arm,
+  pub readonly tracks: List<Track>,
+  pub readonly tally: Tally = Tally {},  // The moves that the arm is known to have received.
+  pub readonly in_doubt: Move? = none,   // One more, which may not have reached it.
+} where tracks.size == arm.joints.size
 
 pub Journal is Json { is_saved = true }
 
 pub data Unsafe { hazard: Hazard }
+
+// The arm has received other moves than the journal knows of, as when an old copy is put back.
+pub data Mismatch {}
 
 pub fn Journal.new(arm: Arm) -> Journal {
   Journal { arm, tracks: arm.joints.map(joint => Track.new(joint.switch)) }
@@ -22,6 +30,17 @@ pub fn Journal.ranges(self) -> List<Range> {
 
   @tracks.map(track => track.range())
 }
+
+// Checks the arm's own tally, which also settles whether the last move reached it.
+pub fn Journal.resume(edit self, tally: Tally) {
+  if tally != @tally and tally != @tally_if_received() { fail Mismatch {} }
+  (@tally, @in_doubt) = (tally, none)
+}
+
+fn Journal.tally_if_received(self) -> Tally { @tally.after(@in_doubt else return @tally) }
+
+// The arm has reported on its move, so that must have reached it.
+fn Journal.note_receipt(edit self) { (@tally, @in_doubt) = (@tally_if_received(), none) }
 
 pub spec fn Journal.intends(self, move: Move) -> Bool {
   @tracks.get(move.joint)?.unfinished == Intent { motion: move.motion, confirmed: 0 }
@@ -79,10 +98,15 @@ pub fn Journal.begin(edit self, move: Move) {
   }
 
   @tracks[move.joint] = track
+  @in_doubt = move
 }
 
-pub fn Journal.confirm(edit self, joint: Size, taken: Steps) { @tracks[joint].confirm(taken) }
+pub fn Journal.confirm(edit self, joint: Size, taken: Steps) {
+  @tracks[joint].confirm(taken)
+  @note_receipt()
+}
 
 pub fn Journal.finish(edit self, joint: Size, taken: Steps, is_on_switch: Bool) {
   @tracks[joint].finish(taken, is_on_switch)
+  @note_receipt()
 }

@@ -4,10 +4,11 @@ import json { Json }
 import net
 import streams
 import ./motion { Move, Steps }
+import ./tally { Tally }
 
 // A report never has a position in it, since the joints don't know theirs.
 pub type Report =
-  | ready  // The greeting. The arm is still, and no earlier controller can move it again.
+  | ready(Tally)  // The greeting. The arm is still, and no earlier controller can move it again.
   | progress(taken: Steps)
   | stopped(taken: Steps, is_on_switch: Bool)
   | collided

@@ -6,6 +6,7 @@ import ./controller { Controller }
 import ./description
 import ./journal { Journal }
 import ./link { Link }
+import ./mechanism { Mechanism }
 import ./motion { Motion, Move }
 import ./planner { Blockage }
 import ./recovery
@@ -20,6 +21,16 @@ claim before Link.send_move(_, sent) inside Controller.perform {
     and last rig.Store.save<Journal>(_, saved) returned _
     and saved.intends(sent)
 }
+
+// No move is begun until the journal has been checked against the arm's tally.
+claim before Controller.perform(_, _) {
+  any Link.receive_report(_) returned greeting {
+    greeting is :ready(tally) and Journal.resume(_, tally) returned _
+  }
+}
+
+// The simulator says nothing before its first save has returned.
+claim before Link.send_report(_, _) { rig.Store.save<Mechanism>(_, _) returned _ }
 
 // A motion journal for a simulated rover arm.
 type Command =
@@ -116,6 +127,7 @@ pub fn main() -> u8 {
       Refusal(e) => (e.exit_code, e.message)
       description.Invalid(e) => (bad_input, "invalid description: {e.reason}")
       rig.Damaged(e) => (failed, "{e.file} is damaged")
+      journal.Mismatch(_) => (failed, "the journal doesn't match the moves that the arm has made")
       rig.InUse(e) => (failed, "another {e.side.name} is using this rig")
       controller.NoSimulator(e) => (failed, "can't reach the simulator: {e.reason}")
       controller.Collided(_) => (failed, "the arm hit something that the journal didn't foresee")

@@ -3,10 +3,11 @@ import json { Json }
 import ./arm { Arm, Obstacle }
 import ./motion { Direction, Motion, Move, Steps }
 import ./range { Position }
+import ./tally { Tally }
 
 pub data Motor { switch: Position, position: Int, travel: Int }
 
-pub data Mechanism { arm: Arm, motors: List<Motor>, collisions: Int }
+pub data Mechanism { arm: Arm, motors: List<Motor>, collisions: Int, tally: Tally = Tally {} }
   where motors.size == arm.joints.size
 
 pub Mechanism is Json { is_saved = true }
@@ -27,6 +28,8 @@ pub fn Motor.step(edit self, direction: Direction) {
 pub fn Mechanism.new(arm: Arm) -> Mechanism {
   Mechanism { arm, motors: arm.joints.map(joint => Motor.new(joint.switch)), collisions: 0 }
 }
+
+pub fn Mechanism.receive(edit self, move: Move) { @tally = @tally.after(move) }
 
 // This is the judge of the controller's safety test, so it shares no code with that.
 fn Mechanism.obstacle_at(self, joint: Size, position: Int) -> Obstacle? {

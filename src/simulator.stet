@@ -51,10 +51,11 @@ fn Simulator.drive(edit self, link: Link, move: Move) {
 
 fn Simulator.obey(edit self, take connection: net.Conn) {
   var link = Link.new(connection)
-  link.send_report(:ready)
+  link.send_report(:ready(@mechanism.tally))
   loop {
     move = link.receive_move()
     if move.joint >= @mechanism.motors.size { fail Lost {} }
+    @mechanism.receive(move)
     @drive(link, move)
   }
 }
@@ -63,6 +64,10 @@ fn Simulator.obey(edit self, take connection: net.Conn) {
 pub fn run(folder: Path, on_loss: OnLoss) {
   store = rig.lock(folder, :simulator)
   mechanism = store.load<Mechanism>()
+
+  // A kill in the middle of a save can leave a tally that a power cut would still take back.
+  store.save(mechanism)
+
   var simulator = Simulator { store, mechanism, on_loss }
   listener = net.listen_at(rig.socket(folder))
   Console.print("the simulator is ready")

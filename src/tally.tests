@@ -1,0 +1,98 @@
+// Puts old copies of a rig's files back, which no checksum would notice.
+import server/scenarios {
+  CommandResult, main_host, read_file_bytes, run_command, start_command, wait, write_file,
+}
+import ./scenes {
+  check_rules, kill_after, make_moves, refusal, saved_journal, saved_truth, start_simulator,
+  true_position, with_rig, with_simulator,
+}
+
+with scenarios
+
+const journal_path = "rig/controller/journal"
+const truth_path = "rig/simulator/truth"
+
+fn copy_of(path: Str) -> List<u8> { read_file_bytes(path) else panic("the file is there") }
+
+fn check_nothing_moves() {
+  before = (saved_journal(), saved_truth())
+  for command in ["move rig shoulder 600", "recover rig"] {
+    expect run_command(command)
+      == refusal(1, "the journal doesn't match the moves that the arm has made")
+  }
+
+  expect (saved_journal(), saved_truth()) == before
+}
+
+test "an older journal can't swing the forearm into the mast, and the latest one still works" {
+  with_simulator(() => {
+    older = copy_of(journal_path)
+    make_moves(["elbow 400"])
+    latest = copy_of(journal_path)
+    write_file(journal_path, older)
+    check_nothing_moves()
+
+    write_file(journal_path, latest)
+    make_moves(["elbow -400", "shoulder 600"])
+    expect check_rules()
+  })
+}
+
+test "an older journal is refused even if the arm is back where it was, or the moves were alike" {
+  later: List<Str> = each(["elbow 20"], ["elbow -20", "elbow 20"])
+  with_simulator(() => {
+    make_moves(["elbow 20"])
+    older = copy_of(journal_path)
+    make_moves(later)
+    write_file(journal_path, older)
+    check_nothing_moves()
+  })
+}
+
+test "a copy from the middle of the last move is still true, and is believed" {
+  save_every = each("0s", "1h")
+  with_simulator(() => {
+    moving = start_command("move rig elbow 100 --save-every {save_every}")
+    wait(100ms)
+    midway = copy_of(journal_path)
+    expect moving.wait_for_exit(1s) == 0
+    write_file(journal_path, midway)
+    expect not check_rules()
+    expect run_command("recover rig").exit_code == 0 and check_rules()
+  })
+}
+
+test "a move that never reached the arm isn't mistaken for the one that took its place" {
+  with_rig(() => {
+    // This simulator dies before it has saved anything of the move.
+    arm = start_simulator()
+    main_host().set_disk_fault(:stalled("rig/simulator"))
+    kill_after(100ms, "move rig elbow 5")
+    arm.signal(:kill)
+    main_host().set_disk_fault(:ok)
+    expect saved_journal().in_doubt is not none and saved_truth().tally.count == 0
+    unsent = copy_of(journal_path)
+
+    _ = start_simulator()
+    make_moves(["elbow 400"])
+    write_file(journal_path, unsent)
+    check_nothing_moves()
+  })
+}
+
+test "a simulator that's put back to before a reported move is refused" {
+  with_rig(() => {
+    older = copy_of(truth_path)
+    arm = start_simulator()
+    if each(true, false) {
+      make_moves(["elbow 400"])
+    } else {
+      kill_after(100ms, "move rig elbow 400 --save-every 0s")
+    }
+
+    arm.signal(:kill)
+    write_file(truth_path, older)
+    _ = start_simulator()
+    check_nothing_moves()
+  })
+}
