@@ -21,6 +21,11 @@ pub data Unsafe { hazard: Hazard }
 pub data Mismatch {}
 
 pub fn Journal.new(arm: Arm) -> Journal {
+  claim result.arm == arm
+  claim every joint, track in result.tracks {
+    track.range() == Range.at(arm.joints[joint].switch) and track.travel() == 0
+  }
+
   Journal { arm, tracks: arm.joints.map(joint => Track.new(joint.switch)) }
 }
 
@@ -31,8 +36,17 @@ pub fn Journal.ranges(self) -> List<Range> {
   @tracks.map(track => track.range())
 }
 
+// The arm has received the moves that the journal knows of, with or without the one in doubt.
+pub spec fn Journal.recognizes(self, tally: Tally) -> Bool {
+  tally == @tally
+    or (@in_doubt is not none and tally.last == @in_doubt and tally.count == @tally.count + 1)
+}
+
 // Checks the arm's own tally, which also settles whether the last move reached it.
 pub fn Journal.resume(edit self, tally: Tally) {
+  claim succeeds == (old self).recognizes(tally)
+  claim @arm == old @arm and @tracks == old @tracks
+
   if tally != @tally and tally != @tally_if_received() { fail Mismatch {} }
   (@tally, @in_doubt) = (tally, none)
 }
@@ -41,6 +55,12 @@ fn Journal.tally_if_received(self) -> Tally { @tally.after(@in_doubt else return
 
 // The arm has reported on its move, so that must have reached it.
 fn Journal.note_receipt(edit self) { (@tally, @in_doubt) = (@tally_if_received(), none) }
+
+// The arm's description and every other joint's track are as they were.
+spec fn changes_only(joint: Size, before: Journal, after: Journal) -> Bool {
+  after.arm == before.arm
+    and every other, track in before.tracks { other == joint or after.tracks.get(other) == track }
+}
 
 pub spec fn Journal.intends(self, move: Move) -> Bool {
   @tracks.get(move.joint)?.unfinished == Intent { motion: move.motion, confirmed: 0 }
@@ -84,6 +104,15 @@ pub fn Journal.begin(edit self, move: Move) {
   claim succeeds == is_safe_from(@arm, (old self).ranges(), move, @tracks[move.joint].switch)
   claim if fails { self == old self }
   claim if succeeds { @intends(move) }
+  claim changes_only(move.joint, old self, self)
+
+  // The range keeps all that it had, and grows by the move's way. Travel counts the whole move.
+  claim if succeeds {
+    (was, now) = ((old @tracks)[move.joint], @tracks[move.joint])
+    now.range().covers(was.range())
+      and now.range() == move.motion.sweep(was.range(), was.switch)
+      and now.travel() == was.travel() + move.motion.steps
+  }
 
   var track = @tracks[move.joint], ranges = @ranges()
   spec before = ranges
@@ -101,12 +130,36 @@ pub fn Journal.begin(edit self, move: Move) {
   @in_doubt = move
 }
 
+// Records that the joint has taken at least this many steps of its move.
 pub fn Journal.confirm(edit self, joint: Size, taken: Steps) {
+  require joint < @tracks.size
+  claim if fails { self == old self }
+  claim changes_only(joint, old self, self)
+
+  // Progress can only narrow the range, and the rest of the move still counts as travel.
+  claim (old @tracks)[joint].range().covers(@tracks[joint].range())
+  claim @tracks[joint].travel() == (old @tracks)[joint].travel()
+
   @tracks[joint].confirm(taken)
   @note_receipt()
 }
 
+// Records that the joint has stopped, after exactly this many steps of its move.
 pub fn Journal.finish(edit self, joint: Size, taken: Steps, is_on_switch: Bool) {
+  require joint < @tracks.size
+  claim if fails { self == old self }
+  claim changes_only(joint, old self, self)
+
+  // The end can only narrow the range, and just the steps that weren't taken come off the travel.
+  claim if succeeds {
+    (was, now) = ((old @tracks)[joint], @tracks[joint])
+    was.unfinished is some(intent)
+      and now.unfinished is none
+      and was.range().covers(now.range())
+      and now.travel() == was.travel() - (intent.motion.steps - taken)
+      and (not is_on_switch or now.range() == Range.at(was.switch))
+  }
+
   @tracks[joint].finish(taken, is_on_switch)
   @note_receipt()
 }
