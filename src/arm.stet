@@ -31,6 +31,11 @@ pub spec fn is_allowed(arm: Arm, pose: [Int]) -> Bool {
     and every zone in arm.zones { not is_within(pose, zone.spans) }
 }
 
+// The arm may be in the pose that it starts in, with each joint on its switch.
+pub spec fn starts_clear(arm: Arm) -> Bool {
+  is_allowed(arm, arm.joints.map(joint => Int(joint.switch)))
+}
+
 // Returns a pose that's both in this zone and within the ranges.
 pub fn Zone.contact(self, ranges: [Range]) -> List<Int>? {
   require ranges.size == @spans.size

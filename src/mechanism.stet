@@ -1,7 +1,7 @@
 // The simulated arm itself. It knows where every joint truly is, which the controller never sees.
 import json { Json }
-import ./arm { Arm, Obstacle }
-import ./motion { Direction, Motion, Move, Steps }
+import ./arm { Arm, Obstacle, is_allowed }
+import ./motion { Direction, Motion, Move, Steps, position_after }
 import ./range { Position }
 import ./tally { Tally }
 
@@ -29,6 +29,17 @@ pub fn Mechanism.new(arm: Arm) -> Mechanism {
   Mechanism { arm, motors: arm.joints.map(joint => Motor.new(joint.switch)), collisions: 0 }
 }
 
+// The arm's pose, once a joint has gone this many steps further along a move.
+pub spec fn Mechanism.pose_after(self, move: Move, steps: Int) -> [Int] {
+  range_list(0, @motors.size).map(joint => {
+    position_after(
+      move.motion,
+      @motors[joint].position,
+      if joint == move.joint { steps } else { 0 },
+    )
+  })
+}
+
 pub fn Mechanism.receive(edit self, move: Move) { @tally = @tally.after(move) }
 
 // This is the judge of the controller's safety test, so it shares no code with that.
@@ -47,6 +58,16 @@ fn Mechanism.obstacle_at(self, joint: Size, position: Int) -> Obstacle? {
 
 // Takes one step of a move. If something is in the way, this counts a collision and returns it.
 pub fn Mechanism.step(edit self, move: Move) -> Obstacle? {
+  require move.joint < @motors.size
+
+  // From an allowed pose, a step is counted as a collision exactly when it leads to a forbidden
+  // one.
+  claim if is_allowed(@arm, (old self).pose_after(move, 0)) {
+    (result is none) == is_allowed(@arm, (old self).pose_after(move, 1))
+  }
+
+  claim @collisions == old @collisions + if result is none { 0 } else { 1 }
+
   var motor = @motors[move.joint]
   motor.step(move.motion.direction)
   obstacle = @obstacle_at(move.joint, motor.position)

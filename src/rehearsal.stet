@@ -1,91 +1,166 @@
-// The proof that a joint's track stays true through any history of moves and kills. The program
-// doesn't call this module. It drives the real Track and the real Motor in every possible order.
-import ./mechanism { Motor }
-import ./motion { Motion, Steps, can_take, position_after }
-import ./range { Position, Range }
+// The proof that the journal stays true through any history of moves and kills. The program doesn't
+// call this module. It drives the real Journal and the real Mechanism in every possible order.
+import ./arm { Arm, is_allowed, starts_clear }
+import ./journal { Journal, Unsafe }
+import ./mechanism { Mechanism, Motor }
+import ./motion { Move, Steps, can_take, position_after }
+import ./range { Range }
 import ./track { Track }
 
 // A kill isn't an event. It's the absence of the events that would have come next, so any list of
 // these is a history: a motor may stop anywhere, and any of the saves after a `begin` may be lost.
+// An event that couldn't come at its place in the list is passed over.
 pub type Event =
-  | begin(Motion)         // An intent is saved, and from then on the motor runs only this motion.
+  | begin(Move)           // The journal is asked for a move, and saves it unless it's unsafe.
+  | send                  // That move reaches the arm.
   | step                  // The motor takes a step, if it has any left.
   | save_progress(Steps)  // A report of the steps so far is saved, however old it is.
   | save_end              // The motor has stopped, and its last report is saved.
+  | restart               // The arm is still, and greets a new controller.
 
-// `running` is the motion that the motor was last given, of which it has `taken` some steps.
-type Rehearsal { track: Track, motor: Motor, running: Motion?, taken: Steps }
-  claim @track.switch == @motor.switch
-  claim @running == @track.unfinished?.motion
-  claim accounts_for(@track, @motor, @taken)
+// A move that the arm has received, and the steps that it has taken of it.
+data Run { move: Move, taken: Steps }
 
-// The motor is where its unconfirmed steps would take it from the confirmed range.
-spec fn accounts_for(track: Track, motor: Motor, taken: Int) -> Bool {
-  intent = track.unfinished
-    else return track.confirmed_range.has(motor.position) and motor.travel <= track.confirmed_travel
+type Rehearsal { journal: Journal, mechanism: Mechanism, run: Run? }
+  claim @mechanism.collisions == 0
+  claim is_clear(@journal)
+  claim is_true_of(@journal, @mechanism, @run)
 
+// Every pose that the journal thinks possible is allowed.
+spec fn is_clear(journal: Journal) -> Bool {
+  every pose: List<Int> {
+    if may_be_in(journal, pose) { is_allowed(journal.arm, pose) }
+  }
+}
+
+spec fn may_be_in(journal: Journal, pose: [Int]) -> Bool {
+  pose.size == journal.tracks.size
+    and every joint, track in journal.tracks { track.may_be_at(pose[joint]) }
+}
+
+// The journal is right about every motor, and will stay right as its last move is made.
+spec fn is_true_of(journal: Journal, mechanism: Mechanism, run: Run?) -> Bool {
+  has_arrived = journal.in_doubt is none or journal.tally != mechanism.tally
+  journal.arm == mechanism.arm
+    and journal.recognizes(mechanism.tally)
+    and every joint, track in journal.tracks { covers(track, mechanism.motors[joint]) }
+    and match run {
+      some(it) => has_arrived
+        and mechanism.tally.last == it.move
+        and follows(journal, mechanism, it.move, it.taken)
+      none =>
+        has_arrived or (journal.in_doubt is some(move) and follows(journal, mechanism, move, 0))
+    }
+}
+
+spec fn covers(track: Track, motor: Motor) -> Bool {
+  left = if track.unfinished is some(intent) { intent.motion.steps - intent.confirmed } else { 0 }
+  track.switch == motor.switch
+    and track.may_be_at(motor.position)
+    and motor.travel <= track.confirmed_travel + left
+}
+
+// The motor is where its unconfirmed steps of the move would take it from the confirmed range.
+spec fn follows(journal: Journal, mechanism: Mechanism, move: Move, taken: Int) -> Bool {
+  track = journal.tracks.get(move.joint) else return false
+  motor = mechanism.motors.get(move.joint) else return false
+  intent = track.unfinished else return false
   unconfirmed = taken - intent.confirmed
   start = position_after(intent.motion, motor.position, -unconfirmed)
-  track.confirmed_range.low <= start <= track.confirmed_range.high
+  intent.motion == move.motion
+    and track.confirmed_range.low <= start <= track.confirmed_range.high
     and can_take(intent.rest(), track.switch, start, unconfirmed)
     and motor.travel - unconfirmed <= track.confirmed_travel
 }
 
-fn Rehearsal.apply(edit self, event: Event) {
-  // A true report is never taken for a contradiction.
+fn Rehearsal.begin(edit self, move: Move) {
+  if @run is not none or @journal.in_doubt is not none or move.joint >= @journal.tracks.size {
+    return
+  }
+
+  @journal.begin(move) catch Unsafe(_) {}
+}
+
+fn Rehearsal.send(edit self) {
+  move = @journal.in_doubt else return
+  if @mechanism.tally != @journal.tally { return }
+  @mechanism.receive(move)
+  @run = Run { move, taken: 0 }
+}
+
+fn Rehearsal.step(edit self) {
+  Run { move, taken } = @run else return
+  if @mechanism.motors[move.joint].has_finished(move.motion, taken) { return }
+  prove may_be_in(@journal, @mechanism.pose_after(move, 0))
+  prove may_be_in(@journal, @mechanism.pose_after(move, 1))
+  _ = @mechanism.step(move)
+  @run = Run { move, taken: taken + 1 }
+}
+
+fn Rehearsal.save_progress(edit self, reported: Steps) {
   claim succeeds
 
+  run = @run else return
+  intent = @journal.tracks[run.move.joint].unfinished else return
+  if intent.confirmed <= reported <= run.taken { @journal.confirm(run.move.joint, reported) }
+}
+
+fn Rehearsal.save_end(edit self) {
+  claim succeeds
+
+  Run { move, taken } = @run else return
+  @journal.finish(move.joint, taken, @mechanism.motors[move.joint].is_on_switch())
+  @run = none
+}
+
+fn Rehearsal.restart(edit self) {
+  claim succeeds
+
+  @run = none
+  @journal.resume(@mechanism.tally)
+}
+
+fn Rehearsal.apply(edit self, event: Event) {
   match event {
-    :begin(motion) => {
-      @track.begin(motion)
-      (@running, @taken) = (motion, 0)
-    }
-    :step => if @running is some(motion) and not @motor.has_finished(motion, @taken) {
-      @motor.step(motion.direction)
-      @taken += 1
-    }
-    :save_progress(reported) => {
-      if @track.unfinished is some(intent) and intent.confirmed <= reported <= @taken {
-        @track.confirm(reported)
-      }
-    }
-    :save_end => if @running is not none {
-      @track.finish(@taken, @motor.is_on_switch())
-      @running = none
-    }
+    :begin(move) => @begin(move)
+    :send => @send()
+    :step => @step()
+    :save_progress(reported) => @save_progress(reported)
+    :save_end => @save_end()
+    :restart => @restart()
   }
 }
 
-// What's reported of a joint, beside the joint as it truly is.
-pub data Outcome { range: Range, travel: Int, truth: Motor }
+// What's reported of one joint, beside the joint as it truly is.
+pub data Outcome { range: Range, travel: Int, truth: Motor, collisions: Int }
 
-pub fn rehearse(switch: Position, history: [Event]) -> Outcome {
+pub fn rehearse(arm: Arm, history: [Event], joint: Size) -> Outcome {
+  proved require starts_clear(arm)
+  require joint < arm.joints.size
+
+  // A true report is never taken for a contradiction, nor the latest journal for an old one.
+  claim succeeds
+
   // The joint is inside its reported range.
   claim succeeds and result.range.low <= result.truth.position <= result.range.high
 
   // Its recorded travel is no less than its real travel.
   claim succeeds and result.travel >= result.truth.travel
 
-  var rehearsal = Rehearsal {
-    track: Track.new(switch),
-    motor: Motor.new(switch),
-    running: none,
-    taken: 0,
-  }
+  // No joint has hit anything.
+  claim succeeds and result.collisions == 0
 
-  for event in history { rehearsal.apply(event) }
+  var rehearsal = Rehearsal { journal: Journal.new(arm), mechanism: Mechanism.new(arm), run: none }
+  for event in history {
+    invariant rehearsal.journal.arm == arm
+
+    rehearsal.apply(event)
+  }
 
   Outcome {
-    range: rehearsal.track.range(),
-    travel: rehearsal.track.travel(),
-    truth: rehearsal.motor,
+    range: rehearsal.journal.ranges()[joint],
+    travel: rehearsal.journal.tracks[joint].travel(),
+    truth: rehearsal.mechanism.motors[joint],
+    collisions: rehearsal.mechanism.collisions,
   }
-}
-
-test "a kill during a move, and another during the search for the switch" {
-  move: List<Event> = [:begin(Motion.by(9)), :step, :step, :save_progress(1), :step]
-  search: List<Event> = [:begin(Motion.by(-4, stops_at_switch: true)), :step]
-  outcome = rehearse(0, move + search)
-  expect outcome.truth == Motor { switch: 0, position: 2, travel: 4 }
-  expect outcome.range == Range { low: 0, high: 9 } and outcome.travel == 13
 }

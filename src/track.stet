@@ -28,8 +28,21 @@ pub fn Track.new(switch: Position) -> Track {
   Track { switch, confirmed_range: Range.at(switch), confirmed_travel: 0, unfinished: none }
 }
 
+// The position is in the confirmed range, or the rest of the motion could lead there from it.
+pub spec fn Track.may_be_at(self, position: Int) -> Bool {
+  (low, high) = (@confirmed_range.low, @confirmed_range.high)
+  intent = @unfinished else return low <= position <= high
+  (left, stops) = (intent.motion.steps - intent.confirmed, intent.motion.stops_at_switch)
+  match intent.motion.direction {
+    :up => low <= position <= high + left and not (stops and high <= @switch < position)
+    :down => low - left <= position <= high and not (stops and position < @switch <= low)
+  }
+}
+
 // Where the joint might be.
 pub fn Track.range(self) -> Range {
+  claim every position: Int { result.has(position) == @may_be_at(position) }
+
   intent = @unfinished else return @confirmed_range
   intent.rest().sweep(@confirmed_range, @switch)
 }

@@ -1,0 +1,23 @@
+// Shows that the events do happen, since a rehearsal in which nothing moved would keep every rule.
+import ./motion { Motion }
+import ./samples { drill, move_by, rover, shoulder }
+
+// A move that reaches the arm, and gets this far.
+fn started(move: Move, steps: Size) -> List<Event> {
+  events: List<Event> = [:begin(move), :send]
+  events + List.filled(steps, Event.step)
+}
+
+test "a kill during a move, and another during the search for the switch" {
+  move = started(move_by(shoulder, 9), 2) + [:save_progress(1), :step, :restart]
+  search = started(Move { joint: shoulder, motion: Motion.by(-4, stops_at_switch: true) }, 1)
+  outcome = rehearse(rover(), move + search, shoulder)
+  expect outcome.truth == Motor { switch: 0, position: 2, travel: 4 }
+  expect outcome.range == Range { low: 0, high: 9 } and outcome.travel == 13
+}
+
+test "a move that's unsafe isn't made, and a safe one is" {
+  (offset, position) = each((150, 0), (149, 149))
+  outcome = rehearse(rover(), started(move_by(drill, offset), 150) + [:save_end], drill)
+  expect outcome.truth.position == position and outcome.range == Range.at(position)
+}
