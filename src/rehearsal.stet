@@ -1,7 +1,7 @@
 // The proof that the journal stays true through any history of moves and kills. The program doesn't
 // call this module. It drives the real Journal and the real Mechanism in every possible order.
 import ./arm { Arm, is_allowed, starts_clear }
-import ./journal { Journal, Unsafe }
+import ./journal { Journal, Mismatch, Unsafe }
 import ./mechanism { Mechanism, Motor }
 import ./motion { Move, Steps, can_take, position_after }
 import ./range { Range }
@@ -17,14 +17,19 @@ pub type Event =
   | save_progress(Steps)  // A report of the steps so far is saved, however old it is.
   | save_end              // The motor has stopped, and its last report is saved.
   | restart               // The arm is still, and greets a new controller.
+  | keep_copy             // Someone copies the journal.
+  | put_back(Size)        // The same as `restart`, but with one of those copies for a journal.
 
 // A move that the arm has received, and the steps that it has taken of it.
 data Run { move: Move, taken: Steps }
 
-type Rehearsal { journal: Journal, mechanism: Mechanism, run: Run? }
+type Rehearsal { journal: Journal, mechanism: Mechanism, run: Run?, copies: List<Journal> = [] }
   claim @mechanism.collisions == 0
   claim is_clear(@journal)
   claim is_true_of(@journal, @mechanism, @run)
+  claim every kept in @copies {
+    is_clear(kept) and is_true_or_refused(kept, @mechanism, @run)
+  }
 
 // Every pose that the journal thinks possible is allowed.
 spec fn is_clear(journal: Journal) -> Bool {
@@ -51,6 +56,15 @@ spec fn is_true_of(journal: Journal, mechanism: Mechanism, run: Run?) -> Bool {
       none =>
         has_arrived or (journal.in_doubt is some(move) and follows(journal, mechanism, move, 0))
     }
+}
+
+// The arm's count only grows, so a copy that's refused now will always be.
+spec fn is_true_or_refused(kept: Journal, mechanism: Mechanism, run: Run?) -> Bool {
+  if kept.recognizes(mechanism.tally) {
+    is_true_of(kept, mechanism, run)
+  } else {
+    kept.tally.count < mechanism.tally.count
+  }
 }
 
 spec fn covers(track: Track, motor: Motor) -> Bool {
@@ -120,6 +134,14 @@ fn Rehearsal.restart(edit self) {
   @journal.resume(@mechanism.tally)
 }
 
+// A copy that's refused moves nothing, so the history goes on only if another takes its place.
+fn Rehearsal.put_back(edit self, index: Size) {
+  var kept = @copies.get(index) else return
+  @run = none
+  kept.resume(@mechanism.tally) catch Mismatch(_) { return }
+  @journal = kept
+}
+
 fn Rehearsal.apply(edit self, event: Event) {
   match event {
     :begin(move) => @begin(move)
@@ -128,6 +150,8 @@ fn Rehearsal.apply(edit self, event: Event) {
     :save_progress(reported) => @save_progress(reported)
     :save_end => @save_end()
     :restart => @restart()
+    :keep_copy => @copies.push(@journal)
+    :put_back(index) => @put_back(index)
   }
 }
 

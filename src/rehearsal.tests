@@ -21,3 +21,10 @@ test "a move that's unsafe isn't made, and a safe one is" {
   outcome = rehearse(rover(), started(move_by(drill, offset), 150) + [:save_end], drill)
   expect outcome.truth.position == position and outcome.range == Range.at(position)
 }
+
+test "a copy is taken back only if it's from the last move" {
+  (index, low) = each((0, 3), (1, 0))
+  var history: List<Event> = [:keep_copy, :begin(move_by(shoulder, 3)), :keep_copy, :send]
+  history += [:step, :step, :step, :save_end, :put_back(index)]
+  expect rehearse(rover(), history, shoulder).range == Range { low, high: 3 }
+}
