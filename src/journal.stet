@@ -135,6 +135,7 @@ pub fn Journal.confirm(edit self, joint: Size, taken: Steps) {
   require joint < @tracks.size
   claim if fails { self == old self }
   claim changes_only(joint, old self, self)
+  claim if succeeds { @tracks[joint].unfinished?.confirmed == taken }
 
   // Progress can only narrow the range, and the rest of the move still counts as travel.
   claim (old @tracks)[joint].range().covers(@tracks[joint].range())

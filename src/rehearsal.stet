@@ -155,8 +155,31 @@ fn Rehearsal.apply(edit self, event: Event) {
   }
 }
 
+fn Rehearsal.after(arm: Arm, history: [Event]) -> Rehearsal {
+  proved require starts_clear(arm)
+  claim succeeds and result.journal.arm == arm
+
+  var rehearsal = Rehearsal { journal: Journal.new(arm), mechanism: Mechanism.new(arm), run: none }
+  for event in history {
+    invariant rehearsal.journal.arm == arm
+
+    rehearsal.apply(event)
+  }
+
+  rehearsal
+}
+
 // What's reported of one joint, beside the joint as it truly is.
 pub data Outcome { range: Range, travel: Int, truth: Motor, collisions: Int }
+
+fn Rehearsal.outcome(self, joint: Size) -> Outcome {
+  Outcome {
+    range: @journal.ranges()[joint],
+    travel: @journal.tracks[joint].travel(),
+    truth: @mechanism.motors[joint],
+    collisions: @mechanism.collisions,
+  }
+}
 
 pub fn rehearse(arm: Arm, history: [Event], joint: Size) -> Outcome {
   proved require starts_clear(arm)
@@ -174,17 +197,87 @@ pub fn rehearse(arm: Arm, history: [Event], joint: Size) -> Outcome {
   // No joint has hit anything.
   claim succeeds and result.collisions == 0
 
-  var rehearsal = Rehearsal { journal: Journal.new(arm), mechanism: Mechanism.new(arm), run: none }
-  for event in history {
-    invariant rehearsal.journal.arm == arm
+  Rehearsal.after(arm, history).outcome(joint)
+}
 
-    rehearsal.apply(event)
+// One joint before a move, after a kill that comes just before its end is saved, and after its end.
+// `unconfirmed` is the steps of that joint's that the kill would have left in doubt.
+pub data Stages { before: Outcome, killed: Outcome, unconfirmed: Int, finished: Outcome }
+
+spec fn width(range: Range) -> Int { range.high - range.low }
+
+spec fn Outcome.excess_travel(self) -> Int { @travel - @truth.travel }
+
+// If the joint is moving, its confirmed range is no wider than it was, and its confirmed travel has
+// grown by its confirmed steps. Otherwise nothing about it has changed.
+spec fn has_carried_on(was: Rehearsal, now: Rehearsal, joint: Size) -> Bool {
+  if now.journal.arm != was.journal.arm or now.run?.move != was.run?.move { return false }
+  if joint >= was.journal.tracks.size { return false }
+  (track, motor) = (was.journal.tracks[joint], was.mechanism.motors[joint])
+  (later, moved) = (now.journal.tracks[joint], now.mechanism.motors[joint])
+  if was.run?.move.joint != joint { return later == track and moved == motor }
+
+  steps = (now.run?.taken else 0) - (was.run?.taken else 0)
+  confirmed = (later.unfinished?.confirmed else 0) - (track.unfinished?.confirmed else 0)
+  width(later.confirmed_range) <= width(track.confirmed_range)
+    and later.confirmed_travel == track.confirmed_travel + confirmed
+    and moved.travel == motor.travel + steps
+}
+
+fn Rehearsal.carry_on(edit self, course: [Event], joint: Size) {
+  require joint < @journal.tracks.size
+  claim succeeds and has_carried_on(old self, self, joint)
+
+  for event in course {
+    invariant has_carried_on(old self, self, joint)
+
+    match event {
+      :step => @step()
+      :save_progress(reported) => @save_progress(reported)
+      else => {}
+    }
+  }
+}
+
+// Makes one more move after any history, with any steps and saves of progress in `course`.
+pub fn rehearse_move(
+  arm: Arm,
+  history: [Event],
+  move: Move,
+  course: [Event],
+  joint: Size,
+) -> Stages {
+  proved require starts_clear(arm)
+  require joint < arm.joints.size
+
+  // A finished move widens no range, and so keeps a known joint exact.
+  claim succeeds and width(result.finished.range) <= width(result.before.range)
+  claim succeeds
+    and if result.before.range.is_exact() {
+      result.finished.range == Range.at(result.finished.truth.position)
+    }
+
+  // It adds exactly as much to the recorded travel as to the real travel.
+  claim succeeds and result.finished.excess_travel() == result.before.excess_travel()
+
+  // An unfinished one costs no more than its unconfirmed steps, in range or in travel.
+  claim succeeds and width(result.killed.range) <= width(result.before.range) + result.unconfirmed
+  claim succeeds
+    and result.killed.excess_travel() <= result.before.excess_travel() + result.unconfirmed
+
+  var rehearsal = Rehearsal.after(arm, history)
+  rehearsal.restart()
+  before = rehearsal.outcome(joint)
+  rehearsal.begin(move)
+  rehearsal.send()
+  rehearsal.carry_on(course, joint)
+  killed = rehearsal.outcome(joint)
+  var unconfirmed = 0
+  if rehearsal.run?.move.joint == joint
+      and rehearsal.journal.tracks[joint].unfinished is some(intent) {
+    unconfirmed = intent.rest().steps
   }
 
-  Outcome {
-    range: rehearsal.journal.ranges()[joint],
-    travel: rehearsal.journal.tracks[joint].travel(),
-    truth: rehearsal.mechanism.motors[joint],
-    collisions: rehearsal.mechanism.collisions,
-  }
+  rehearsal.save_end()
+  Stages { before, killed, unconfirmed, finished: rehearsal.outcome(joint) }
 }

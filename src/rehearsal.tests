@@ -28,3 +28,10 @@ test "a copy is taken back only if it's from the last move" {
   history += [:step, :step, :step, :save_end, :put_back(index)]
   expect rehearse(rover(), history, shoulder).range == Range { low, high: 3 }
 }
+
+test "a finished move leaves no doubt, and a kill leaves only its unconfirmed steps" {
+  course = List.filled(4, Event.step) + [:save_progress(3)] + List.filled(6, Event.step)
+  stages = rehearse_move(rover(), [], move_by(shoulder, 10), course, shoulder)
+  expect stages.killed.range == Range { low: 3, high: 10 } and stages.unconfirmed == 7
+  expect stages.finished.range == Range.at(10) and stages.finished.travel == 10
+}
