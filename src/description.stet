@@ -1,6 +1,6 @@
 // Reads the JSON file in which an engineer describes an arm.
 import json { Json }
-import ./arm { Arm, Joint, Speed, Zone }
+import ./arm { Arm, Joint, Speed, Zone, is_allowed, starts_clear }
 import ./range { Position, Range }
 
 pub data Invalid { reason: Text }
@@ -23,6 +23,59 @@ fn is_phrase(name: Str) -> Bool {
   not name.is_blank() and not name.char_list().any(char => char.is_unsafe_to_print())
 }
 
+// What a description means: a pose has to be within the limits, and outside every forbidden entry.
+spec fn Description.allows(self, pose: [Int]) -> Bool {
+  pose.size == @joints.size
+    and every index, joint in @joints { joint.limits.0 <= pose[index] <= joint.limits.1 }
+    and every entry in @forbidden { not entry.forbids(@joints, pose) }
+}
+
+// Every joint that the entry names is in the range that it gives.
+spec fn ZoneEntry.forbids(self, joints: [JointEntry], pose: [Int]) -> Bool {
+  every index, joint in joints {
+    if @when.get(joint.name) is some((low, high)) {
+      pose.get(index) is some(at) and low <= at <= high
+    }
+  }
+}
+
+spec fn ZoneEntry.names_only(self, joints: [Joint]) -> Bool {
+  every name, _ in @when {
+    any joint in joints { joint.name == name }
+  }
+}
+
+spec fn Description.describes(self, arm: Arm) -> Bool {
+  arm.joints.size == @joints.size
+    and every index, entry in @joints { is_read_as(entry, arm.joints[index]) }
+    and arm.zones.size == @forbidden.size
+    and every index, entry in @forbidden { arm.zones[index].name == entry.name }
+    and every entry in @forbidden { entry.names_only(arm.joints) }
+    and every pose: List<Int> { is_allowed(arm, pose) == @allows(pose) }
+}
+
+spec fn is_read_as(entry: JointEntry, joint: Joint) -> Bool {
+  (joint.name, joint.switch, joint.speed) == (entry.name, entry.switch, entry.speed)
+    and (joint.limits.low, joint.limits.high) == entry.limits
+}
+
+spec fn has_distinct_names(joints: [Joint]) -> Bool {
+  every later in 0..joints.size {
+    every earlier in 0..later { joints[earlier].name != joints[later].name }
+  }
+}
+
+spec fn has_spans_of(zone: Zone, entry: ZoneEntry, joints: [Joint]) -> Bool {
+  zone.spans.size == joints.size and every index, joint in joints {
+    span = zone.spans[index]
+    if entry.when.get(joint.name) is some(ends) {
+      span.low == ends.0 and span.high == ends.1
+    } else {
+      span == joint.limits
+    }
+  }
+}
+
 fn to_range(ends: Ends) -> Range { Range { low: ends.0, high: ends.1 } }
 
 fn to_joint(entry: JointEntry) -> Joint {
@@ -35,6 +88,11 @@ fn to_joint(entry: JointEntry) -> Joint {
 }
 
 fn to_zone(entry: ZoneEntry, joints: [Joint]) -> Zone {
+  proved require has_distinct_names(joints)
+  claim if succeeds {
+    result.name == entry.name and has_spans_of(result, entry, joints) and entry.names_only(joints)
+  }
+
   // A joint that the entry doesn't name may be anywhere.
   var spans = joints.map(joint => joint.limits)
   for name, ends in entry.when {
@@ -52,8 +110,9 @@ fn to_zone(entry: ZoneEntry, joints: [Joint]) -> Zone {
   Zone { name: entry.name, spans }
 }
 
-pub fn parse(source: [u8]) -> Arm {
-  description = json.decode_strict<Description>(source) catch e { fail Invalid { reason: "{e}" } }
+fn to_arm(description: Description) -> Arm {
+  claim if succeeds { description.describes(result) and starts_clear(result) }
+
   if description.joints.is_empty() { fail Invalid { reason: "there are no joints" } }
 
   var joints = List<Joint>(), zones = List<Zone>()
@@ -73,4 +132,16 @@ pub fn parse(source: [u8]) -> Arm {
   }
 
   Arm { joints, zones }
+}
+
+pub fn parse(source: [u8]) -> Arm {
+  // The arm has the joints that were written, and allows exactly the poses that the text does.
+  claim if succeeds {
+    json.decode_strict<Description>(source) returns written and written.describes(result)
+  }
+
+  claim if succeeds { starts_clear(result) }
+
+  description = json.decode_strict<Description>(source) catch e { fail Invalid { reason: "{e}" } }
+  to_arm(description)
 }
