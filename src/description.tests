@@ -34,3 +34,14 @@ test "a mistake in a field is refused" {
   expect refusal(`"drill": [150`, `"shoulder": [150`).contains("forbidden[0].when")
   expect parse(`{"joints": [], "forbidden": []}`) fails Invalid { reason: "there are no joints" }
 }
+
+test "a key that's given twice is refused, so that neither of its values is lost" {
+  for (part, repeat) in [
+    (`"forbidden": [`, `"forbidden": [], `),
+    (`"when": {`, `"when": { "elbow": [5, 6] }, `),
+    (`"drill": [150`, `"\u0064rill": [5, 6], `),
+    (`"limits": [0, 400]`, `"limits": [0, 5], `),
+  ] {
+    expect refusal(part, repeat + part).contains("appears twice")
+  }
+}

@@ -47,12 +47,12 @@ pub fn kill_after(delay: Duration, command: Str) {
   expect process.wait_for_exit(1s) is not none
 }
 
-pub fn saved_journal() -> Journal {
-  main_host().run_function(() => rig.read_journal("rig") catch e { panic("{e}") })
+pub fn saved_journal(folder: Str = "rig") -> Journal {
+  main_host().run_function(() => rig.read_journal("./{folder}") catch e { panic("{e}") })
 }
 
-pub fn saved_truth() -> Mechanism {
-  main_host().run_function(() => rig.read_truth("rig") catch e { panic("{e}") })
+pub fn saved_truth(folder: Str = "rig") -> Mechanism {
+  main_host().run_function(() => rig.read_truth("./{folder}") catch e { panic("{e}") })
 }
 
 pub fn true_position(joint: Size) -> Int { saved_truth().motors[joint].position }
