@@ -1,12 +1,12 @@
-// Compares the planner with a model that tries every sequence of single steps, on small random
-// arms.
+// Compares recovery with a model that tries every sequence of single steps, on small random arms.
+import io
 import random
-import ./arm { Arm, Joint, Zone }
-import ./journal { Journal, Unsafe }
-import ./mechanism { Mechanism }
-import ./motion { Motion, Move }
+import server/scenarios { main_host, run_command, start_command, wait }
+import ./arm { Arm }
 import ./planner
-import ./range { Range }
+import ./rig
+import ./scenes { check_rules, saved_journal, saved_truth, start_simulator, with_machine }
+import ./worlds { World, random_world }
 
 // One joint in the model: where it really is, and where it might be.
 data Belief { truth: Int, low: Int, high: Int }
@@ -60,80 +60,18 @@ fn most_certain(arm: Arm, start: [Belief]) -> Int {
   most
 }
 
-const travel = Range { low: 0, high: 8 }
-
-fn random_span(edit rng: random.Rng) -> Range {
-  if rng.below(4) == 0 { return travel }
-  low = rng.below(11) - 2
-  Range { low, high: low + rng.below(6) }
-}
-
-fn random_arm(edit rng: random.Rng) -> Arm {
-  joints = List.filled_by(2 + rng.below(2), index => Joint {
-    name: "j{index}",
-    limits: travel,
-    switch: rng.below(9),
-    speed: 1,
-  })
-
-  var zones = List<Zone>()
-  for index in 0..rng.below(12) {
-    spans = joints.map(_ => random_span(edit rng))
-    if any joint, span in spans { not span.has(joints[joint].switch) } {
-      zones.push(Zone { name: "z{index}", spans })
-    }
-  }
-
-  Arm { joints, zones }
-}
-
-data World { journal: Journal, mechanism: Mechanism }
-
-// Runs a move for at most this many steps, and returns how many it took.
-fn World.drive(edit self, move: Move, max_steps: Int) -> Int {
-  @journal.begin(move)
-  var taken = 0
-  while taken < max_steps and not @mechanism.motors[move.joint].has_finished(move.motion, taken) {
-    expect @mechanism.step(move) is none
-    taken += 1
-  }
-
-  taken
-}
-
-// Returns whether the joint found its switch.
-fn World.complete(edit self, move: Move) -> Bool {
-  taken = @drive(move, move.motion.steps)
-  is_on_switch = @mechanism.motors[move.joint].is_on_switch()
-  @journal.finish(move.joint, taken, is_on_switch)
-  is_on_switch and move.motion.stops_at_switch
-}
-
-// An arm that has wandered, and had some of its last moves interrupted.
-fn random_world(seed: u64) -> World {
-  var rng = random.new(seed)
-  arm = random_arm(edit rng)
-  var world = World { journal: Journal.new(arm), mechanism: Mechanism.new(arm) }
-  for turn in 0..60 {
-    move = Move { joint: rng.below(arm.joints.size), motion: Motion.by(rng.below(13) - 6) }
-    if turn < 50 {
-      _ = world.complete(move) catch Unsafe(_) { continue }
-    } else {
-      _ = world.drive(move, max_steps: rng.below(7)) catch Unsafe(_) { continue }
-    }
-  }
-
-  world
-}
-
-// Returns the number of joints that stay uncertain.
-fn check_recovery(seed: u64) -> Int {
-  var world = random_world(seed)
-  arm = copy world.journal.arm
-  start = List.filled_by(arm.joints.size, joint => {
+fn beliefs_in(world: World) -> List<Belief> {
+  List.filled_by(world.journal.tracks.size, joint => {
     range = world.journal.tracks[joint].range()
     Belief { truth: world.mechanism.motors[joint].position, low: range.low, high: range.high }
   })
+}
+
+// Follows the planner with whole moves and no files, which is quick enough for many worlds. Returns
+// the number of joints that stay uncertain.
+fn check_planner(take world: World) -> Int {
+  arm = copy world.journal.arm
+  start = beliefs_in(world)
 
   loop {
     plan = planner.plan(arm, world.journal.ranges())
@@ -149,10 +87,74 @@ fn check_recovery(seed: u64) -> Int {
 }
 
 test "recovery is safe, and makes as many joints certain as any moves could" (seed: u64) {
-  _ = check_recovery(seed)
+  _ = check_planner(random_world(seed))
 }
 
 test "that holds in a thousand fixed worlds, of which many are blocked and most aren't" {
-  blocked = List.filled_by(1000, seed => check_recovery(u64(seed))).count(left => left > 0)
+  blocked =
+    List.filled_by(1000, seed => check_planner(random_world(u64(seed)))).count(left => left > 0)
   expect 50 <= blocked <= 500
+}
+
+fn install(world: World) {
+  main_host().run_function(() => {
+    {
+      io.remove_tree("rig")
+      rig.create("rig", world.journal.arm)
+      rig.lock("rig", :controller).save(world.journal)
+      rig.lock("rig", :simulator).save(world.mechanism)
+    } catch e {
+      panic("{e}")
+    }
+  })
+}
+
+fn saved_widths() -> List<Int> {
+  saved_journal().ranges().map(range => range.high - range.low)
+}
+
+fn interrupt_recovery(command: Str, stride: Int, delay: Duration) {
+  before = saved_widths()
+  process = start_command(command)
+  wait(delay)
+  process.signal(:kill)
+  wait(1s)
+  _ = check_rules()
+  for joint, width in saved_widths() { expect width <= before[joint] + stride }
+}
+
+// Runs the real `recover`, in strides, and half of the time kills a first try. Returns the number
+// of joints that stay uncertain.
+fn check_program(world: World, seed: u64) -> Int {
+  var rng = random.new(seed)
+  install(world)
+  simulator = start_simulator(if rng.below(2) == 0 { "--on-loss stop" } else { "--on-loss finish" })
+  stride = 1 + rng.below(5)
+  command = "recover rig --stride {stride} --save-every {20 * rng.below(3)}ms"
+  if rng.below(2) == 0 {
+    interrupt_recovery(command, stride, delay: 1ms * rng.below(300))
+  }
+
+  arm = world.journal.arm
+  start = beliefs_in(World { journal: saved_journal(), mechanism: saved_truth() })
+  planned = run_command("plan rig")
+  recovered = run_command(command)
+  simulator.signal(:kill)
+
+  uncertain = saved_widths().count(width => width > 0)
+  expect arm.joints.size - uncertain == most_certain(arm, start)
+  expect recovered.exit_code == if check_rules() { 0 } else { 3 }
+  expect planned.exit_code == 3 or (planned.exit_code == 0 and uncertain == 0)
+  uncertain
+}
+
+test "the program itself does as well, at any stride and after a kill" (seed: u64) with scenarios {
+  with_machine(() => _ = check_program(random_world(seed), seed))
+}
+
+test "it does in 200 fixed worlds, of which many are blocked and most aren't" with scenarios {
+  with_machine(() => {
+    left = List.filled_by(200, seed => check_program(random_world(u64(seed)), u64(seed)))
+    expect 10 <= left.count(joints => joints > 0) <= 100
+  })
 }
