@@ -1,4 +1,6 @@
 import ./samples { drill, elbow, rover, shoulder }
+import ./poses
+import ./worlds { random_maze }
 
 fn leg(joint: Size, offset: Int) -> Leg { Leg { joint, offset } }
 
@@ -57,4 +59,55 @@ test "among many zones, a way is still found exactly when there is one" {
     }
     :enclosed(_) => expect width == 79
   }
+}
+
+// How many zones `solve` has to take in before it has its answer.
+fn Problem.zones_heeded(self) -> Int {
+  var zones = List<Size>()
+  while @solve_among(zones) is :found(legs) and @first_zone_hit(legs) is some(zone) {
+    zones.push(zone)
+  }
+
+  zones.size
+}
+
+// Returns whether there's a way.
+fn check_against_steps(problem: Problem) -> Bool {
+  reachable = poses.reachable_offsets(problem.arm, problem.ranges, problem.joint)
+  match problem.solve() {
+    :found(legs) => {
+      var offsets = List.filled(problem.ranges.size, 0)
+      for each in legs {
+        for _ in 0..each.offset.abs() {
+          offsets[each.joint] += each.offset.sign()
+          expect poses.is_clear(problem.arm, problem.ranges, offsets)
+        }
+      }
+
+      expect problem.goals.has(offsets[problem.joint])
+      true
+    }
+    :enclosed(enclosure) => {
+      expect not problem.goals.any(goal => reachable.has(goal))
+      expect reachable.keys().all(offset => enclosure.reach.has(offset))
+      false
+    }
+  }
+}
+
+test "in mazes that need the hasty search, a safe way is found exactly when single steps find one" {
+  var hasty_ways = 0, hasty_enclosures = 0
+  for seed in 0..600 {
+    journal = random_maze(u64(seed)).journal
+    ranges = journal.ranges()
+    for joint, range in ranges {
+      goals: List<Int> = [journal.arm.joints[joint].switch - range.low]
+      problem = Problem { arm: journal.arm, ranges, joint, goals }
+      is_open = check_against_steps(problem)
+      if problem.zones_heeded() <= few_zones { continue }
+      if is_open { hasty_ways += 1 } else { hasty_enclosures += 1 }
+    }
+  }
+
+  expect hasty_ways >= 25 and hasty_enclosures >= 25
 }

@@ -6,7 +6,7 @@ import ./arm { Arm }
 import ./planner
 import ./rig
 import ./scenes { check_rules, saved_journal, saved_truth, start_simulator, with_machine }
-import ./worlds { World, random_world }
+import ./worlds { World, random_maze, random_world }
 
 // One joint in the model: where it really is, and where it might be.
 data Belief { truth: Int, low: Int, high: Int }
@@ -157,4 +157,14 @@ test "it does in 200 fixed worlds, of which many are blocked and most aren't" wi
     left = List.filled_by(200, seed => check_program(random_world(u64(seed)), u64(seed)))
     expect 10 <= left.count(joints => joints > 0) <= 100
   })
+}
+
+test "the program does as well in a maze" (seed: u64) with scenarios {
+  with_machine(() => _ = check_program(random_maze(seed), seed))
+}
+
+test "so does the planner, in 200 fixed mazes" {
+  blocked =
+    List.filled_by(200, seed => check_planner(random_maze(u64(seed)))).count(left => left > 0)
+  expect 20 <= blocked <= 150
 }

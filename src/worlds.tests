@@ -73,3 +73,50 @@ pub fn random_world(seed: u64) -> World {
 
   world
 }
+
+// Makes the moves, and interrupts one more of each joint's.
+fn walked(arm: Arm, moves: [Move], interrupted: [(Move, Int)]) -> World {
+  var world = World { journal: Journal.new(arm), mechanism: Mechanism.new(arm) }
+  for move in moves { _ = world.complete(move) }
+  for (move, taken) in interrupted { _ = world.drive(move, max_steps: taken) }
+
+  world
+}
+
+// An arm that has come a winding way among dozens of small zones, so that a search has to heed more
+// than a few. The way is chosen first, and a zone is kept only if it isn't in the way.
+pub fn random_maze(seed: u64) -> World {
+  var rng = random.new(seed)
+  (joint_count, size) = if rng.below(4) == 0 { (3, 8) } else { (2, 24) }
+  limits = Range { low: 0, high: size }
+  joints = List.filled_by(joint_count, index => {
+    Joint { name: "j{index}", limits, switch: rng.below(size + 1), speed: 100 }
+  })
+
+  var pose = joints.map(joint => Int(joint.switch)), moves = List<Move>()
+  for turn in 0..2 + rng.below(10) {
+    joint = turn % joint_count
+    goal = rng.below(size + 1)
+    moves.push(Move { joint, motion: Motion.by(goal - pose[joint]) })
+    pose[joint] = goal
+  }
+
+  interrupted = List.filled_by(joint_count, joint => {
+    goal = (pose[joint] + rng.below(5) - 2).clamp(0, size)
+    (Move { joint, motion: Motion.by(goal - pose[joint]) }, rng.below(3))
+  })
+
+  var arm = Arm { joints, zones: [] }
+  for index in 0..40 + rng.below(120) {
+    spans = joints.map(_ => {
+      low = rng.below(size + 1)
+      Range { low, high: low + rng.below(3) }
+    })
+
+    zone = Zone { name: "z{index}", spans }
+    _ = walked(Arm { joints, zones: [zone] }, moves, interrupted) catch Unsafe(_) { continue }
+    arm.zones.push(zone)
+  }
+
+  walked(arm, moves, interrupted)
+}
