@@ -3,6 +3,7 @@ import io
 import random
 import server/scenarios { main_host, run_command, start_command, wait }
 import ./arm { Arm }
+import ./explanations { check_explanations }
 import ./planner
 import ./rig
 import ./scenes { check_rules, saved_journal, saved_truth, start_simulator, with_machine }
@@ -145,6 +146,7 @@ fn check_program(world: World, seed: u64) -> Int {
   expect arm.joints.size - uncertain == most_certain(arm, start)
   expect recovered.exit_code == if check_rules() { 0 } else { 3 }
   expect planned.exit_code == 3 or (planned.exit_code == 0 and uncertain == 0)
+  _ = check_explanations(arm, saved_journal().ranges(), recovered.stdout)
   uncertain
 }
 
