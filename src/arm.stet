@@ -31,6 +31,16 @@ pub spec fn is_allowed(arm: Arm, pose: [Int]) -> Bool {
     and every zone in arm.zones { not is_within(pose, zone.spans) }
 }
 
+// The hazard's pose is past the hard stop that it names, or inside the zone.
+pub spec fn hits_obstacle(arm: Arm, hazard: Hazard) -> Bool {
+  match hazard.obstacle {
+    :hard_stop(index) => arm.joints.get(index) is some(joint)
+      and hazard.pose.get(index) is some(position)
+      and not joint.limits.has(position)
+    :zone(index) => arm.zones.get(index) is some(zone) and is_within(hazard.pose, zone.spans)
+  }
+}
+
 // The arm may be in the pose that it starts in, with each joint on its switch.
 pub spec fn starts_clear(arm: Arm) -> Bool {
   is_allowed(arm, arm.joints.map(joint => Int(joint.switch)))
@@ -63,7 +73,9 @@ pub fn Arm.hazard(self, ranges: [Range]) -> Hazard? {
   }
 
   claim if result is some(hazard) {
-    is_within(hazard.pose, ranges) and not is_allowed(self, hazard.pose)
+    is_within(hazard.pose, ranges)
+      and not is_allowed(self, hazard.pose)
+      and hits_obstacle(self, hazard)
   }
 
   for index, joint in @joints {

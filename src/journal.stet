@@ -1,6 +1,6 @@
 // The controller's saved state: the arm's description, and a track for each joint.
 import json { Json }
-import ./arm { Arm, Hazard, is_allowed, is_within }
+import ./arm { Arm, Hazard, hits_obstacle, is_allowed, is_within }
 import ./motion { Move, Steps, can_take, position_after }
 import ./range { Range }
 import ./tally { Tally }
@@ -105,6 +105,22 @@ pub fn Journal.begin(edit self, move: Move) {
   claim if fails { self == old self }
   claim if succeeds { @intends(move) }
   claim changes_only(move.joint, old self, self)
+
+  // A refusal gives a pose that the move could pass through, and what the arm would hit there.
+  claim if fails refusal {
+    hits_obstacle(@arm, refusal.hazard) and any start: Int {
+      any taken: Int {
+        passes_through(
+          (old self).ranges(),
+          move,
+          @tracks[move.joint].switch,
+          start,
+          taken,
+          refusal.hazard.pose,
+        )
+      }
+    }
+  }
 
   // The range keeps all that it had, and grows by the move's way. Travel counts the whole move.
   claim if succeeds {

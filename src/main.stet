@@ -22,6 +22,21 @@ claim before Link.send_move(_, sent) inside Controller.perform {
     and saved.intends(sent)
 }
 
+// The journal is told of a move's progress and its end just as the arm reported them.
+claim before Journal.confirm(_, joint, taken) inside Controller.perform {
+  last Link.send_move(_, sent) returned _
+    and sent.joint == joint
+    and last Link.receive_report(_) returned heard
+    and heard == :progress(taken)
+}
+
+claim before Journal.finish(_, joint, taken, is_on_switch) inside Controller.perform {
+  last Link.send_move(_, sent) returned _
+    and sent.joint == joint
+    and last Link.receive_report(_) returned heard
+    and heard == :stopped(taken, is_on_switch)
+}
+
 // No move is begun until the journal has been checked against the arm's tally.
 claim before Controller.perform(_, _) {
   any Link.receive_report(_) returned greeting {

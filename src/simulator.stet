@@ -16,6 +16,19 @@ unique type Simulator { store: Store, mechanism: Mechanism, on_loss: OnLoss }
 
 // Steps the motor until it has taken `due` steps of the move, or stops.
 fn advance(edit mechanism: Mechanism, move: Move, edit taken: Steps, due: Int) -> Report {
+  require move.joint < mechanism.motors.size
+
+  // The report counts every step that the motor has taken, and gives its switch as it is.
+  claim taken - old taken
+    == mechanism.motors[move.joint].travel - (old mechanism).motors[move.joint].travel
+  claim match result {
+    :progress(reported) => reported == taken
+    :stopped(reported, is_on_switch) =>
+      reported == taken and is_on_switch == mechanism.motors[move.joint].is_on_switch()
+    :collided => mechanism.collisions > (old mechanism).collisions
+    :ready(_) => false
+  }
+
   while not mechanism.motors[move.joint].has_finished(move.motion, taken) {
     if taken >= due { return :progress(taken) }
     if mechanism.step(move) is some(obstacle) {
