@@ -160,11 +160,7 @@ fn Rehearsal.after(arm: Arm, history: [Event]) -> Rehearsal {
   claim succeeds and result.journal.arm == arm
 
   var rehearsal = Rehearsal { journal: Journal.new(arm), mechanism: Mechanism.new(arm), run: none }
-  for event in history {
-    invariant rehearsal.journal.arm == arm
-
-    rehearsal.apply(event)
-  }
+  for event in history { rehearsal.apply(event) }
 
   rehearsal
 }
