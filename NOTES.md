@@ -7,6 +7,8 @@
 - **Does a joint stop when its controller dies?** The controller doesn't count on it, so an
   interrupted move's range runs from the last saved progress to the end of the move.
 - **May recovery move a joint away from its switch?** Here it may, to clear the way for another.
+- **May the arm remember anything?** Here it keeps a count of the moves it has received, and the last
+  of them, so that an old journal is noticed. It still knows no position.
 
 ## Rules that must always hold
 1. Each joint really is inside the range that's reported for it, after any kill, even one during

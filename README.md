@@ -66,21 +66,55 @@ exhaustive, so a dense maze of several hundred zones can take 20 seconds or far 
 
 ## How sure it is
 
-**Proved:**
-- Through any history of moves, saves and kills, a joint's record gives a range that has its
-  simulated motor inside it, and a lifetime travel no less than the motor's
-  ([rehearsal.stet](src/rehearsal.stet)). This supposes that one move stops before the next starts.
+**Proved** of the journal and the simulated arm, through any history of moves, saves, kills and
+copies of the journal that are put back ([rehearsal.stet](src/rehearsal.stet)):
+- Each joint is inside its range, its recorded travel is no less than its real travel, and the arm
+  hits nothing. A copy that's put back is either refused or keeps all of that true.
+- Joints start out exact. A finished move widens no range and adds exactly its steps to the travel,
+  so a known joint stays exact. A kill widens the range, and overstates the travel, by no more than
+  the move's unconfirmed steps.
+- A true report is never taken for a false one, nor the latest journal for an old one.
+
+That proof has no processes, files or socket in it. It supposes that a saved journal is read back as
+it was, that the arm keeps the steps it has taken, and that one move stops before the next starts.
+
+**Proved** of the program's parts:
 - The journal accepts a move if, and only if, every step of it is clear of the zones and hard stops
-  from every pose in the ranges ([journal.stet](src/journal.stet)).
-- The controller sends a move only after the journal has accepted it and a save of it has returned.
+  from every pose in the ranges. A refusal has a pose on the move's way, and what's hit there. No
+  move changes the description or another joint's record ([journal.stet](src/journal.stet)).
+- If a description is accepted, the arm has its joints, allows exactly the poses that it does, and
+  starts in one of them. This starts from what the JSON library reads
+  ([description.stet](src/description.stet)).
+- The controller sends a move only after the arm's greeting has been checked, the journal has
+  accepted the move, and a save of it has returned. What it tells the journal of a move is what the
+  arm last reported ([main.stet](src/main.stet)).
+- From an allowed pose, the simulator counts a collision exactly when a step leads to a forbidden
+  one. The reports that it works out give the steps that were taken, and the switch as it is.
 - No move of a recovery is longer than the stride.
+
+None of the proofs rules out a panic, which acts as a kill.
 
 **Only tested:**
 - That the two processes, their files and their socket act as those proofs suppose. Tests inject
   kills, power cuts and disk faults into moves and recoveries, and scripts send real SIGKILLs.
-- That recovery makes as many joints certain as any safe moves could. It's compared with a model that
-  tries every sequence of steps on small arms.
-- Reading a description, and all that's printed.
+- That recovery makes as many joints certain as any safe moves could. The real `recover` is compared
+  with a model that tries every sequence of steps, on arms of two or three joints. That includes
+  small strides, a kill on the way, and mazes of up to about 150 zones.
+- That a printed explanation is true on those arms: its pose is on the straight way and hits what it
+  names, and its zones close every way, with none to spare.
+- That every valid description is accepted, and reaches both saved files with its meaning.
+- That every command refuses a damaged file that it reads, and that the controller refuses reports
+  that stop short, go backward or come out of turn.
+- All else that's printed.
 
-**Checked at run time:** each file's checksum, each report that's saved against what the journal
-already knows, and each planned move, by the same proved test as any other move.
+**Checked at run time:** each file's checksum, the journal against the arm's count of its moves,
+each report against what the journal already knows, and each planned move, by the same proved test
+as any other move.
+
+**Where the guarantees stop:**
+- `move` and `recover` refuse an old copy of the journal that the arm has moved on from. `status` and
+  `plan` don't ask the simulator, so they believe it, and may print wrong ranges.
+- A journal from another rig, or one that's edited and given a new checksum, may be believed.
+- The file simulator/truth is the arm, so replacing it is like moving the arm by hand. A copy from
+  before the last reported move is refused, but one from during that move isn't.
+- A false report that could have been true is believed.
