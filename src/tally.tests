@@ -2,6 +2,7 @@
 import server/scenarios {
   CommandResult, main_host, read_file_bytes, run_command, start_command, wait, write_file,
 }
+import ./samples { rover_json }
 import ./scenes {
   check_rules, kill_after, make_moves, refusal, saved_journal, saved_truth, start_simulator,
   true_position, with_rig, with_simulator,
@@ -93,6 +94,33 @@ test "a simulator that's put back to before a reported move is refused" {
     arm.signal(:kill)
     write_file(truth_path, older)
     _ = start_simulator()
+    check_nothing_moves()
+  })
+}
+
+test "a new rig's journal isn't taken for that of another, whose mast is somewhere else" {
+  with_simulator(() => {
+    write_file("other.json", rover_json.replace("[300, 500]", "[700, 800]"))
+    expect run_command("init other other.json").exit_code == 0
+    write_file(journal_path, copy_of("other/controller/journal"))
+    check_nothing_moves()
+  })
+}
+
+test "a journal from another rehearsal is refused, though it ended with the same move" {
+  with_rig(() => {
+    (first_journal, first_truth) = (copy_of(journal_path), copy_of(truth_path))
+    arm = start_simulator()
+    make_moves(["elbow 100", "drill 5"])
+    other = copy_of(journal_path)
+    arm.signal(:kill)
+
+    // The whole rig is put back, and rehearsed again with the elbow higher.
+    write_file(journal_path, first_journal)
+    write_file(truth_path, first_truth)
+    _ = start_simulator()
+    make_moves(["elbow 400", "drill 5"])
+    write_file(journal_path, other)
     check_nothing_moves()
   })
 }
