@@ -1,0 +1,96 @@
+// Holds two random rehearsals, and gives one of them a journal from any point in either.
+import random
+import server/scenarios { read_file_bytes, run_command, wait, write_file }
+import ./samples { rover_json }
+import ./scenes {
+  check_rules, kill_after, make_moves, refusal, saved_journal, saved_truth, start_simulator,
+  with_rig,
+}
+
+with scenarios
+
+// A copy of both of a rig's files.
+data Backup { journal: List<u8>, truth: List<u8> }
+
+fn Backup.of(folder: Str) -> Backup {
+  Backup {
+    journal: read_file_bytes("{folder}/controller/journal") else panic("there's a journal"),
+    truth: read_file_bytes("{folder}/simulator/truth") else panic("there's a truth"),
+  }
+}
+
+fn Backup.restore(self) {
+  write_file("rig/controller/journal", @journal)
+  write_file("rig/simulator/truth", @truth)
+}
+
+fn new_rig(folder: Str, mast: Str) -> Backup {
+  write_file("arm.json", rover_json.replace("[300, 500]", mast))
+  expect run_command("init {folder} arm.json").exit_code == 0
+  Backup.of(folder)
+}
+
+// Returns the rig as it was at the start and after each move. There are few kinds of move, so that
+// two rehearsals are often alike.
+fn rehearse(start: Backup, edit rng: random.Rng) -> List<Backup> {
+  start.restore()
+  simulator = start_simulator()
+  var backups: List<Backup> = [start]
+  for _ in 0..rng.below(4) {
+    move = if rng.below(2) == 0 { "elbow 40" } else { "elbow -40" }
+    if rng.below(3) == 0 {
+      kill_after(1ms * rng.below(80), "move rig {move} --save-every 0s")
+      wait(1s)
+    } else {
+      make_moves([move])
+    }
+
+    backups.push(Backup.of("rig"))
+  }
+
+  simulator.signal(:kill)
+  backups
+}
+
+// Returns whether the journal was believed.
+fn check_mixup(seed: u64) -> Bool {
+  var rng = random.new(seed)
+  first = rehearse(new_rig("first{seed}", "[300, 500]"), edit rng)
+  second = rehearse(
+    match rng.below(4) {
+      0 => new_rig("second{seed}", "[300, 500]")
+      1 => new_rig("second{seed}", "[700, 800]")
+      else => first[rng.below(first.size)]
+    },
+    edit rng,
+  )
+
+  (latest, backups) = (second[second.size - 1], first + second)
+  mixed = Backup { ..latest, journal: backups[rng.below(backups.size)].journal }
+  mixed.restore()
+  simulator = start_simulator()
+  moved = run_command("move rig drill 1")
+  simulator.signal(:kill)
+
+  if moved.exit_code == 0 {
+    expect saved_journal().arm == saved_truth().arm
+    _ = check_rules()
+  } else {
+    expect moved == refusal(1, "the journal doesn't match the moves that the arm has made")
+    expect mixed != latest and Backup.of("rig") == mixed
+  }
+
+  moved.exit_code == 0
+}
+
+test "a journal from anywhere is refused or true, and the rig's latest is believed" (seed: u64) {
+  with_rig(() => _ = check_mixup(seed))
+}
+
+test "that holds in 300 fixed mix-ups, of which many are believed and many aren't" {
+  with_rig(() => {
+    believed =
+      List.filled_by(300, seed => check_mixup(u64(seed))).count(was_believed => was_believed)
+    expect 60 <= believed <= 240
+  })
+}
