@@ -7,8 +7,8 @@
 - **Does a joint stop when its controller dies?** The controller doesn't count on it, so an
   interrupted move's range runs from the last saved progress to the end of the move.
 - **May recovery move a joint away from its switch?** Here it may, to clear the way for another.
-- **May the arm remember anything?** Here it keeps a count of the moves it has received, and the last
-  of them, so that an old journal is noticed. It still knows no position.
+- **May the arm remember anything?** Here it keeps its rig's id, a count of the moves it has
+  received, and the last of them, so that the wrong journal is noticed. It still knows no position.
 
 ## Rules that must always hold
 1. Each joint really is inside the range that's reported for it, after any kill, even one during
@@ -18,7 +18,8 @@
 4. The arm never makes a move that the journal hasn't saved first.
 5. Recovery ends with every joint known exactly, unless there's no safe way, and then it says why.
 6. A journal that's damaged is refused, and never guessed at.
-7. Nothing moves on the word of an old copy of the journal that the arm has moved on from.
+7. Nothing moves on the word of another rig's journal, or of an old copy that the arm has moved on
+   from.
 
 ## Other rules that a user would notice
 - `move` takes steps up or down from wherever the joint is, and works on an uncertain joint too.
@@ -34,6 +35,9 @@
 - Nobody can tell the journal a position by hand. A rig that's blocked is replaced by a new one.
 - `move` and `recover` exit with 1 if the journal doesn't match the moves that the arm has received.
   Putting the latest journal back mends that. A copy from during the last move is still accepted.
+- A copy of a whole rig is a rig too. It shares journals with the original until either one moves.
+- A simulator has to be restarted after an upgrade that changes its messages. Until then, the
+  controller loses contact with it, and nothing moves.
 - A rig keeps the description that it was made from, and `init` never replaces a folder.
 - `init` refuses an arm whose starting pose is forbidden, and a zone that's wholly outside its limits.
 - A rig has one controller and one simulator at a time. Another waits a second, and then gives up.

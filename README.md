@@ -105,6 +105,7 @@ None of the proofs rules out a panic, which acts as a kill.
 - That every valid description is accepted, and reaches both saved files with its meaning.
 - That every command refuses a damaged file that it reads, and that the controller refuses reports
   that stop short, go backward or come out of turn.
+- That a journal from another rig, or from a copy of this one that went another way, is refused.
 - All else that's printed.
 
 **Checked at run time:** each file's checksum, the journal against the arm's count of its moves,
@@ -114,7 +115,7 @@ as any other move.
 **Where the guarantees stop:**
 - `move` and `recover` refuse an old copy of the journal that the arm has moved on from. `status` and
   `plan` don't ask the simulator, so they believe it, and may print wrong ranges.
-- A journal from another rig, or one that's edited and given a new checksum, may be believed.
+- A journal that's edited and given a new checksum may be believed.
 - The file simulator/truth is the arm, so replacing it is like moving the arm by hand. A copy from
   before the last reported move is refused, but one from during that move isn't.
 - A false report that could have been true is believed.

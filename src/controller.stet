@@ -7,6 +7,7 @@ import ./journal { Journal }
 import ./link { Link, OutOfTurn }
 import ./motion { Move }
 import ./rig { Store }
+import ./tally { new_id }
 import ./track { Contradiction }
 
 pub data NoSimulator { reason: Text }
@@ -42,7 +43,8 @@ pub fn Controller.open(folder: Path, save_every: Duration) -> Controller {
 }
 
 // If this fails after the move was saved, the journal keeps it as unfinished, as after a kill.
-pub fn Controller.perform(edit self, move: Move) {
+pub fn Controller.perform(edit self, wanted: Move) {
+  move = Move { ..wanted, id: new_id() }
   @journal.begin(move)
   @store.save(@journal)
   @link.send_move(move)

@@ -33,7 +33,7 @@ fn run_against(command: Str, replies: [Text]) -> CommandResult {
 }
 
 fn lines(reports: [Report], turn: Int = 1) -> Text {
-  reports.map(report => "{json.encode(Reply { turn, report })}\n").join("")
+  reports.map(report => "{json.encode(Reply { version: link.version, turn, report })}\n").join("")
 }
 
 fn ready() -> Report { :ready(saved_journal().tally) }
@@ -136,6 +136,8 @@ test "no move is begun without a greeting" {
   with_rig(() => {
     (first, outcome) = each(
       ("", lost_contact()),
+      (greeting().replace(`"version":2,`, ""), lost_contact()),
+      (greeting().replace(`"version":2`, `"version":3`), lost_contact()),
       (lines([:progress(5), ready()], turn: 0), out_of_turn()),
       (lines([:stopped(100, false)], turn: 0), out_of_turn()),
       (lines([ready()], turn: 1), out_of_turn()),

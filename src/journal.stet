@@ -17,16 +17,17 @@ pub Journal is Json { is_saved = true }
 
 pub data Unsafe { hazard: Hazard }
 
-// The arm has received other moves than the journal knows of, as when an old copy is put back.
+// The arm has received other moves than the journal knows of, as when an old copy is put back, or
+// the journal is another rig's.
 pub data Mismatch {}
 
-pub fn Journal.new(arm: Arm) -> Journal {
+pub fn Journal.new(arm: Arm, rig_id: Int = 0) -> Journal {
   claim result.arm == arm
   claim every joint, track in result.tracks {
     track.range() == Range.at(arm.joints[joint].switch) and track.travel() == 0
   }
 
-  Journal { arm, tracks: arm.joints.map(joint => Track.new(joint.switch)) }
+  Journal { arm, tracks: arm.joints.map(joint => Track.new(joint.switch)), tally: Tally { rig_id } }
 }
 
 pub fn Journal.ranges(self) -> List<Range> {
@@ -39,7 +40,8 @@ pub fn Journal.ranges(self) -> List<Range> {
 // The arm has received the moves that the journal knows of, with or without the one in doubt.
 pub spec fn Journal.recognizes(self, tally: Tally) -> Bool {
   tally == @tally
-    or (@in_doubt is not none and tally.last == @in_doubt and tally.count == @tally.count + 1)
+    or (@in_doubt is not none
+      and (tally.rig_id, tally.count, tally.last) == (@tally.rig_id, @tally.count + 1, @in_doubt))
 }
 
 // Checks the arm's own tally, which also settles whether the last move reached it.

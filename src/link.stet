@@ -15,7 +15,12 @@ pub type Report =
 
 // Each report says how many moves the simulator had received on this link. Recovery makes many
 // moves that are alike, so a late or repeated report could otherwise pass for a later move's.
-pub data Reply is Json { turn: Int, report: Report }
+pub data Reply is Json { version: Version, turn: Int, report: Report }
+
+// A simulator may outlive its build. One that dropped a part of each move would spoil its tally for
+// good, so the controller gives up on another version at the greeting.
+pub const version = 2
+type Version = Int where it == version
 
 pub data OutOfTurn {}
 
@@ -51,7 +56,7 @@ pub fn Link.receive_move(edit self) -> Move {
   move
 }
 
-pub fn Link.send_report(self, report: Report) { @send(Reply { turn: @turn, report }) }
+pub fn Link.send_report(self, report: Report) { @send(Reply { version, turn: @turn, report }) }
 
 pub fn Link.receive_report(edit self) -> Report {
   reply = @receive<Reply>()

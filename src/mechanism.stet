@@ -25,8 +25,9 @@ pub fn Motor.step(edit self, direction: Direction) {
   @travel += 1
 }
 
-pub fn Mechanism.new(arm: Arm) -> Mechanism {
-  Mechanism { arm, motors: arm.joints.map(joint => Motor.new(joint.switch)), collisions: 0 }
+pub fn Mechanism.new(arm: Arm, rig_id: Int = 0) -> Mechanism {
+  motors = arm.joints.map(joint => Motor.new(joint.switch))
+  Mechanism { arm, motors, collisions: 0, tally: Tally { rig_id } }
 }
 
 // The arm's pose, once a joint has gone this many steps further along a move.

@@ -12,7 +12,8 @@ pub type Direction = down | up
 // With `stops_at_switch`, the motor takes no step while the joint's switch is closed.
 pub data Motion { direction: Direction, steps: Steps, stops_at_switch: Bool }
 
-pub data Move is Json { joint: Size, motion: Motion }
+// A move gets its `id` as it's made, which tells it from any other that's just like it.
+pub data Move is Json { joint: Size, motion: Motion, id: Int = 0 }
 
 pub fn Motion.by(offset: Int, stops_at_switch: Bool = false) -> Motion {
   Motion { direction: if offset < 0 { :down } else { :up }, steps: offset.abs(), stops_at_switch }

@@ -15,6 +15,7 @@ import system
 import ./arm { Arm }
 import ./journal { Journal }
 import ./mechanism { Mechanism }
+import ./tally
 
 // Each side has a folder of its name.
 pub table Side | file: Str {
@@ -44,10 +45,11 @@ fn load<T: Json + Owned>(folder: io.Folder, name: Str) -> T {
 
 // The folder appears whole or not at all, and never replaces one that's there.
 pub fn create(rig: Path, arm: Arm) {
+  id = tally.new_id()
   options = system.TreeOptions { max_total_bytes: system.no_limit, mode: 0o666 }
   file_trees.save_tree_with(rig, options, (edit tree) => {
-    tree.add_file("controller/journal", add => add(seal(Journal.new(arm))))
-    tree.add_file("simulator/truth", add => add(seal(Mechanism.new(arm))))
+    tree.add_file("controller/journal", add => add(seal(Journal.new(arm, id))))
+    tree.add_file("simulator/truth", add => add(seal(Mechanism.new(arm, id))))
   })
 }
 
