@@ -124,3 +124,15 @@ test "a journal from another rehearsal is refused, though it ended with the same
     check_nothing_moves()
   })
 }
+
+test "status and plan don't say that the elbow is home when it has moved since the journal's copy" {
+  with_rig(() => {
+    older = copy_of(journal_path)
+    arm = start_simulator()
+    make_moves(["elbow 400"])
+    if each(true, false) { arm.signal(:kill) }
+    write_file(journal_path, older)
+    expect run_command(each("status rig", "plan rig"))
+      == refusal(1, "the journal doesn't match the moves that the arm has made")
+  })
+}
