@@ -44,6 +44,10 @@ claim before Controller.perform(_, _) {
   }
 }
 
+// Nor is a range reported, or a plan made, until a journal has passed that check.
+claim before report.status(_) { last Journal.resume(_, _) returned _ }
+claim before planner.plan(_, _) { last Journal.resume(_, _) returned _ }
+
 // The simulator says nothing before its first save has returned.
 claim before Link.send_report(_, _) { rig.Store.save<Mechanism>(_, _) returned _ }
 

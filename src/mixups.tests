@@ -68,15 +68,18 @@ fn check_mixup(seed: u64) -> Bool {
   (latest, backups) = (second[second.size - 1], first + second)
   mixed = Backup { ..latest, journal: backups[rng.below(backups.size)].journal }
   mixed.restore()
+  looks = ["status rig", "plan rig"].map(command => run_command(command))
   simulator = start_simulator()
   moved = run_command("move rig drill 1")
   simulator.signal(:kill)
 
   if moved.exit_code == 0 {
+    expect looks.all(look => look.exit_code == 0)
     expect saved_journal().arm == saved_truth().arm
     _ = check_rules()
   } else {
-    expect moved == refusal(1, "the journal doesn't match the moves that the arm has made")
+    mismatch = refusal(1, "the journal doesn't match the moves that the arm has made")
+    expect moved == mismatch and looks.all(look => look == mismatch)
     expect mixed != latest and Backup.of("rig") == mixed
   }
 
