@@ -18,8 +18,8 @@
 4. The arm never makes a move that the journal hasn't saved first.
 5. Recovery ends with every joint known exactly, unless there's no safe way, and then it says why.
 6. A journal that's damaged is refused, and never guessed at.
-7. Nothing moves on the word of another rig's journal, or of an old copy that the arm has moved on
-   from.
+7. Nothing moves, and no range or plan is printed, on the word of another rig's journal, or of an old
+   copy that the arm has moved on from.
 
 ## Other rules that a user would notice
 - `move` takes steps up or down from wherever the joint is, and works on an uncertain joint too.
@@ -33,15 +33,17 @@
   far as it safely can each way. So `recover` may succeed where `plan` exited with 3.
 - A kill during recovery can widen a range by one stride, which may close a narrow way.
 - Nobody can tell the journal a position by hand. A rig that's blocked is replaced by a new one.
-- `move` and `recover` exit with 1 if the journal doesn't match the moves that the arm has received.
-  Putting the latest journal back mends that. A copy from during the last move is still accepted.
+- `move`, `recover`, `status` and `plan` exit with 1 if the journal doesn't match the moves that the
+  arm has received. Putting the latest journal back mends that. A copy from during the last move is
+  still accepted.
+- `status` and `plan` read those moves from simulator/truth, so they fail if it's damaged or missing.
 - A copy of a whole rig is a rig too. It shares journals with the original until either one moves.
 - A simulator has to be restarted after an upgrade that changes its messages. Until then, the
   controller loses contact with it, and nothing moves.
 - A rig keeps the description that it was made from, and `init` never replaces a folder.
 - `init` refuses an arm whose starting pose is forbidden, and a zone that's wholly outside its limits.
 - A rig has one controller and one simulator at a time. Another waits a second, and then gives up.
-  `status`, `plan` and `truth` work at any time, and need no simulator.
+  `status`, `plan` and `truth` work at any time, and need no running simulator.
 - A new controller waits for as long as the arm takes to stop. During a move, it gives up after ten
   seconds of silence, and leaves the move unfinished.
 - A report that can't be true, or that comes out of turn, ends the command and leaves the move

@@ -88,6 +88,8 @@ it was, that the arm keeps the steps it has taken, and that one move stops befor
 - The controller sends a move only after the arm's greeting has been checked, the journal has
   accepted the move, and a save of it has returned. What it tells the journal of a move is what the
   arm last reported ([main.stet](src/main.stet)).
+- No command prints a status or makes a plan until a journal has passed the check for an old copy.
+  That it's the right journal, and is checked against this arm, is only tested.
 - From an allowed pose, the simulator counts a collision exactly when a step leads to a forbidden
   one. The reports that it works out give the steps that were taken, and the switch as it is.
 - No move of a recovery is longer than the stride.
@@ -113,8 +115,6 @@ each report against what the journal already knows, and each planned move, by th
 as any other move.
 
 **Where the guarantees stop:**
-- `move` and `recover` refuse an old copy of the journal that the arm has moved on from. `status` and
-  `plan` don't ask the simulator, so they believe it, and may print wrong ranges.
 - A journal that's edited and given a new checksum may be believed.
 - The file simulator/truth is the arm, so replacing it is like moving the arm by hand. A copy from
   before the last reported move is refused, but one from during that move isn't.

@@ -47,6 +47,7 @@ pub spec fn Journal.recognizes(self, tally: Tally) -> Bool {
 // Checks the arm's own tally, which also settles whether the last move reached it.
 pub fn Journal.resume(edit self, tally: Tally) {
   claim succeeds == (old self).recognizes(tally)
+  claim if fails { self == old self }
   claim @arm == old @arm and @tracks == old @tracks
 
   if tally != @tally and tally != @tally_if_received() { fail Mismatch {} }

@@ -110,7 +110,7 @@ fn refuse_if_blocked(blockages: [Blockage]) {
 }
 
 fn print_plan(folder: Path) {
-  saved = rig.read_journal(folder)
+  saved = rig.read_checked_journal(folder)
   plan = planner.plan(saved.arm, saved.ranges())
   io.write_stdout(report.plan_text(saved.arm, plan))
   refuse_if_blocked(plan.blockages)
@@ -132,7 +132,7 @@ fn run(command: Command) {
     :init(folder, file) => rig.create(folder.path(), description.parse(io.read(file.path())))
     :simulate(folder, options) => simulator.run(folder.path(), options.on_loss)
     :move(folder, joint, offset, options) => move_joint(folder.path(), joint, offset, options)
-    :status(folder) => io.write_stdout(report.status(rig.read_journal(folder.path())))
+    :status(folder) => io.write_stdout(report.status(rig.read_checked_journal(folder.path())))
     :plan(folder) => print_plan(folder.path())
     :recover(folder, options) => recover(folder.path(), options)
     :truth(folder) => io.write_stdout(report.truth(rig.read_truth(folder.path())))

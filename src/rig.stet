@@ -13,7 +13,7 @@ import io
 import json { Json }
 import system
 import ./arm { Arm }
-import ./journal { Journal }
+import ./journal { Journal, Mismatch }
 import ./mechanism { Mechanism }
 import ./tally
 
@@ -63,6 +63,21 @@ fn peek<T: Json + Owned>(rig: Path, side: Side) -> T {
 pub fn read_journal(rig: Path) -> Journal { peek<Journal>(rig, :controller) }
 
 pub fn read_truth(rig: Path) -> Mechanism { peek<Mechanism>(rig, :simulator) }
+
+// Refuses a journal just as a controller would, but needs no simulator. The tally is all that it
+// takes from the simulator's file.
+pub fn read_checked_journal(rig: Path) -> Journal {
+  loop {
+    var journal = read_journal(rig)
+    journal.resume(peek<Mechanism>(rig, :simulator).tally) catch Mismatch(mismatch) {
+      // A controller may have begun another move between the two reads.
+      if read_journal(rig) != journal { continue }
+      fail mismatch
+    }
+
+    return journal
+  }
+}
 
 pub fn lock(rig: Path, side: Side) -> Store {
   folder = io.Folder.open_to_edit("{rig}/{side.name}")

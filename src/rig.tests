@@ -15,7 +15,7 @@ fn Side.other(self) -> Side {
 fn Side.readers(self) -> List<Text> {
   match self {
     :controller => ["status rig", "plan rig", "move rig elbow 5", "recover rig"]
-    :simulator => ["truth rig", "simulate rig"]
+    :simulator => ["truth rig", "simulate rig", "status rig", "plan rig"]
   }
 }
 

@@ -136,3 +136,22 @@ test "status and plan don't say that the elbow is home when it has moved since t
       == refusal(1, "the journal doesn't match the moves that the arm has made")
   })
 }
+
+test "a move that's made while status is between its two files isn't taken for a mismatch" {
+  with_rig(() => {
+    older = copy_of(journal_path)
+    arm = start_simulator()
+    make_moves(["elbow 400"])
+    arm.signal(:kill)
+    (latest, expected) = (copy_of(journal_path), run_command("status rig").stdout)
+
+    // It reads the journal from before the move, and then the tally from after it.
+    write_file(journal_path, older)
+    main_host().set_disk_fault(:stalled("rig/simulator"))
+    watcher = start_command("status rig")
+    wait(100ms)
+    write_file(journal_path, latest)
+    main_host().set_disk_fault(:ok)
+    expect watcher.wait_for_exit(1s) == 0 and watcher.stdout() == expected
+  })
+}

@@ -29,5 +29,15 @@ with simulator("rig"):
         assert reported("rig")[name][1:] == (LIMIT, LIMIT)
 
     assert run("plan", "rig").count("to find the switch") == len(NAMES)
+
+    # A watcher reads both files while they change, and mustn't take that for a mismatch.
+    with start("recover", "rig", "--stride", 1) as controller:
+        try:
+            for _ in range(200):
+                reported("rig")
+            assert controller.poll() is None
+        finally:
+            controller.kill()
+
     run("recover", "rig", "--stride", 2 * LIMIT)
     assert check_rules("rig")
