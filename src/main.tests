@@ -7,7 +7,7 @@ import server/scenarios {
   run_command, start_command, wait, write_file,
 }
 import ./link { Report }
-import ./samples { drill, elbow, move_by, shoulder }
+import ./samples { drill, elbow, move_by, rover_json, shoulder }
 import ./scenes {
   check_rules, kill_after, make_moves, refusal, start_simulator, true_position, with_machine,
   with_rig, with_simulator,
@@ -205,6 +205,18 @@ test "recovery pulls in the drill, and lowers the elbow between the wheel and th
     expect [shoulder, elbow, drill].map(joint => true_position(joint)) == [0, 199, 149]
     expect run_command("plan rig").stdout == "every joint is known exactly\n"
     expect run_command("truth rig").stdout.ends_with("collisions: 0\n")
+  })
+}
+
+test "a known joint that moves aside onto its switch isn't announced as found" {
+  with_machine(() => {
+    write_file("flush.json", rover_json.replace("[150, 400]", "[1, 400]"))
+    expect run_command("init rig flush.json").exit_code == 0
+    _ = start_simulator()
+    make_moves(["shoulder 750", "drill 30"])
+    kill_after(70ms, "move rig shoulder 100")
+    expect run_command("recover rig").stdout.lines()[..3]
+      == ["drill -30", "shoulder -850 or until its switch", "shoulder is on its switch"]
   })
 }
 
