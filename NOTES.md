@@ -9,6 +9,14 @@
 - **May recovery move a joint away from its switch?** Here it may, to clear the way for another.
 - **May the arm remember anything?** Here it keeps its rig's id, a count of the moves it has
   received, and the last of them, so that the wrong journal is noticed. It still knows no position.
+- **Should the arm's own file be checked against how far its last move got?** Here it isn't, so a
+  simulator/truth that was copied in mid-move is believed. The controller could send its confirmed
+  steps for the simulator to check. The arm mustn't send them, since that gives its position away.
+- **Should recovery warn of a way that one more kill would close?** Here it just takes it. A kill on
+  a way with less than a stride to spare can leave the rig blocked for good.
+- **How many joints may an arm have?** Here there's no limit, and none on the search, which can run
+  out of memory if more than a dozen or so have to move aside. It could instead give up at a limit,
+  and say that it doesn't know whether there's a way.
 
 ## Rules that must always hold
 1. Each joint really is inside the range that's reported for it, after any kill, even one during

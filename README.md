@@ -62,7 +62,9 @@ Positions are motor steps, within a billion of zero, and a range includes both e
 `forbidden` rules out every pose in which all the joints that it names are in their ranges.
 
 Planning took under a second on arms with seven joints and 100 random zones. The search is
-exhaustive, so a dense maze of several hundred zones can take 20 seconds or far longer.
+exhaustive, so a dense maze of several hundred zones can take 20 seconds or far longer. Time and
+memory also multiply with each joint that has to move aside, however few the zones are. Ten such
+joints took 8 seconds and 300 MB, and twenty had taken 14 GB when they were stopped after 30 seconds.
 
 ## How sure it is
 
@@ -115,7 +117,8 @@ each report against what the journal already knows, and each planned move, by th
 as any other move.
 
 **Where the guarantees stop:**
-- A journal that's edited and given a new checksum may be believed.
+- A journal that's edited and given a new checksum may be believed, or make a command panic.
 - The file simulator/truth is the arm, so replacing it is like moving the arm by hand. A copy from
-  before the last reported move is refused, but one from during that move isn't.
+  before the last reported move is refused, but one from during that move isn't, and can lead to a
+  collision. So back up a rig only while its arm is still.
 - A false report that could have been true is believed.
