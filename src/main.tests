@@ -237,6 +237,20 @@ test "a range that's too wide for that is explained, and nothing moves" {
   })
 }
 
+test "a recovery with eight steps to spare can be killed, and a second one finishes" {
+  delay = each(100ms, 700ms, 1900ms)
+  with_simulator(() => {
+    make_moves(["shoulder 600", "elbow 400", "shoulder 500"])
+    kill_after(200ms, "move rig shoulder 390 --save-every 1h")
+    expect run_command("status rig").stdout.contains("1100..1490")
+    expect run_command("plan rig").exit_code == 0
+
+    kill_after(delay, "recover rig")
+    expect run_command("plan rig").exit_code == 0
+    expect run_command("recover rig").exit_code == 0 and check_rules()
+  })
+}
+
 test "a joint with no room for a whole search finds its switch only if that's near" {
   (start, exit_code) = each((-150, 0), (-500, 3))
   with_simulator(() => {
