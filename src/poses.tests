@@ -34,3 +34,32 @@ pub fn reachable_offsets(arm: Arm, ranges: [Range], joint: Size) -> Set<Int> {
 
   reached
 }
+
+// The joints that are exact, or that safe single steps are sure to make so. A joint is sure to be
+// found once an end of its range can be brought to its switch, and others may then follow.
+pub fn sure_joints(arm: Arm, ranges: [Range]) -> Set<Int> {
+  var seen = Set<List<Range>>(), waiting: List<List<Range>> = [copy ranges], sure = Set<Int>()
+  still = List.filled(ranges.size, 0)
+  while sure.size < ranges.size and waiting.pop() is some(here) {
+    if not seen.add(here) or not is_clear(arm, here, still) { continue }
+    for joint, range in here {
+      if range.low == range.high { sure.add(joint) }
+      for step in [-1, 1] {
+        var next = copy here
+        next[joint] = Range { low: range.low + step, high: range.high + step }
+        waiting.push(next)
+      }
+    }
+
+    for joint, range in here {
+      switch = arm.joints[joint].switch
+      if range.low < range.high and (range.low == switch or range.high == switch) {
+        var found = copy here
+        found[joint] = Range { low: switch, high: switch }
+        waiting.push(found)
+      }
+    }
+  }
+
+  sure
+}

@@ -1,4 +1,5 @@
 // Helpers for the tests that run the real main on a simulated machine.
+import io
 import server/scenarios {
   CommandResult, HostProcess, becomes_true, main_host, run_command, start_command, wait,
 }
@@ -7,6 +8,9 @@ import ./main as program
 import ./mechanism { Mechanism }
 import ./rig
 import ./samples { rover_json }
+import ./worlds { World }
+
+pub const kill_warning = "warning: a kill during this recovery may leave a joint with no safe way\n"
 
 pub fn with_machine(scene: fn()) {
   scenarios.run(program.main, autostart: false, files: [("rover.json", rover_json)], scene)
@@ -16,6 +20,20 @@ pub fn with_rig(scene: fn()) {
   with_machine(() => {
     expect run_command("init rig rover.json") == CommandResult {}
     scene()
+  })
+}
+
+// Makes a rig of this world, in place of any that's there.
+pub fn install(world: World) {
+  main_host().run_function(() => {
+    {
+      io.remove_tree("rig")
+      rig.create("rig", world.journal.arm)
+      rig.lock("rig", :controller).save(world.journal)
+      rig.lock("rig", :simulator).save(world.mechanism)
+    } catch e {
+      panic("{e}")
+    }
   })
 }
 

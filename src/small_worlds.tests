@@ -1,12 +1,13 @@
 // Compares recovery with a model that tries every sequence of single steps, on small random arms.
-import io
 import random
-import server/scenarios { main_host, run_command, start_command, wait }
+import server/scenarios { run_command, start_command, wait }
 import ./arm { Arm }
 import ./explanations { check_explanations }
 import ./planner
-import ./rig
-import ./scenes { check_rules, saved_journal, saved_truth, start_simulator, with_machine }
+import ./poses
+import ./scenes {
+  check_rules, install, kill_warning, saved_journal, saved_truth, start_simulator, with_machine,
+}
 import ./worlds { World, random_maze, random_world }
 
 // One joint in the model: where it really is, and where it might be.
@@ -97,31 +98,24 @@ test "that holds in a thousand fixed worlds, of which many are blocked and most 
   expect 50 <= blocked <= 500
 }
 
-fn install(world: World) {
-  main_host().run_function(() => {
-    {
-      io.remove_tree("rig")
-      rig.create("rig", world.journal.arm)
-      rig.lock("rig", :controller).save(world.journal)
-      rig.lock("rig", :simulator).save(world.mechanism)
-    } catch e {
-      panic("{e}")
-    }
-  })
-}
-
 fn saved_widths() -> List<Int> {
   saved_journal().ranges().map(range => range.high - range.low)
 }
 
+fn saved_sure_joints() -> Set<Int> {
+  journal = saved_journal()
+  poses.sure_joints(journal.arm, journal.ranges())
+}
+
 fn interrupt_recovery(command: Str, stride: Int, delay: Duration) {
-  before = saved_widths()
+  (before, were_sure) = (saved_widths(), saved_sure_joints())
   process = start_command(command)
   wait(delay)
   process.signal(:kill)
   wait(1s)
   _ = check_rules()
   for joint, width in saved_widths() { expect width <= before[joint] + stride }
+  expect saved_sure_joints().has_all(were_sure) or process.stdout().contains(kill_warning)
 }
 
 // Runs the real `recover`, in strides, and half of the time kills a first try. Returns the number

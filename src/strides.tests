@@ -1,0 +1,155 @@
+// Watches every move of the real `recover`, and asks a model what a kill during it could cost.
+import server/scenarios { run_command, start_command, wait }
+import ./arm { Arm }
+import ./motion { Motion, Move }
+import ./poses
+import ./range { Range }
+import ./scenes { install, kill_warning, saved_journal, saved_truth, start_simulator, with_machine }
+import ./worlds { World, random_maze, random_world }
+
+with scenarios
+
+// Where a joint may be after one more step, or none if its switch has surely stopped it.
+fn after_step(range: Range, motion: Motion, switch: Int) -> Range? {
+  step = if motion.direction is :up { 1 } else { -1 }
+  low = if motion.stops_at_switch and range.low == switch { range.low + 1 } else { range.low }
+  high = if motion.stops_at_switch and range.high == switch { range.high - 1 } else { range.high }
+  if low <= high { Range { low: low + step, high: high + step } } else { none }
+}
+
+// Whether a kill during this many steps of the move could leave a joint neither exact nor sure.
+fn costs_a_way(arm: Arm, ranges: [Range], move: Move, steps: Int) -> Bool {
+  var killed = copy ranges, moving = ranges[move.joint]
+  for _ in 0..steps {
+    moving = after_step(moving, move.motion, arm.joints[move.joint].switch) else break
+    so_far = killed[move.joint]
+    killed[move.joint] = Range {
+      low: min(so_far.low, moving.low),
+      high: max(so_far.high, moving.high),
+    }
+  }
+
+  not poses.sure_joints(arm, killed).has_all(poses.sure_joints(arm, ranges))
+}
+
+// Reads a line such as "j1 -5 or until its switch".
+fn printed_move(arm: Arm, line: Str) -> Move? {
+  words = line.words().list()
+  offset = try (try words.get(1)).to_int()
+  joint = try arm.joints.find_where(each => each.name == words[0])
+  Move { joint, motion: Motion.by(offset, stops_at_switch: words.size > 2) }
+}
+
+// Takes the printed moves a step at a time, and returns whether any step is risky.
+fn has_risky_step(arm: Arm, take ranges: List<Range>, plan: Str) -> Bool {
+  for move in plan.lines().filter_map(line => printed_move(arm, line)) {
+    for _ in 0..move.motion.steps {
+      if costs_a_way(arm, ranges, move, 1) { return true }
+      switch = arm.joints[move.joint].switch
+      ranges[move.joint] = after_step(ranges[move.joint], move.motion, switch) else break
+    }
+  }
+
+  false
+}
+
+// Returns whether the plan has a warning.
+fn check_plan(world: World) -> Bool {
+  install(world)
+  plan = run_command("plan rig").stdout
+  should_warn = has_risky_step(world.journal.arm, world.journal.ranges(), plan)
+  expect plan.count(kill_warning) == if should_warn { 1 } else { 0 }
+  expect plan.ends_with(kill_warning) == should_warn
+  should_warn
+}
+
+// A move that recovery has saved, the ranges that it starts from, and what had been printed by
+// then.
+data Sighting { move: Move, ranges: List<Range>, printed: Text }
+
+// A move lasts for at least a tick of the simulator's, so this looks often enough to see them all.
+fn watch_recovery(stride: Int) -> (List<Sighting>, Text) {
+  simulator = start_simulator()
+  received = saved_truth().tally.count
+  var sightings = List<Sighting>(), latest = saved_journal().in_doubt
+  process = start_command("recover rig --stride {stride} --save-every 1h")
+  while process.exit_code() is none {
+    journal = saved_journal()
+    if journal.in_doubt is some(move) and move != latest {
+      latest = move
+      var ranges = journal.ranges()
+      ranges[move.joint] = journal.tracks[move.joint].confirmed_range
+      sightings.push(Sighting { move, ranges, printed: process.stdout() })
+    }
+
+    wait(10ms)
+  }
+
+  simulator.signal(:kill)
+  expect saved_truth().tally.count == received + sightings.size
+  (sightings, process.stdout())
+}
+
+// What a recovery did about its risks.
+data Caution { shortened: Bool, warned: Bool }
+
+fn check_recovery(world: World, stride: Int) -> Caution {
+  install(world)
+  arm = world.journal.arm
+  (sightings, output) = watch_recovery(stride)
+  var caution = Caution { shortened: false, warned: false }, announced = 0, left = 0
+  for Sighting { move, ranges, printed } in sightings {
+    planned = printed.lines().filter_map(line => printed_move(arm, line))
+    if planned.size > announced {
+      (announced, left) = (planned.size, planned[announced].motion.steps)
+    }
+
+    (steps, whole) = (move.motion.steps, min(left, stride))
+    expect steps <= whole
+    if costs_a_way(arm, ranges, move, steps) {
+      expect steps == 1
+      caution.warned = true
+    } else if steps < whole {
+      expect costs_a_way(arm, ranges, move, steps + 1)
+      caution.shortened = true
+    }
+
+    expect printed.contains(kill_warning) == caution.warned
+    left -= steps
+  }
+
+  expect output.count(kill_warning) == if caution.warned { 1 } else { 0 }
+  caution
+}
+
+fn drawn_world(seed: u64) -> World {
+  if seed % 4 == 0 { random_maze(seed) } else { random_world(seed) }
+}
+
+type DrawnStride = Int where 1 <= it <= 9
+
+test "each move is as long as it can be without risk, or one step after a warning" (
+  seed: u64,
+  stride: DrawnStride,
+) {
+  with_machine(() => _ = check_recovery(drawn_world(seed), stride))
+}
+
+test "that holds in 500 fixed worlds, of which many need shorter moves and many a warning" {
+  with_machine(() => {
+    cautions = List.filled_by(500, seed => check_recovery(drawn_world(u64(seed)), 2 + seed % 7))
+    expect 20 <= cautions.count(caution => caution.shortened) <= 200
+    expect 20 <= cautions.count(caution => caution.warned) <= 200
+  })
+}
+
+test "a plan ends with the warning exactly when one of its steps is risky" (seed: u64) {
+  with_machine(() => _ = check_plan(drawn_world(seed)))
+}
+
+test "that holds of 300 fixed plans, of which many warn and most don't" {
+  with_machine(() => {
+    warnings = List.filled_by(300, seed => check_plan(drawn_world(u64(seed))))
+    expect 20 <= warnings.count(has_warned => has_warned) <= 150
+  })
+}
