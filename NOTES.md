@@ -12,8 +12,6 @@
 - **Should the arm's own file be checked against how far its last move got?** Here it isn't, so a
   simulator/truth that was copied in mid-move is believed. The controller could send its confirmed
   steps for the simulator to check. The arm mustn't send them, since that gives its position away.
-- **Should recovery warn of a way that one more kill would close?** Here it just takes it. A kill on
-  a way with less than a stride to spare can leave the rig blocked for good.
 - **How many joints may an arm have?** Here there's no limit, and none on the search, which can run
   out of memory if more than a dozen or so have to move aside. It could instead give up at a limit,
   and say that it doesn't know whether there's a way.
@@ -28,6 +26,8 @@
 6. A journal that's damaged is refused, and never guessed at.
 7. Nothing moves, and no range or plan is printed, on the word of another rig's journal, or of an old
    copy that the arm has moved on from.
+8. Unless `recover` has warned, killing it never leaves a joint without a safe way that it had.
+9. Recovery makes as many joints certain as any safe moves could.
 
 ## Other rules that a user would notice
 - `move` takes steps up or down from wherever the joint is, and works on an uncertain joint too.
@@ -39,7 +39,11 @@
 - Recovery finds the switches that it can, even if another joint is blocked.
 - A joint that may be on either side of its switch, with no room for a whole search, still looks as
   far as it safely can each way. So `recover` may succeed where `plan` exited with 3.
-- A kill during recovery can widen a range by one stride, which may close a narrow way.
+- A kill during recovery can widen a range by one stride. That may use up all the room that a way
+  had to spare, so that the next `recover` warns. It may also shorten a look that wasn't sure.
+- `recover` prints its warning just above the line of the first planned move that has a risky step.
+- `recover` plans again whenever a joint finds its switch. If one does so sooner than `plan` supposed,
+  the moves that follow may differ, and so may whether there's a warning.
 - Nobody can tell the journal a position by hand. A rig that's blocked is replaced by a new one.
 - `move`, `recover`, `status` and `plan` exit with 1 if the journal doesn't match the moves that the
   arm has received. Putting the latest journal back mends that. A copy from during the last move is

@@ -38,9 +38,16 @@ Your numbers will depend on when the kill lands.
       elbow -201
       shoulder -697 or until its switch
 
-`./arm recover rig` carries that out in moves of 25 steps, and you may kill it too. `./arm truth rig`
-shows where the simulator's joints really are, and counts its collisions. Had the interrupted move
-been 700 steps, the range would be too wide for the elbow to come down between the wheel and the mast:
+`./arm recover rig` carries that out in moves of 25 steps, and you may kill it too. A move is *risky*
+if a kill during it could leave a joint that was exact, or had a sure way to its switch, with neither.
+Where a whole stride would be risky, `recover` makes the longest moves that aren't. Where even one step
+is, it goes a step at a time, and first prints this once. `plan` ends with it if it has such a step.
+
+    warning: a kill during this recovery may leave a joint with no safe way
+
+`./arm truth rig` shows where the simulator's joints really are, and counts its collisions. Had the
+interrupted move been 700 steps, the range would be too wide for the elbow to come down between the
+wheel and the mast:
 
     shoulder has no safe way from 1204..1800 to its switch at 0:
       moving -1204 risks drill against the deck (shoulder at 0, drill at 200)
@@ -65,6 +72,8 @@ Planning took under a second on arms with seven joints and 100 random zones. The
 exhaustive, so a dense maze of several hundred zones can take 20 seconds or far longer. Time and
 memory also multiply with each joint that has to move aside, however few the zones are. Ten such
 joints took 8 seconds and 300 MB, and twenty had taken 14 GB when they were stopped after 30 seconds.
+Weighing the risks takes more searches: about one for each joint that moves where there's room to
+spare, and several for each planned move where there isn't.
 
 ## How sure it is
 
@@ -104,6 +113,9 @@ None of the proofs rules out a panic, which acts as a kill.
 - That recovery makes as many joints certain as any safe moves could. The real `recover` is compared
   with a model that tries every sequence of steps, on arms of two or three joints. That includes
   small strides, a kill on the way, and mazes of up to about 150 zones.
+- That a kill during `recover` costs no joint its way unless it has warned. On those arms, each move
+  that it makes, and each step that `plan` prints, is put to a model. No move is shorter than it has
+  to be, and the warning comes exactly when a step is risky.
 - That a printed explanation is true on those arms: its pose is on the straight way and hits what it
   names, and its zones close every way, with none to spare.
 - That every valid description is accepted, and reaches both saved files with its meaning.

@@ -92,3 +92,21 @@ pub fn Arm.hazard(self, ranges: [Range]) -> Hazard? {
 
   none
 }
+
+// Returns the part of `span` around a joint's range that touches no zone, if each other joint may
+// be anywhere in its own range. The ranges themselves have to be clear.
+pub fn Arm.clear_part(self, span: Range, ranges: [Range], joint: Size) -> Range {
+  var widened = copy ranges
+  widened[joint] = span
+  for zone in @zones {
+    if zone.contact(widened) is none { continue }
+    blocker = zone.spans[joint]
+    widened[joint] = if blocker.high < ranges[joint].low {
+      Range { ..widened[joint], low: blocker.high + 1 }
+    } else {
+      Range { ..widened[joint], high: blocker.low - 1 }
+    }
+  }
+
+  widened[joint]
+}

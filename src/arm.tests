@@ -31,3 +31,13 @@ test "a step past either limit hits a hard stop" {
   expect drilling_arm().hazard([span(90, 101), span(0, 0)])
     == Hazard { obstacle: :hard_stop(0), pose: [101, 0] }
 }
+
+test "a joint's clear part ends at a zone only if the other joints may be in line with it" {
+  (shoulder, drill, clear) = each(
+    (span(5, 9), span(0, 14), span(2, 90)),
+    (span(5, 9), span(0, 15), span(2, 29)),
+    (span(71, 80), span(40, 40), span(71, 90)),
+  )
+
+  expect drilling_arm().clear_part(span(2, 90), [shoulder, drill], 0) == clear
+}

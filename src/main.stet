@@ -12,6 +12,7 @@ import ./planner { Blockage }
 import ./recovery
 import ./report
 import ./rig
+import ./risk
 import ./simulator
 import ./track
 
@@ -71,7 +72,7 @@ data MoveOptions {
 }
 
 data RecoverOptions {
-  stride: recovery.Stride = 25,  // the most steps in one move
+  stride: risk.Stride = 25,      // the most steps in one move
   save_every: Interval = 250ms,  // how often to save progress
 }
 
@@ -94,8 +95,8 @@ fn move_joint(folder: Path, name: Str, offset: Offset, options: MoveOptions) {
     else fail Refusal { exit_code: bad_input, message: "no joint is named {name}" }
 
   control.perform(Move { joint, motion: Motion.by(offset) }) catch journal.Unsafe(e) {
-    risk = report.hazard_text(control.journal.arm, e.hazard)
-    fail Refusal { exit_code: not_safe, message: "refused: that move risks {risk}" }
+    danger = report.hazard_text(control.journal.arm, e.hazard)
+    fail Refusal { exit_code: not_safe, message: "refused: that move risks {danger}" }
   }
 
   io.write_stdout(report.status(control.journal))
@@ -113,6 +114,7 @@ fn print_plan(folder: Path) {
   saved = rig.read_checked_journal(folder)
   plan = planner.plan(saved.arm, saved.ranges())
   io.write_stdout(report.plan_text(saved.arm, plan))
+  if risk.has_risky_step(saved.arm, saved.ranges(), plan) { io.write_stdout(report.kill_warning) }
   refuse_if_blocked(plan.blockages)
 }
 

@@ -9,8 +9,8 @@ import server/scenarios {
 import ./link { Report }
 import ./samples { drill, elbow, move_by, rover_json, shoulder }
 import ./scenes {
-  check_rules, kill_after, make_moves, refusal, start_simulator, true_position, with_machine,
-  with_rig, with_simulator,
+  check_rules, kill_after, kill_warning, make_moves, refusal, start_simulator, true_position,
+  with_machine, with_rig, with_simulator,
 }
 
 with scenarios
@@ -221,11 +221,12 @@ test "a known joint that moves aside onto its switch isn't announced as found" {
 }
 
 test "a range that's too wide for that is explained, and nothing moves" {
+  width = each(399, 700)
   with_simulator(() => {
     reach_the_ground()
-    kill_after(200ms, "move rig shoulder 700")
+    kill_after(200ms, "move rig shoulder {width}")
     why = """
-      shoulder has no safe way from 1100..1800 to its switch at 0:
+      shoulder has no safe way from 1100..{1100 + width} to its switch at 0:
         moving -1100 risks drill against the deck (shoulder at 0, drill at 200)
         every way between the hard stops risks forearm against the mast or forearm against the wheel
 
@@ -248,6 +249,56 @@ test "a recovery with eight steps to spare can be killed, and a second one finis
     kill_after(delay, "recover rig")
     expect run_command("plan rig").exit_code == 0
     expect run_command("recover rig").exit_code == 0 and check_rules()
+  })
+}
+
+test "plan warns only if the shoulder has no step to spare between the wheel and the mast" {
+  (width, warning) = each((390, ""), (397, ""), (398, kill_warning))
+  with_simulator(() => {
+    make_moves(["shoulder 600", "elbow 400", "shoulder 500"])
+    kill_after(200ms, "move rig shoulder {width} --save-every 1h")
+    steps = """
+      to find the switch of shoulder:
+        shoulder -599 or until its switch
+        elbow -201
+        shoulder -{501 + width} or until its switch
+
+      """
+    expect run_command("plan rig") == CommandResult { stdout: steps + warning }
+
+    recovered = run_command("recover rig")
+    expect recovered.exit_code == 0 and check_rules()
+    expect recovered.stdout.starts_with("{warning}shoulder -599 or until its switch\nelbow -201\n")
+  })
+}
+
+// The slide gets through only with the lift at exactly 5.
+const gate_json = """
+  \{
+    "joints": [
+      \{"name": "slide", "limits": [0, 10], "switch": 0, "speed": 1},
+      \{"name": "lift", "limits": [0, 10], "switch": 0, "speed": 1}
+    ],
+    "forbidden": [
+      \{"name": "sill", "when": \{"slide": [3, 4], "lift": [0, 4]}},
+      \{"name": "lintel", "when": \{"slide": [3, 4], "lift": [6, 10]}}EXTRA
+    ]
+  }
+  """
+
+test "a known joint that moves aside is risky too, if a kill could leave it with no way" {
+  floor = `, {"name": "floor", "when": {"slide": [5, 10], "lift": [0, 2]}}`
+  (extra_zone, warning) = each(("", ""), (floor, kill_warning))
+  with_machine(() => {
+    write_file("gate.json", gate_json.replace("EXTRA", extra_zone))
+    expect run_command("init rig gate.json").exit_code == 0
+    _ = start_simulator()
+    make_moves(["lift 5", "slide 7", "lift 3"])
+    kill_after(200ms, "move rig slide 1")
+    steps = "to find the switch of slide:\n  lift -3\n  slide -8 or until its switch\n"
+    expect run_command("plan rig") == CommandResult { stdout: steps + warning }
+    expect run_command("recover rig").stdout.starts_with("{warning}lift -3\nslide -8")
+    expect check_rules()
   })
 }
 

@@ -19,6 +19,14 @@ pub fn Motion.by(offset: Int, stops_at_switch: Bool = false) -> Motion {
   Motion { direction: if offset < 0 { :down } else { :up }, steps: offset.abs(), stops_at_switch }
 }
 
+pub fn Motion.offset(self) -> Int {
+  if @direction is :up { @steps } else { -@steps }
+}
+
+pub fn Move.with_steps(self, steps: Steps) -> Move {
+  Move { ..self, motion: Motion { ..@motion, steps } }
+}
+
 pub spec fn position_after(motion: Motion, start: Int, taken: Int) -> Int {
   if motion.direction is :up { start + taken } else { start - taken }
 }

@@ -41,8 +41,8 @@ fn uncertain_joints(ranges: [Range]) -> List<Size> {
   joints
 }
 
-fn nearest_homing(arm: Arm, ranges: [Range]) -> (Size, List<Leg>)? {
-  search.solve_nearest(uncertain_joints(ranges).map(joint => homing(arm, ranges, joint)))
+fn nearest_homing(arm: Arm, ranges: [Range], joints: [Size]) -> (Size, List<Leg>)? {
+  search.solve_nearest(joints.map(joint => homing(arm, ranges, joint)))
 }
 
 // Shifts the ranges along the legs, and returns them as moves. An uncertain joint always stops at
@@ -99,7 +99,7 @@ pub fn plan(arm: Arm, take ranges: List<Range>) -> Plan {
   require arm.hazard(ranges) is none
 
   var stages = List<Stage>()
-  while nearest_homing(arm, ranges) is some((joint, approach)) {
+  while nearest_homing(arm, ranges, uncertain_joints(ranges)) is some((joint, approach)) {
     stages.push(sure_stage(joint, arm.joints[joint].switch, approach, edit ranges))
   }
 
@@ -111,4 +111,17 @@ pub fn plan(arm: Arm, take ranges: List<Range>) -> Plan {
   }
 
   Plan { stages, blockages: blocked.map(joint => explain(arm, ranges, joint)) }
+}
+
+// Whether every joint that wasn't `blocked` is still exact, or has a sure way to its switch, now
+// that one joint's range is wider.
+pub fn keeps_ways(arm: Arm, take ranges: List<Range>, widened: Size, blocked: [Size]) -> Bool {
+  // Once that joint has found its switch, its width has cost the others nothing.
+  while not ranges[widened].is_exact() {
+    waiting = uncertain_joints(ranges).filter(joint => not blocked.has(joint))
+    (joint, approach) = nearest_homing(arm, ranges, waiting) else return waiting.is_empty()
+    _ = sure_stage(joint, arm.joints[joint].switch, approach, edit ranges)
+  }
+
+  true
 }

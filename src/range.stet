@@ -10,6 +10,8 @@ pub fn Range.at(position: Int) -> Range { Range { low: position, high: position 
 
 pub fn Range.is_exact(self) -> Bool { @low == @high }
 
+pub fn Range.width(self) -> Int { @high - @low }
+
 pub fn Range.has(self, position: Int) -> Bool { @low <= position <= @high }
 
 pub fn Range.covers(self, other: Range) -> Bool { @low <= other.low and other.high <= @high }

@@ -1,15 +1,13 @@
 // Carries out the planner's moves in small pieces, so that a kill during recovery widens a range by
-// no more than one piece.
+// no more than one piece. Where a whole stride would be risky, the pieces are shorter.
 import io
 import ./controller { Controller }
 import ./journal { Unsafe }
-import ./motion { Motion, Move }
+import ./motion { Move }
 import ./planner { Blockage, Plan }
 import ./range { Range }
 import ./report
-
-// The most steps in one piece.
-pub type Stride = Int where 1 <= it <= motion.max_steps
+import ./risk { Lookout, Stride }
 
 // Returns true as soon as the joint finds its switch.
 fn creep(edit control: Controller, move: Move, stride: Stride) -> Bool {
@@ -18,7 +16,7 @@ fn creep(edit control: Controller, move: Move, stride: Stride) -> Bool {
   var left = move.motion.steps
   loop {
     steps = min(left, stride)
-    control.perform(Move { ..move, motion: Motion { ..move.motion, steps } }) catch Unsafe(_) {
+    control.perform(move.with_steps(steps)) catch Unsafe(_) {
       panic("the planner proposed an unsafe move, which wasn't made")
     }
 
@@ -30,11 +28,21 @@ fn creep(edit control: Controller, move: Move, stride: Stride) -> Bool {
 }
 
 // Returns true as soon as any joint finds its switch, since the rest of the plan is then stale.
-fn follow(edit control: Controller, plan: Plan, stride: Stride) -> Bool {
+fn follow(edit control: Controller, plan: Plan, stride: Stride, edit has_warned: Bool) -> Bool {
+  claim before Controller.perform(_, piece) { piece.motion.steps <= stride }
+
+  arm = copy control.journal.arm
+  var lookout = Lookout.new(arm, plan)
   for move in plan.stages.flat_map(stage => stage.moves) {
-    io.write_stdout("{report.move_text(control.journal.arm, move)}\n")
-    if creep(edit control, move, stride) {
-      io.write_stdout("{control.journal.arm.joints[move.joint].name} is on its switch\n")
+    safe_stride = lookout.safe_stride(control.journal.ranges(), move, stride)
+    if safe_stride is none and not has_warned {
+      io.write_stdout(report.kill_warning)
+      has_warned = true
+    }
+
+    io.write_stdout("{report.move_text(arm, move)}\n")
+    if creep(edit control, move, safe_stride else 1) {
+      io.write_stdout("{arm.joints[move.joint].name} is on its switch\n")
       return true
     }
   }
@@ -44,8 +52,9 @@ fn follow(edit control: Controller, plan: Plan, stride: Stride) -> Bool {
 
 // Returns an explanation for each joint that's still uncertain.
 pub fn recover(edit control: Controller, stride: Stride) -> List<Blockage> {
+  var has_warned = false
   loop {
     plan = planner.plan(control.journal.arm, control.journal.ranges())
-    if not follow(edit control, plan, stride) { return plan.blockages }
+    if not follow(edit control, plan, stride, edit has_warned) { return plan.blockages }
   }
 }

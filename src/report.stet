@@ -7,6 +7,8 @@ import ./motion { Motion, Move }
 import ./planner { Blockage, Plan }
 import ./range { Range }
 
+pub const kill_warning = "warning: a kill during this recovery may leave a joint with no safe way\n"
+
 fn range_text(range: Range) -> Text {
   if range.is_exact() { "{range.low}" } else { "{range.low}..{range.high}" }
 }

@@ -1,0 +1,38 @@
+#!/usr/bin/env python3
+"""Plans a way of 800 turns, which would take minutes if weighing each turn's risk took a search."""
+import json
+import time
+import zlib
+
+from rigs import init, run
+
+POSTS = 400
+START = 200 * POSTS + 100
+
+init(
+    "rig",
+    [
+        {"name": "slide", "limits": [0, 2 * START], "switch": 0, "speed": 1000},
+        {"name": "lift", "limits": [-600, 900], "switch": 0, "speed": 1000},
+    ],
+    [
+        {
+            "name": f"post {post}",
+            "when": {"slide": [200 * post] * 2, "lift": [-600, 100] if post % 2 else [50, 900]},
+        }
+        for post in range(1, POSTS + 1)
+    ],
+)
+
+# Driving out there would take half a minute, and a plan needs only the journal.
+with open("rig/controller/journal", "r+") as file:
+    journal = json.loads(file.readline())
+    journal["tracks"][0]["confirmed_range"] = {"low": START, "high": START + 30}
+    body = json.dumps(journal)
+    file.seek(0)
+    file.write(f"{body}\n{zlib.crc32(body.encode()):08x}\n")
+
+started = time.monotonic()
+plan = run("plan", "rig")
+assert time.monotonic() - started < 30
+assert len(plan.splitlines()) >= 2 * POSTS and "warning" not in plan
