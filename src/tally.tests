@@ -98,6 +98,33 @@ test "a simulator that's put back to before a reported move is refused" {
   })
 }
 
+test "an arm from the middle of a finished move can't put the drill into the deck" {
+  with_rig(() => {
+    arm = start_simulator()
+    moving = start_command("move rig shoulder 800")
+    wait(1s)
+    midway = copy_of(truth_path)
+    expect moving.wait_for_exit(5s) == 0
+    arm.signal(:kill)
+    latest = copy_of(truth_path)
+
+    write_file(truth_path, midway)
+    stale_arm = start_simulator()
+    for command in ["status rig", "plan rig", "move rig drill 200"] {
+      expect run_command(command)
+        == refusal(1, "the journal doesn't match the moves that the arm has made")
+    }
+
+    check_nothing_moves()
+    stale_arm.signal(:kill)
+
+    write_file(truth_path, latest)
+    _ = start_simulator()
+    make_moves(["drill 200"])
+    expect check_rules()
+  })
+}
+
 test "a new rig's journal isn't taken for that of another, whose mast is somewhere else" {
   with_simulator(() => {
     write_file("other.json", rover_json.replace("[300, 500]", "[700, 800]"))
