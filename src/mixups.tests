@@ -1,6 +1,6 @@
-// Holds two random rehearsals, and gives one of them a journal from any point in either.
+// Holds random rehearsals, and gives a rig a journal or an arm from any point in them.
 import random
-import server/scenarios { read_file_bytes, run_command, wait, write_file }
+import server/scenarios { read_file_bytes, run_command, start_command, wait, write_file }
 import ./samples { rover_json }
 import ./scenes {
   check_rules, kill_after, make_moves, refusal, saved_journal, saved_truth, start_simulator,
@@ -52,6 +52,28 @@ fn rehearse(start: Backup, edit rng: random.Rng) -> List<Backup> {
   backups
 }
 
+// Every command refuses these files and leaves them alone, or else they agree. Returns whether they
+// were believed.
+fn check_refused_or_true(mixed: Backup) -> Bool {
+  mixed.restore()
+  looks = ["status rig", "plan rig"].map(command => run_command(command))
+  simulator = start_simulator()
+  moved = run_command("move rig drill 1")
+  simulator.signal(:kill)
+
+  if moved.exit_code == 0 {
+    expect looks.all(look => look.exit_code == 0)
+    expect saved_journal().arm == saved_truth().arm
+    _ = check_rules()
+  } else {
+    mismatch = refusal(1, "the journal doesn't match the moves that the arm has made")
+    expect moved == mismatch and looks.all(look => look == mismatch)
+    expect Backup.of("rig") == mixed
+  }
+
+  moved.exit_code == 0
+}
+
 // Returns whether the journal was believed.
 fn check_mixup(seed: u64) -> Bool {
   var rng = random.new(seed)
@@ -67,23 +89,9 @@ fn check_mixup(seed: u64) -> Bool {
 
   (latest, backups) = (second[second.size - 1], first + second)
   mixed = Backup { ..latest, journal: backups[rng.below(backups.size)].journal }
-  mixed.restore()
-  looks = ["status rig", "plan rig"].map(command => run_command(command))
-  simulator = start_simulator()
-  moved = run_command("move rig drill 1")
-  simulator.signal(:kill)
-
-  if moved.exit_code == 0 {
-    expect looks.all(look => look.exit_code == 0)
-    expect saved_journal().arm == saved_truth().arm
-    _ = check_rules()
-  } else {
-    mismatch = refusal(1, "the journal doesn't match the moves that the arm has made")
-    expect moved == mismatch and looks.all(look => look == mismatch)
-    expect mixed != latest and Backup.of("rig") == mixed
-  }
-
-  moved.exit_code == 0
+  is_believed = check_refused_or_true(mixed)
+  expect is_believed or mixed != latest
+  is_believed
 }
 
 test "a journal from anywhere is refused or true, and the rig's latest is believed" (seed: u64) {
@@ -94,6 +102,57 @@ test "that holds in 300 fixed mix-ups, of which many are believed and many aren'
   with_rig(() => {
     believed =
       List.filled_by(300, seed => check_mixup(u64(seed))).count(was_believed => was_believed)
+    expect 60 <= believed <= 240
+  })
+}
+
+// Returns the rig as it was at every moment of a few moves and recoveries, half of them killed.
+fn film(start: Backup, edit rng: random.Rng) -> List<Backup> {
+  start.restore()
+  simulator = start_simulator(if rng.below(2) == 0 { "--on-loss stop" } else { "--on-loss finish" })
+  var frames: List<Backup> = [start]
+  for _ in 0..1 + rng.below(3) {
+    command = match rng.below(4) {
+      0 => "recover rig --stride 60"
+      1 => "move rig shoulder 40"
+      else => "move rig elbow {rng.below(121) - 60}"
+    }
+
+    process = start_command("{command} --save-every {["0s", "50ms", "1h"][rng.below(3)]}")
+    last_frame = if rng.below(2) == 0 { rng.below(20) } else { 40 }
+    for frame in 0..=40 {
+      if frame == last_frame { process.signal(:kill) }
+      wait(10ms)
+      frames.push(Backup.of("rig"))
+    }
+  }
+
+  simulator.signal(:kill)
+  frames.dedup()
+  frames
+}
+
+// Returns whether the arm was believed. The journal is usually the latest.
+fn check_arm_copy(seed: u64) -> Bool {
+  var rng = random.new(seed)
+  frames = film(new_rig("filmed{seed}", "[300, 500]"), edit rng)
+  journal = frames[if rng.below(4) == 0 { rng.below(frames.size) } else { frames.size - 1 }].journal
+  mixed = Backup { journal, truth: frames[rng.below(frames.size)].truth }
+  is_believed = check_refused_or_true(mixed)
+  expect is_believed or not frames.has(mixed)
+  is_believed
+}
+
+test "an arm from any moment is refused or in range, and believed beside its own journal" (
+  seed: u64,
+) {
+  with_rig(() => _ = check_arm_copy(seed))
+}
+
+test "that holds of 300 fixed copies, of which many are believed and many aren't" {
+  with_rig(() => {
+    believed =
+      List.filled_by(300, seed => check_arm_copy(u64(seed))).count(was_believed => was_believed)
     expect 60 <= believed <= 240
   })
 }
