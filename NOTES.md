@@ -8,10 +8,8 @@
   interrupted move's range runs from the last saved progress to the end of the move.
 - **May recovery move a joint away from its switch?** Here it may, to clear the way for another.
 - **May the arm remember anything?** Here it keeps its rig's id, a count of the moves it has
-  received, and the last of them, so that the wrong journal is noticed. It still knows no position.
-- **Should the arm's own file be checked against how far its last move got?** Here it isn't, so a
-  simulator/truth that was copied in mid-move is believed. The controller could send its confirmed
-  steps for the simulator to check. The arm mustn't send them, since that gives its position away.
+  received, the last of them and how far that got, so that the wrong file is noticed. No range
+  narrows because of that.
 - **How many joints may an arm have?** Here there's no limit, and none on the search, which can run
   out of memory if more than a dozen or so have to move aside. It could instead give up at a limit,
   and say that it doesn't know whether there's a way.
@@ -28,6 +26,8 @@
    copy that the arm has moved on from.
 8. Unless `recover` has warned, killing it never leaves a joint without a safe way that it had.
 9. Recovery makes as many joints certain as any safe moves could.
+10. Whichever saved copy of the arm's file is put back, it's refused, or else every joint is inside
+    its reported range.
 
 ## Other rules that a user would notice
 - `move` takes steps up or down from wherever the joint is, and works on an uncertain joint too.
@@ -46,9 +46,13 @@
   the moves that follow may differ, and so may whether there's a warning.
 - Nobody can tell the journal a position by hand. A rig that's blocked is replaced by a new one.
 - `move`, `recover`, `status` and `plan` exit with 1 if the journal doesn't match the moves that the
-  arm has received. Putting the latest journal back mends that. A copy from during the last move is
-  still accepted.
+  arm has received, or has counted on more steps of the last one than the arm has taken. Putting the
+  latest file back mends that. A journal from during the last move is still accepted, and so is an
+  arm that's at or beyond the saved progress.
+- A rig from a build that didn't count those steps still opens. Its arm's steps are checked once the
+  journal has saved progress in its next move, or that move's end.
 - `status` and `plan` read those moves from simulator/truth, so they fail if it's damaged or missing.
+  `move` and `recover` ask the simulator, which reads that file only as it starts.
 - A copy of a whole rig is a rig too. It shares journals with the original until either one moves.
 - A simulator has to be restarted after an upgrade that changes its messages. Until then, the
   controller loses contact with it, and nothing moves.

@@ -122,15 +122,15 @@ None of the proofs rules out a panic, which acts as a kill.
 - That every command refuses a damaged file that it reads, and that the controller refuses reports
   that stop short, go backward or come out of turn.
 - That a journal from another rig, or from a copy of this one that went another way, is refused.
+- That a copy of simulator/truth from any moment is refused, or has every joint inside its range.
 - All else that's printed.
 
-**Checked at run time:** each file's checksum, the journal against the arm's count of its moves,
+**Checked at run time:** each file's checksum, the journal against the arm's moves and steps,
 each report against what the journal already knows, and each planned move, by the same proved test
 as any other move.
 
 **Where the guarantees stop:**
 - A journal that's edited and given a new checksum may be believed, or make a command panic.
-- The file simulator/truth is the arm, so replacing it is like moving the arm by hand. A copy from
-  before the last reported move is refused, but one from during that move isn't, and can lead to a
-  collision. So back up a rig only while its arm is still.
+- A copy of simulator/truth that an older build saved in mid-move is believed, until the journal has
+  saved progress in a later move.
 - A false report that could have been true is believed.

@@ -36,8 +36,8 @@ pub fn Controller.open(folder: Path, save_every: Duration) -> Controller {
 
   // There's no time limit, since the arm may be finishing a long move of an earlier controller's.
   var link = Link.new(connection)
-  :ready(tally) = link.receive_report() else fail OutOfTurn {}
-  journal.resume(tally)
+  :ready(tally, last_taken) = link.receive_report() else fail OutOfTurn {}
+  journal.resume(tally, last_taken)
 
   Controller { journal, store, link, save_every }
 }
@@ -68,7 +68,7 @@ pub fn Controller.perform(edit self, wanted: Move) {
         return
       }
       :collided => fail Collided {}
-      :ready(_) => fail OutOfTurn {}
+      :ready(_, _) => fail OutOfTurn {}
     }
   }
 }

@@ -36,7 +36,7 @@ fn lines(reports: [Report], turn: Int = 1) -> Text {
   reports.map(report => "{json.encode(Reply { version: link.version, turn, report })}\n").join("")
 }
 
-fn ready() -> Report { :ready(saved_journal().tally) }
+fn ready() -> Report { :ready(saved_journal().tally, saved_journal().counted_on) }
 
 fn greeting() -> Text { lines([ready()], turn: 0) }
 
@@ -136,8 +136,9 @@ test "no move is begun without a greeting" {
   with_rig(() => {
     (first, outcome) = each(
       ("", lost_contact()),
-      (greeting().replace(`"version":2,`, ""), lost_contact()),
-      (greeting().replace(`"version":2`, `"version":3`), lost_contact()),
+      (greeting().replace(`"version":3,`, ""), lost_contact()),
+      (greeting().replace(`"version":3`, `"version":2`), lost_contact()),
+      (greeting().replace(`"version":3`, `"version":4`), lost_contact()),
       (lines([:progress(5), ready()], turn: 0), out_of_turn()),
       (lines([:stopped(100, false)], turn: 0), out_of_turn()),
       (lines([ready()], turn: 1), out_of_turn()),

@@ -11,14 +11,15 @@ pub type Journal {
   pub readonly tracks: List<Track>,
   pub readonly tally: Tally = Tally {},  // The moves that the arm is known to have received.
   pub readonly in_doubt: Move? = none,   // One more, which may not have reached it.
+  pub readonly counted_on: Steps = 0,    // The steps that it has reported of the tally's last move.
 } where tracks.size == arm.joints.size
 
 pub Journal is Json { is_saved = true }
 
 pub data Unsafe { hazard: Hazard }
 
-// The arm has received other moves than the journal knows of, as when an old copy is put back, or
-// the journal is another rig's.
+// The arm has made other moves than the journal knows of, as when an old copy of either is put
+// back, or the journal is another rig's.
 pub data Mismatch {}
 
 pub fn Journal.new(arm: Arm, rig_id: Int = 0) -> Journal {
@@ -37,27 +38,39 @@ pub fn Journal.ranges(self) -> List<Range> {
   @tracks.map(track => track.range())
 }
 
-// The arm has received the moves that the journal knows of, with or without the one in doubt.
-pub spec fn Journal.recognizes(self, tally: Tally) -> Bool {
-  tally == @tally
+// The arm has got at least as far as the journal knows, in the same moves, or has gone on to the
+// one in doubt.
+pub spec fn Journal.recognizes(self, tally: Tally, last_taken: Steps) -> Bool {
+  (tally == @tally and last_taken >= @counted_on)
     or (@in_doubt is not none
       and (tally.rig_id, tally.count, tally.last) == (@tally.rig_id, @tally.count + 1, @in_doubt))
 }
 
-// Checks the arm's own tally, which also settles whether the last move reached it.
-pub fn Journal.resume(edit self, tally: Tally) {
-  claim succeeds == (old self).recognizes(tally)
+// Checks the arm's own tally and how far its last move got, which also settles whether the move in
+// doubt reached it.
+pub fn Journal.resume(edit self, tally: Tally, last_taken: Steps) {
+  claim succeeds == (old self).recognizes(tally, last_taken)
   claim if fails { self == old self }
-  claim @arm == old @arm and @tracks == old @tracks
 
-  if tally != @tally and tally != @tally_if_received() { fail Mismatch {} }
-  (@tally, @in_doubt) = (tally, none)
+  // The arm's steps would give its position away, so nothing is kept of them.
+  claim @arm == old @arm and @tracks == old @tracks
+  claim @counted_on == if @tally == old @tally { old @counted_on } else { 0 }
+
+  if tally == @tally {
+    if last_taken < @counted_on { fail Mismatch {} }
+    @in_doubt = none
+  } else {
+    if tally != @tally_if_received() { fail Mismatch {} }
+    @note_receipt(taken: 0)
+  }
 }
 
 fn Journal.tally_if_received(self) -> Tally { @tally.after(@in_doubt else return @tally) }
 
-// The arm has reported on its move, so that must have reached it.
-fn Journal.note_receipt(edit self) { (@tally, @in_doubt) = (@tally_if_received(), none) }
+// The latest move has reached the arm, which has taken at least this many steps of it.
+fn Journal.note_receipt(edit self, taken: Steps) {
+  (@tally, @in_doubt, @counted_on) = (@tally_if_received(), none, taken)
+}
 
 // The arm's description and every other joint's track are as they were.
 spec fn changes_only(joint: Size, before: Journal, after: Journal) -> Bool {
@@ -154,14 +167,16 @@ pub fn Journal.confirm(edit self, joint: Size, taken: Steps) {
   require joint < @tracks.size
   claim if fails { self == old self }
   claim changes_only(joint, old self, self)
-  claim if succeeds { @tracks[joint].unfinished?.confirmed == taken }
+  claim if succeeds {
+    @tracks[joint].unfinished?.confirmed == taken and @counted_on == taken
+  }
 
   // Progress can only narrow the range, and the rest of the move still counts as travel.
   claim (old @tracks)[joint].range().covers(@tracks[joint].range())
   claim @tracks[joint].travel() == (old @tracks)[joint].travel()
 
   @tracks[joint].confirm(taken)
-  @note_receipt()
+  @note_receipt(taken)
 }
 
 // Records that the joint has stopped, after exactly this many steps of its move.
@@ -169,6 +184,7 @@ pub fn Journal.finish(edit self, joint: Size, taken: Steps, is_on_switch: Bool) 
   require joint < @tracks.size
   claim if fails { self == old self }
   claim changes_only(joint, old self, self)
+  claim if succeeds { @counted_on == taken }
 
   // The end can only narrow the range, and just the steps that weren't taken come off the travel.
   claim if succeeds {
@@ -181,5 +197,5 @@ pub fn Journal.finish(edit self, joint: Size, taken: Steps, is_on_switch: Bool) 
   }
 
   @tracks[joint].finish(taken, is_on_switch)
-  @note_receipt()
+  @note_receipt(taken)
 }

@@ -8,7 +8,8 @@ import ./tally { Tally }
 
 // A report never has a position in it, since the joints don't know theirs.
 pub type Report =
-  | ready(Tally)  // The greeting. The arm is still, and no earlier controller can move it again.
+  // The greeting. The arm is still, and no earlier controller can move it again.
+  | ready(Tally, last_taken: Steps)
   | progress(taken: Steps)
   | stopped(taken: Steps, is_on_switch: Bool)
   | collided
@@ -19,7 +20,7 @@ pub data Reply is Json { version: Version, turn: Int, report: Report }
 
 // A simulator may outlive its build. One that dropped a part of each move would spoil its tally for
 // good, so the controller gives up on another version at the greeting.
-pub const version = 2
+pub const version = 3
 type Version = Int where it == version
 
 pub data OutOfTurn {}

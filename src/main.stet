@@ -38,16 +38,16 @@ claim before Journal.finish(_, joint, taken, is_on_switch) inside Controller.per
     and heard == :stopped(taken, is_on_switch)
 }
 
-// No move is begun until the journal has been checked against the arm's tally.
+// No move is begun until the journal has been checked against the arm's greeting.
 claim before Controller.perform(_, _) {
   any Link.receive_report(_) returned greeting {
-    greeting is :ready(tally) and Journal.resume(_, tally) returned _
+    greeting is :ready(tally, last_taken) and Journal.resume(_, tally, last_taken) returned _
   }
 }
 
 // Nor is a range reported, or a plan made, until a journal has passed that check.
-claim before report.status(_) { last Journal.resume(_, _) returned _ }
-claim before planner.plan(_, _) { last Journal.resume(_, _) returned _ }
+claim before report.status(_) { last Journal.resume(_, _, _) returned _ }
+claim before planner.plan(_, _) { last Journal.resume(_, _, _) returned _ }
 
 // The simulator says nothing before its first save has returned.
 claim before Link.send_report(_, _) { rig.Store.save<Mechanism>(_, _) returned _ }

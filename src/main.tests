@@ -62,7 +62,7 @@ fn send_unchecked(move: Move, max_reports: Int) -> List<Report> {
   main_host().run_function(() => {
     {
       var link = Link.new(net.connect_at(rig.socket("rig")))
-      expect link.receive_report() is :ready(_)
+      expect link.receive_report() is :ready(_, _)
       link.send_move(move)
       while reports.size < max_reports and reports.last() is none | some(:progress(_)) {
         reports.push(link.receive_report())

@@ -7,8 +7,13 @@ import ./tally { Tally }
 
 pub data Motor { switch: Position, position: Int, travel: Int }
 
-pub data Mechanism { arm: Arm, motors: List<Motor>, collisions: Int, tally: Tally = Tally {} }
-  where motors.size == arm.joints.size
+pub data Mechanism {
+  arm: Arm,
+  motors: List<Motor>,
+  collisions: Int,
+  tally: Tally = Tally {},
+  last_taken: Steps = 0,  // How far the last move got, so that a copy from before then is noticed.
+} where motors.size == arm.joints.size
 
 pub Mechanism is Json { is_saved = true }
 
@@ -41,7 +46,7 @@ pub spec fn Mechanism.pose_after(self, move: Move, steps: Int) -> [Int] {
   })
 }
 
-pub fn Mechanism.receive(edit self, move: Move) { @tally = @tally.after(move) }
+pub fn Mechanism.receive(edit self, move: Move) { (@tally, @last_taken) = (@tally.after(move), 0) }
 
 // This is the judge of the controller's safety test, so it shares no code with that.
 fn Mechanism.obstacle_at(self, joint: Size, position: Int) -> Obstacle? {
@@ -72,6 +77,12 @@ pub fn Mechanism.step(edit self, move: Move) -> Obstacle? {
   var motor = @motors[move.joint]
   motor.step(move.motion.direction)
   obstacle = @obstacle_at(move.joint, motor.position)
-  if obstacle is none { @motors[move.joint] = motor } else { @collisions += 1 }
+  if obstacle is none {
+    @motors[move.joint] = motor
+    @last_taken += 1
+  } else {
+    @collisions += 1
+  }
+
   obstacle
 }

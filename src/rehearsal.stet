@@ -47,11 +47,12 @@ spec fn may_be_in(journal: Journal, pose: [Int]) -> Bool {
 spec fn is_true_of(journal: Journal, mechanism: Mechanism, run: Run?) -> Bool {
   has_arrived = journal.in_doubt is none or journal.tally != mechanism.tally
   journal.arm == mechanism.arm
-    and journal.recognizes(mechanism.tally)
+    and journal.recognizes(mechanism.tally, mechanism.last_taken)
     and every joint, track in journal.tracks { covers(track, mechanism.motors[joint]) }
     and match run {
       some(it) => has_arrived
         and mechanism.tally.last == it.move
+        and mechanism.last_taken == it.taken
         and follows(journal, mechanism, it.move, it.taken)
       none =>
         has_arrived or (journal.in_doubt is some(move) and follows(journal, mechanism, move, 0))
@@ -60,7 +61,7 @@ spec fn is_true_of(journal: Journal, mechanism: Mechanism, run: Run?) -> Bool {
 
 // The arm's count only grows, so a copy that's refused now will always be.
 spec fn is_true_or_refused(kept: Journal, mechanism: Mechanism, run: Run?) -> Bool {
-  if kept.recognizes(mechanism.tally) {
+  if kept.recognizes(mechanism.tally, mechanism.last_taken) {
     is_true_of(kept, mechanism, run)
   } else {
     kept.tally.count < mechanism.tally.count
@@ -131,14 +132,14 @@ fn Rehearsal.restart(edit self) {
   claim succeeds
 
   @run = none
-  @journal.resume(@mechanism.tally)
+  @journal.resume(@mechanism.tally, @mechanism.last_taken)
 }
 
 // A copy that's refused moves nothing, so the history goes on only if another takes its place.
 fn Rehearsal.put_back(edit self, index: Size) {
   var kept = @copies.get(index) else return
   @run = none
-  kept.resume(@mechanism.tally) catch Mismatch(_) { return }
+  kept.resume(@mechanism.tally, @mechanism.last_taken) catch Mismatch(_) { return }
   @journal = kept
 }
 

@@ -64,12 +64,14 @@ pub fn read_journal(rig: Path) -> Journal { peek<Journal>(rig, :controller) }
 
 pub fn read_truth(rig: Path) -> Mechanism { peek<Mechanism>(rig, :simulator) }
 
-// Refuses a journal just as a controller would, but needs no simulator. The tally is all that it
-// takes from the simulator's file.
+// Refuses a journal just as a controller would, but needs no simulator. It takes only what a
+// greeting has from the simulator's file. That's read second, since the arm is always saved ahead
+// of the progress in the journal.
 pub fn read_checked_journal(rig: Path) -> Journal {
   loop {
     var journal = read_journal(rig)
-    journal.resume(peek<Mechanism>(rig, :simulator).tally) catch Mismatch(mismatch) {
+    Mechanism { tally: arm_tally, last_taken, .. } = peek<Mechanism>(rig, :simulator)
+    journal.resume(arm_tally, last_taken) catch Mismatch(mismatch) {
       // A controller may have begun another move between the two reads.
       if read_journal(rig) != journal { continue }
       fail mismatch

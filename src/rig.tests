@@ -1,5 +1,7 @@
 // Damages each saved file, and tries every command that reads it.
-import server/scenarios { read_file_bytes, remove_file, run_command, wait, write_file }
+import server/scenarios {
+  read_file_bytes, remove_file, run_command, start_command, wait, write_file,
+}
 import ./scenes { kill_after, make_moves, refusal, start_simulator, with_rig }
 
 with scenarios
@@ -98,5 +100,28 @@ test "a file that's missing isn't made afresh" {
       expect run_command(command) == refusal(1, "{victim.path()}: no such file or folder")
       expect read_file_bytes(victim.path()) is none
     }
+  })
+}
+
+test "a rig that was saved before the arm counted its steps still opens, and is checked from then on" {
+  with_used_rig(:simulator, () => {
+    status = run_command("status rig")
+    for (side, field) in [(Side.controller, "counted_on"), (Side.simulator, "last_taken")] {
+      saved = side.contents()
+      (body, some(_)) = saved.cut_bytes(",\"{field}\"") else panic("that's the file's last field")
+      older = concat([body, "}"])
+      write_file(side.path(), concat([older, "\n", checksum_line(older)]))
+    }
+
+    expect status.exit_code == 0 and run_command("status rig") == status
+    arm = start_simulator()
+    moving = start_command("move rig shoulder 100")
+    wait(100ms)
+    midway = Side.simulator.contents()
+    expect moving.wait_for_exit(1s) == 0
+    arm.signal(:kill)
+    write_file(Side.simulator.path(), midway)
+    expect run_command("status rig")
+      == refusal(1, "the journal doesn't match the moves that the arm has made")
   })
 }

@@ -26,7 +26,7 @@ fn advance(edit mechanism: Mechanism, move: Move, edit taken: Steps, due: Int) -
     :stopped(reported, is_on_switch) =>
       reported == taken and is_on_switch == mechanism.motors[move.joint].is_on_switch()
     :collided => mechanism.collisions > (old mechanism).collisions
-    :ready(_) => false
+    :ready(_, _) => false
   }
 
   while not mechanism.motors[move.joint].has_finished(move.motion, taken) {
@@ -64,7 +64,7 @@ fn Simulator.drive(edit self, link: Link, move: Move) {
 
 fn Simulator.obey(edit self, take connection: net.Conn) {
   var link = Link.new(connection)
-  link.send_report(:ready(@mechanism.tally))
+  link.send_report(:ready(@mechanism.tally, @mechanism.last_taken))
   loop {
     move = link.receive_move()
     if move.joint >= @mechanism.motors.size { fail Lost {} }

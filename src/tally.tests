@@ -2,7 +2,7 @@
 import server/scenarios {
   CommandResult, main_host, read_file_bytes, run_command, start_command, wait, write_file,
 }
-import ./samples { rover_json }
+import ./samples { rover_json, shoulder }
 import ./scenes {
   check_rules, kill_after, make_moves, refusal, saved_journal, saved_truth, start_simulator,
   true_position, with_rig, with_simulator,
@@ -122,6 +122,58 @@ test "an arm from the middle of a finished move can't put the drill into the dec
     _ = start_simulator()
     make_moves(["drill 200"])
     expect check_rules()
+  })
+}
+
+test "an arm has to be at or beyond the saved progress, and narrows no range by being beyond it" {
+  with_rig(() => {
+    arm = start_simulator()
+    moving = start_command("move rig shoulder 800")
+    var copies = List<(Int, List<u8>)>()
+    for _ in 0..70 {
+      wait(10ms)
+      copies.push((true_position(shoulder), copy_of(truth_path)))
+    }
+
+    moving.signal(:kill)
+    arm.signal(:kill)
+    (saved, status) = (saved_journal().ranges()[shoulder].low, run_command("status rig"))
+    positions = copies.map(((position, _)) => position)
+    expect positions.has(saved - 8) and positions.has(saved) and positions.has(saved + 8)
+    for (position, truth) in copies {
+      write_file(truth_path, truth)
+      expect run_command("status rig")
+        == if position >= saved {
+          status
+        } else {
+          refusal(1, "the journal doesn't match the moves that the arm has made")
+        }
+    }
+  })
+}
+
+test "an arm from the middle of a move is still refused once the next move is in doubt" {
+  with_rig(() => {
+    arm = start_simulator()
+    moving = start_command("move rig shoulder 100")
+    wait(100ms)
+    midway = copy_of(truth_path)
+    expect moving.wait_for_exit(1s) == 0
+    kill_after(100ms, "move rig elbow 400 --save-every 1h")
+    expect saved_journal().in_doubt is not none
+    arm.signal(:kill)
+
+    write_file(truth_path, midway)
+    _ = start_simulator()
+    check_nothing_moves()
+  })
+}
+
+test "status is accepted at every moment of a move" {
+  with_simulator(() => {
+    moving = start_command("move rig shoulder 400 --save-every 0s")
+    while moving.exit_code() is none { expect run_command("status rig").exit_code == 0 }
+    expect moving.exit_code() == 0
   })
 }
 

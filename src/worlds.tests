@@ -37,7 +37,10 @@ pub data World { journal: Journal, mechanism: Mechanism }
 
 // Runs a move for at most this many steps, and returns how many it took.
 fn World.drive(edit self, move: Move, max_steps: Int) -> Int {
-  @journal.resume(@mechanism.tally) catch _ { panic("this journal is the latest") }
+  @journal.resume(@mechanism.tally, @mechanism.last_taken) catch _ {
+    panic("this journal is the latest")
+  }
+
   @journal.begin(move)
   @mechanism.receive(move)
   var taken = 0
