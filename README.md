@@ -78,7 +78,7 @@ spare, and several for each planned move where there isn't.
 ## How sure it is
 
 **Proved** of the journal and the simulated arm, through any history of moves, saves, kills and
-copies of the journal that are put back ([rehearsal.stet](src/rehearsal.stet)):
+copies of either one that are put back ([rehearsal.stet](src/rehearsal.stet)):
 - Each joint is inside its range, its recorded travel is no less than its real travel, and the arm
   hits nothing. A copy that's put back is either refused or keeps all of that true.
 - Joints start out exact. A finished move widens no range and adds exactly its steps to the travel,
@@ -86,8 +86,9 @@ copies of the journal that are put back ([rehearsal.stet](src/rehearsal.stet)):
   the move's unconfirmed steps.
 - A true report is never taken for a false one, nor the latest journal for an old one.
 
-That proof has no processes, files or socket in it. It supposes that a saved journal is read back as
-it was, that the arm keeps the steps it has taken, and that one move stops before the next starts.
+That proof has no processes, files or socket in it. It supposes that a file is read back as it was
+saved, that the arm is saved before it reports, and that one move stops before the next starts. Once
+a copy of the arm has been accepted, it covers only the copies that are made from then on.
 
 **Proved** of the program's parts:
 - The journal accepts a move if, and only if, every step of it is clear of the zones and hard stops
@@ -122,7 +123,7 @@ None of the proofs rules out a panic, which acts as a kill.
 - That every command refuses a damaged file that it reads, and that the controller refuses reports
   that stop short, go backward or come out of turn.
 - That a journal from another rig, or from a copy of this one that went another way, is refused.
-- That a copy of simulator/truth from any moment is refused, or has every joint inside its range.
+- That `move`, `recover`, `status` and `plan` all refuse a simulator/truth that's behind the journal.
 - All else that's printed.
 
 **Checked at run time:** each file's checksum, the journal against the arm's moves and steps,

@@ -19,16 +19,30 @@ pub type Event =
   | restart               // The arm is still, and greets a new controller.
   | keep_copy             // Someone copies the journal.
   | put_back(Size)        // The same as `restart`, but with one of those copies for a journal.
+  | keep_arm              // Someone copies the arm's file.
+  | put_back_arm(Size)    // The same as `restart`, but with one of those copies for an arm.
 
 // A move that the arm has received, and the steps that it has taken of it.
 data Run { move: Move, taken: Steps }
 
-type Rehearsal { journal: Journal, mechanism: Mechanism, run: Run?, copies: List<Journal> = [] }
+type Rehearsal {
+  journal: Journal,
+  mechanism: Mechanism,
+  run: Run?,
+  copies: List<Journal> = [],
+  arms: List<Mechanism> = [],
+}
   claim @mechanism.collisions == 0
   claim is_clear(@journal)
   claim is_true_of(@journal, @mechanism, @run)
   claim every kept in @copies {
     is_clear(kept) and is_true_or_refused(kept, @mechanism, @run)
+  }
+  claim every earlier in @arms {
+    is_behind(earlier, @mechanism, @run) and is_covered_or_refused(@journal, earlier)
+  }
+  claim every kept in @copies {
+    every earlier in @arms { is_covered_or_refused(kept, earlier) }
   }
 
 // Every pose that the journal thinks possible is allowed.
@@ -65,6 +79,27 @@ spec fn is_true_or_refused(kept: Journal, mechanism: Mechanism, run: Run?) -> Bo
     is_true_of(kept, mechanism, run)
   } else {
     kept.tally.count < mechanism.tally.count
+  }
+}
+
+// The copy is from an earlier move, or from this one with some of its steps yet to come.
+spec fn is_behind(earlier: Mechanism, now: Mechanism, run: Run?) -> Bool {
+  if earlier.arm != now.arm or earlier.collisions != 0 { return false }
+  if earlier.tally.count != now.tally.count { return earlier.tally.count < now.tally.count }
+  Run { move, taken } = run else return true
+  to_come = taken - earlier.last_taken
+  to_come >= 0 and every joint, motor in earlier.motors {
+    steps = if joint == move.joint { to_come } else { 0 }
+    now.motors[joint].switch == motor.switch
+      and now.motors[joint].position == position_after(move.motion, motor.position, steps)
+      and now.motors[joint].travel == motor.travel + steps
+  }
+}
+
+spec fn is_covered_or_refused(journal: Journal, earlier: Mechanism) -> Bool {
+  if journal.recognizes(earlier.tally, earlier.last_taken) {
+    journal.arm == earlier.arm
+      and every joint, track in journal.tracks { covers(track, earlier.motors[joint]) }
   }
 }
 
@@ -143,6 +178,15 @@ fn Rehearsal.put_back(edit self, index: Size) {
   @journal = kept
 }
 
+// The other copies may be from a way that the arm now won't go. Only the random ids of moves tell
+// those apart, so this proof goes on without them.
+fn Rehearsal.put_back_arm(edit self, index: Size) {
+  earlier = @arms.get(index) else return
+  var journal = copy @journal
+  journal.resume(earlier.tally, earlier.last_taken) catch Mismatch(_) { return }
+  self = Rehearsal { journal, mechanism: copy earlier, run: none }
+}
+
 fn Rehearsal.apply(edit self, event: Event) {
   match event {
     :begin(move) => @begin(move)
@@ -153,6 +197,8 @@ fn Rehearsal.apply(edit self, event: Event) {
     :restart => @restart()
     :keep_copy => @copies.push(@journal)
     :put_back(index) => @put_back(index)
+    :keep_arm => @arms.push(@mechanism)
+    :put_back_arm(index) => @put_back_arm(index)
   }
 }
 

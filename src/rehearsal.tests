@@ -29,6 +29,14 @@ test "a copy is taken back only if it's from the last move" {
   expect rehearse(rover(), history, shoulder).range == Range { low, high: 3 }
 }
 
+test "a copy of the arm is taken back only if it has got as far as the saved progress" {
+  (index, position) = each((0, 3), (1, 2))
+  var history = started(move_by(shoulder, 9), 1)
+  history += [:keep_arm, :step, :keep_arm, :step, :save_progress(2), :put_back_arm(index)]
+  outcome = rehearse(rover(), history, shoulder)
+  expect outcome.truth.position == position and outcome.range == Range { low: 2, high: 9 }
+}
+
 test "a finished move leaves no doubt, and a kill leaves only its unconfirmed steps" {
   course = List.filled(4, Event.step) + [:save_progress(3)] + List.filled(6, Event.step)
   stages = rehearse_move(rover(), [], move_by(shoulder, 10), course, shoulder)
