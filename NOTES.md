@@ -1,18 +1,7 @@
 # Notes
 
 ## Open questions about the spec
-- **What is a reference switch?** Here each joint has one, anywhere in its travel, and it's closed
-  at exactly one position. It doesn't tell which side of it the joint is on.
-- **Can a motor lose steps?** Here it can't. Only an interrupted move makes a position uncertain.
-- **Does a joint stop when its controller dies?** The controller doesn't count on it, so an
-  interrupted move's range runs from the last saved progress to the end of the move.
-- **May recovery move a joint away from its switch?** Here it may, to clear the way for another.
-- **May the arm remember anything?** Here it keeps its rig's id, a count of the moves it has
-  received, the last of them and how far that got, so that the wrong file is noticed. No range
-  narrows because of that.
-- **How many joints may an arm have?** Here there's no limit, and none on the search, which can run
-  out of memory if more than a dozen or so have to move aside. It could instead give up at a limit,
-  and say that it doesn't know whether there's a way.
+None.
 
 ## Rules that must always hold
 1. Each joint really is inside the range that's reported for it, after any kill, even one during
@@ -30,10 +19,19 @@
     its reported range.
 
 ## Other rules that a user would notice
+- Each joint has one switch, anywhere in its travel. It's closed at exactly one position, and doesn't
+  tell which side of it the joint is on.
+- A motor loses no steps. Only an interrupted move makes a position uncertain.
+- The controller doesn't count on a joint stopping when it dies, so an interrupted move's range runs
+  from the last saved progress to the end of the move.
+- The arm remembers its rig's id, a count of the moves it has received, the last of them and how far
+  that got. They serve only to notice the wrong file, and no range narrows because of them.
+- There's no limit on the number of joints, or on the search.
 - `move` takes steps up or down from wherever the joint is, and works on an uncertain joint too.
 - A `move` passes over the switch without reading it. It makes a joint exact only by ending there.
 - An unfinished move counts in full toward lifetime travel. If it then stops early at its switch, and
   that's saved, the steps that it didn't take come off again.
+- Recovery may move a joint away from its switch, to clear the way for another.
 - Recovery moves a known joint only to clear the way, and leaves it there. It keeps no margin from a
   zone, so put any clearance in the description.
 - Recovery finds the switches that it can, even if another joint is blocked.
