@@ -17,6 +17,14 @@ None.
 9. Recovery makes as many joints certain as any safe moves could.
 10. Whichever saved copy of the arm's file is put back, it's refused, or else every joint is inside
     its reported range.
+11. `go` and `resume` exit with 0 only when every joint is truly at the goal.
+12. If `plan` exited with 0 for a goal, and `go` or `resume` is killed on its way there without having
+    warned, an undisturbed `resume` reaches that same goal.
+13. A route is found whenever there is one. With at most twelve zones, it has the least travel and
+    then the fewest moves. In a tie, the first move that differs decides: the earlier joint, then the
+    longer move, then the upward one.
+14. A goal that's refused moves nothing, prints nothing on standard output, and leaves any earlier
+    goal waiting. One that's accepted waits until `go` or `resume` arrives, or `go` replaces it.
 
 ## Other rules that a user would notice
 - Each joint has one switch, anywhere in its travel. It's closed at exactly one position, and doesn't
@@ -42,15 +50,27 @@ None.
 - `recover` prints its warning just above the line of the first planned move that has a risky step.
 - `recover` plans again whenever a joint finds its switch. If one does so sooner than `plan` supposed,
   the moves that follow may differ, and so may whether there's a warning.
+- A goal waits from the moment that it's saved, which is before its first move. A `go` that's killed
+  sooner, or that can't reach the simulator, leaves the earlier goal waiting.
+- A goal that would be refused, or `no goal is waiting`, is reported even with no simulator running.
+  A damaged or mismatched rig is reported first, and a mistake in the goal before what it hits.
+- A whole number is digits, with or without a sign. One of any length past a hard stop exits with 3.
+- A new goal takes nothing from the one that it replaces. An unnamed joint's goal is where it is now.
+- `go` plans its route from where its recovery really ended, which may not be where `plan` supposed.
+- `go` prints the route's warning just above the first move that has a risky step, and only such moves
+  go a step at a time. Its recovery has a warning of its own, so it may print both.
+- `go` prints one status table, at its end. If its recovery is blocked, it ends as `recover` does.
+- The goal is kept in the journal, so a copy that's put back and accepted brings its own goal.
 - Nobody can tell the journal a position by hand. A rig that's blocked is replaced by a new one.
-- `move`, `recover`, `status` and `plan` exit with 1 if the journal doesn't match the moves that the
-  arm has received, or has counted on more steps of the last one than the arm has taken. Putting the
-  latest file back mends that. A journal from during the last move is still accepted, and so is an
-  arm that's at or beyond the saved progress.
+- `move`, `recover`, `go`, `resume`, `status` and `plan` exit with 1 if the journal doesn't match the
+  moves that the arm has received, or has counted on more steps of the last one than the arm has
+  taken. Putting the latest file back mends that. A journal from during the last move is still
+  accepted, and so is an arm that's at or beyond the saved progress.
 - A rig from a build that didn't count those steps still opens. Its arm's steps are checked once the
   journal has saved progress in its next move, or that move's end.
 - `status` and `plan` read those moves from simulator/truth, so they fail if it's damaged or missing.
-  `move` and `recover` ask the simulator, which reads that file only as it starts.
+  The commands that move ask the simulator, which reads that file only as it starts. If none is
+  running, `go` and `resume` read the file too.
 - A copy of a whole rig is a rig too. It shares journals with the original until either one moves.
 - A simulator has to be restarted after an upgrade that changes its messages. Until then, the
   controller loses contact with it, and nothing moves.
