@@ -23,7 +23,7 @@ data Node { offsets: List<Int>, legs: List<Leg>, rank: (Int, Int) }
 
 // Among more zones than this, the search settles for any way, since the best takes too long to
 // find.
-const few_zones = 12
+pub const few_zones = 12
 
 pub fn length(legs: [Leg]) -> Int { legs.sum(leg => leg.offset.abs()) }
 
@@ -51,39 +51,48 @@ pub fn extended(take legs: List<Leg>, leg: Leg) -> List<Leg> {
 // An end of a stretch of offsets in which a joint's range is clear of a zone's span or a hard stop.
 data Edge { offset: Int, is_upper_end: Bool }
 
-fn Problem.edges(self, joint: Size, zones: [Size]) -> List<Edge> {
-  range = @ranges[joint]
-  limits = @arm.joints[joint].limits
-  var edges: List<Edge> = [
+fn edges(arm: Arm, range: Range, joint: Size, zones: [Size]) -> List<Edge> {
+  limits = arm.joints[joint].limits
+  var ends: List<Edge> = [
     Edge { offset: limits.low - range.low, is_upper_end: false },
     Edge { offset: limits.high - range.high, is_upper_end: true },
   ]
 
   for zone in zones {
-    span = @arm.zones[zone].spans[joint]
-    edges.push(Edge { offset: span.low - 1 - range.high, is_upper_end: true })
-    edges.push(Edge { offset: span.high + 1 - range.low, is_upper_end: false })
+    span = arm.zones[zone].spans[joint]
+    ends.push(Edge { offset: span.low - 1 - range.high, is_upper_end: true })
+    ends.push(Edge { offset: span.high + 1 - range.low, is_upper_end: false })
   }
 
-  edges.retain(edge => limits.covers(range.shifted(edge.offset)))
-  edges.sorted_by(edge => (edge.offset, edge.is_upper_end))
+  ends.retain(edge => limits.covers(range.shifted(edge.offset)))
+  ends.sorted_by(edge => (edge.offset, edge.is_upper_end))
+}
+
+// The stretches of offsets between a lower end and the upper end that comes next, in order. From
+// anywhere else, a joint's range can slide into such a gap without entering any span.
+pub fn gaps(arm: Arm, range: Range, joint: Size, zones: [Size]) -> List<Range> {
+  ends = edges(arm, range, joint, zones)
+  var found = List<Range>()
+  for index in 1..ends.size {
+    (lower, upper) = (ends[index - 1], ends[index])
+    if not lower.is_upper_end and upper.is_upper_end {
+      found.push(Range { low: lower.offset, high: upper.offset })
+    }
+  }
+
+  found
 }
 
 // The offsets at which a joint may have to stop, in order. One that's only moving aside needs just
-// a stop in each gap between a lower end and the upper end that comes next. From anywhere else it
-// can slide into such a gap without entering any span.
+// a stop in each gap.
 fn Problem.stops(self, joint: Size, zones: [Size]) -> List<Int> {
-  edges = @edges(joint, zones)
+  range = @ranges[joint]
   var stops: List<Int> = [0]
   if joint == @joint {
-    stops += @goals.filter(goal => @arm.joints[joint].limits.covers(@ranges[joint].shifted(goal)))
-    stops += edges.map(edge => edge.offset)
+    stops += @goals.filter(goal => @arm.joints[joint].limits.covers(range.shifted(goal)))
+    stops += edges(@arm, range, joint, zones).map(edge => edge.offset)
   } else {
-    for index in 1..edges.size {
-      (lower, upper) = (edges[index - 1], edges[index])
-      is_gap = not lower.is_upper_end and upper.is_upper_end
-      if is_gap { stops.push(max(lower.offset, min(0, upper.offset))) }
-    }
+    stops += gaps(@arm, range, joint, zones).map(gap => gap.nearest_to(0))
   }
 
   stops.sort()
@@ -144,16 +153,17 @@ fn Problem.solve_among(self, zones: [Size]) -> Outcome {
   :enclosed(Enclosure { zones, reach })
 }
 
-fn Problem.first_zone_hit(self, legs: [Leg]) -> Size? {
-  var here = copy @ranges
+pub fn first_zone_on(legs: [Leg], arm: Arm, take ranges: List<Range>) -> Size? {
   for leg in legs {
-    swept = leg.swept(here)
-    if @arm.zones.find_where(zone => zone.contact(swept) is not none) is some(zone) { return zone }
-    here[leg.joint] = here[leg.joint].shifted(leg.offset)
+    swept = leg.swept(ranges)
+    if arm.zones.find_where(zone => zone.contact(swept) is not none) is some(zone) { return zone }
+    ranges[leg.joint] = ranges[leg.joint].shifted(leg.offset)
   }
 
   none
 }
+
+fn Problem.first_zone_hit(self, legs: [Leg]) -> Size? { first_zone_on(legs, @arm, @ranges) }
 
 pub fn Problem.solve(self) -> Outcome {
   var zones = List<Size>()

@@ -1,0 +1,90 @@
+// Random trips, and a slow model of them that shares no code with the searches.
+import random
+import ./arm { Arm, Joint, Zone }
+import ./passage { Trip }
+import ./range { Range }
+import ./search { Leg }
+
+pub data Sample { arm: Arm, start: List<Int>, goal: List<Int> }
+
+pub fn Sample.trip(self) -> Trip { Trip { arm: @arm, start: @start, goal: @goal } }
+
+fn forbids(zone: Zone, pose: [Int]) -> Bool {
+  every joint, span in zone.spans { span.low <= pose[joint] <= span.high }
+}
+
+pub fn is_free(arm: Arm, pose: [Int]) -> Bool {
+  every index, joint in arm.joints { joint.limits.low <= pose[index] <= joint.limits.high }
+    and not arm.zones.any(zone => forbids(zone, pose))
+}
+
+// An arm of two to four joints, with fewer positions if it has more joints, and two allowed poses.
+pub fn random_sample(seed: u64, zone_count: Int) -> Sample {
+  var rng = random.new(seed)
+  (joint_count, size) = [(2, 16), (2, 7), (3, 7), (4, 4)][rng.below(4)]
+  limits = Range { low: -2, high: size - 3 }
+  start = List.filled_by(joint_count, _ => rng.below(size) - 2)
+  goal = List.filled_by(joint_count, _ => rng.below(size) - 2)
+  joints = List.filled_by(joint_count, index => {
+    Joint { name: "j{index}", limits, switch: start[index], speed: 100 }
+  })
+
+  widest = if zone_count > 12 { 3 } else { size * 3 / 4 }
+  var zones = List<Zone>()
+  while zones.size < zone_count {
+    spans = joints.map(_ => {
+      if joint_count > 2 and rng.below(4) == 0 { return limits }
+      low = rng.below(size + 1) - 3
+      Range { low, high: low + rng.below(widest) }
+    })
+
+    zone = Zone { name: "z{zones.size}", spans }
+    if not forbids(zone, start) and not forbids(zone, goal) { zones.push(zone) }
+  }
+
+  Sample { arm: Arm { joints, zones }, start, goal }
+}
+
+// Whether single steps lead from the start to the goal.
+pub fn Sample.has_way(self) -> Bool {
+  var seen = Set<List<Int>>(), waiting: List<List<Int>> = [@start]
+  while waiting.pop() is some(pose) {
+    if not seen.add(pose) or not is_free(@arm, pose) { continue }
+    if pose == @goal { return true }
+    for joint in 0..pose.size {
+      for step in [-1, 1] {
+        var next = copy pose
+        next[joint] += step
+        waiting.push(next)
+      }
+    }
+  }
+
+  false
+}
+
+// Every step is allowed, the last one ends at the goal, and no two legs should have been one.
+pub fn Sample.check_way(self, legs: [Leg]) {
+  var pose = copy @start
+  for index, leg in legs {
+    expect leg.offset != 0 and legs.get(index + 1)?.joint != leg.joint
+    for _ in 0..leg.offset.abs() {
+      pose[leg.joint] += leg.offset.sign()
+      expect is_free(@arm, pose)
+    }
+  }
+
+  expect pose == @goal
+}
+
+fn Sample.with_only(self, zones: [Size]) -> Sample {
+  Sample { ..self, arm: Arm { ..@arm, zones: zones.map(zone => @arm.zones[zone]) } }
+}
+
+// These zones close every way, and none of them could be left out.
+pub fn Sample.check_closed_by(self, zones: [Size]) {
+  expect not @with_only(zones).has_way()
+  for zone in zones {
+    expect @with_only(zones.filter(other => other != zone)).has_way()
+  }
+}
