@@ -4,6 +4,7 @@ import error
 import io
 import ./controller { Controller }
 import ./description
+import ./goals
 import ./journal { Journal }
 import ./link { Link }
 import ./mechanism { Mechanism }
@@ -13,6 +14,7 @@ import ./recovery
 import ./report
 import ./rig
 import ./risk
+import ./route
 import ./simulator
 import ./track
 
@@ -48,6 +50,7 @@ claim before Controller.perform(_, _) {
 // Nor is a range reported, or a plan made, until a journal has passed that check.
 claim before report.status(_) { last Journal.resume(_, _, _) returned _ }
 claim before planner.plan(_, _) { last Journal.resume(_, _, _) returned _ }
+claim before route.plan(_, _, _) { last Journal.resume(_, _, _) returned _ }
 
 // The simulator says nothing before its first save has returned.
 claim before Link.send_report(_, _) { rig.Store.save<Mechanism>(_, _) returned _ }
@@ -58,8 +61,9 @@ type Command =
   | simulate(rig: cli.File, SimulateOptions)    // play the arm, until killed
   // move a joint up or down, if that's safe
   | move(rig: cli.File, joint: Text, steps: Offset, MoveOptions)
-  | status(rig: cli.File)                   // print where each joint might be
-  | plan(rig: cli.File)                     // print how recover would go about it
+  | status(rig: cli.File)  // print where each joint might be
+  // print how recover would go about it, and the route to a goal of JOINT=POSITION...
+  | plan(rig: cli.File, goal: List<Text>)
   | recover(rig: cli.File, RecoverOptions)  // bring each uncertain joint to its switch
   | truth(rig: cli.File)                    // print where each joint really is
 
@@ -110,12 +114,31 @@ fn refuse_if_blocked(blockages: [Blockage]) {
   }
 }
 
-fn print_plan(folder: Path) {
+// Returns the goal that these words give, unless it's refused.
+fn accepted_goal(journal: Journal, words: [Text]) -> List<Int>? {
+  if words.is_empty() { return none }
+  goal = goals.read(journal.arm, journal.ranges(), words)
+  goals.check(journal.arm, journal.ranges(), goal) catch goals.Unreachable(why) {
+    fail Refusal {
+      exit_code: not_safe,
+      message: "refused: {report.unreachable_text(journal.arm, why)}",
+    }
+  }
+
+  goal
+}
+
+fn print_plan(folder: Path, words: [Text]) {
   saved = rig.read_checked_journal(folder)
+  goal = accepted_goal(saved, words)
   plan = planner.plan(saved.arm, saved.ranges())
   io.write_stdout(report.plan_text(saved.arm, plan))
   if risk.has_risky_step(saved.arm, saved.ranges(), plan) { io.write_stdout(report.kill_warning) }
   refuse_if_blocked(plan.blockages)
+
+  moves = route.plan(saved.arm, plan.ending, goal else return)
+  io.write_stdout(report.route_text(saved.arm, moves))
+  if risk.is_route_risky(saved.arm, plan.ending, moves) { io.write_stdout(report.route_warning) }
 }
 
 fn recover(folder: Path, options: RecoverOptions) {
@@ -135,7 +158,7 @@ fn run(command: Command) {
     :simulate(folder, options) => simulator.run(folder.path(), options.on_loss)
     :move(folder, joint, offset, options) => move_joint(folder.path(), joint, offset, options)
     :status(folder) => io.write_stdout(report.status(rig.read_checked_journal(folder.path())))
-    :plan(folder) => print_plan(folder.path())
+    :plan(folder, words) => print_plan(folder.path(), words)
     :recover(folder, options) => recover(folder.path(), options)
     :truth(folder) => io.write_stdout(report.truth(rig.read_truth(folder.path())))
   }
@@ -147,6 +170,7 @@ pub fn main() -> u8 {
     (exit_code, message) = match failure {
       Refusal(e) => (e.exit_code, e.message)
       description.Invalid(e) => (bad_input, "invalid description: {e.reason}")
+      goals.Invalid(e) => (bad_input, e.reason)
       rig.Damaged(e) => (failed, "{e.file} is damaged")
       journal.Mismatch(_) => (failed, "the journal doesn't match the moves that the arm has made")
       rig.InUse(e) => (failed, "another {e.side.name} is using this rig")

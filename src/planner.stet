@@ -18,7 +18,8 @@ pub data Stage { joint: Size, moves: List<Move>, is_sure: Bool = true }
 // the zones that close every way around.
 pub data Blockage { joint: Size, range: Range, straight: List<(Motion, Hazard)>, zones: List<Size> }
 
-pub data Plan { stages: List<Stage>, blockages: List<Blockage> }
+// The joints would be in the ranges of `ending` once every stage was done.
+pub data Plan { stages: List<Stage>, blockages: List<Blockage>, ending: List<Range> }
 
 // The offsets that bring an end of a range to the switch. If the switch is inside the range, either
 // end will do.
@@ -110,7 +111,7 @@ pub fn plan(arm: Arm, take ranges: List<Range>) -> Plan {
     }
   }
 
-  Plan { stages, blockages: blocked.map(joint => explain(arm, ranges, joint)) }
+  Plan { stages, blockages: blocked.map(joint => explain(arm, ranges, joint)), ending: ranges }
 }
 
 // Whether every joint that wasn't `blocked` is still exact, or has a sure way to its switch, now

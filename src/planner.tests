@@ -7,8 +7,8 @@ fn seek(joint: Size, offset: Int) -> Move {
 }
 
 test "joints that are known stay where they are" {
-  expect plan(rover(), [span(800, 800), span(5, 5), span(0, 0)])
-    == Plan { stages: [], blockages: [] }
+  known: List<Range> = [span(800, 800), span(5, 5), span(0, 0)]
+  expect plan(rover(), known) == Plan { stages: [], blockages: [], ending: known }
 }
 
 test "the drill comes home before the shoulder swings it over the deck" {

@@ -32,7 +32,7 @@ fn follow(edit control: Controller, plan: Plan, stride: Stride, edit has_warned:
   claim before Controller.perform(_, piece) { piece.motion.steps <= stride }
 
   arm = copy control.journal.arm
-  var lookout = Lookout.new(arm, plan)
+  var lookout = Lookout.new(arm, plan.blockages)
   for move in plan.stages.flat_map(stage => stage.moves) {
     safe_stride = lookout.safe_stride(control.journal.ranges(), move, stride)
     if safe_stride is none and not has_warned {

@@ -1,6 +1,7 @@
 // The words and tables that an engineer reads.
 import unicode
 import ./arm { Arm, Hazard, Obstacle }
+import ./goals { Unreachable }
 import ./journal { Journal }
 import ./mechanism { Mechanism }
 import ./motion { Motion, Move }
@@ -8,6 +9,7 @@ import ./planner { Blockage, Plan }
 import ./range { Range }
 
 pub const kill_warning = "warning: a kill during this recovery may leave a joint with no safe way\n"
+pub const route_warning = "warning: a kill on this route may leave a joint with no safe way\n"
 
 fn range_text(range: Range) -> Text {
   if range.is_exact() { "{range.low}" } else { "{range.low}..{range.high}" }
@@ -109,4 +111,19 @@ pub fn plan_text(arm: Arm, plan: Plan) -> Text {
   for blockage in plan.blockages { text.add(explanation(arm, blockage)) }
 
   text
+}
+
+pub fn route_text(arm: Arm, route: [Move]) -> Text {
+  if route.is_empty() { return "the goal needs no more moves\n" }
+  "to reach the goal:\n{route.map(move => "  {move_text(arm, move)}\n").join("")}"
+}
+
+pub fn unreachable_text(arm: Arm, why: Unreachable) -> Text {
+  match why {
+    :forbidden(hazard) if hazard.obstacle is :hard_stop(_) =>
+      "that goal risks {obstacle_name(arm, hazard.obstacle)}"
+    :forbidden(hazard) => "that goal risks {hazard_text(arm, hazard)}"
+    :closed(zones) =>
+      "every way to that goal risks {zones.map(zone => arm.zones[zone].name).join(" or ")}"
+  }
 }

@@ -6,7 +6,7 @@
 // straight way, the risk depends only on how wide the sweep is.
 import ./arm { Arm }
 import ./motion { Move }
-import ./planner { Plan }
+import ./planner { Blockage, Plan }
 import ./range { Range }
 
 // The most steps in one piece of a planned move.
@@ -17,13 +17,13 @@ pub type Stride = Int where 1 <= it <= motion.max_steps
 // come along too, and still costs nothing. That saves a search at each turn of a long way.
 data Room { harmless_width: Int, clear: Range }
 
-// Weighs the moves of one plan, which it has to be given in order.
+// Weighs the moves of one plan or route, which it has to be given in order.
 pub type Lookout { arm: read Arm, blocked: List<Size>, rooms: List<Room> }
 
-pub fn Lookout.new(arm: Arm, plan: Plan) -> Lookout {
+pub fn Lookout.new(arm: Arm, blockages: [Blockage]) -> Lookout {
   Lookout {
     arm,
-    blocked: plan.blockages.map(blockage => blockage.joint),
+    blocked: blockages.map(blockage => blockage.joint),
     rooms: arm.joints.map(joint => Room { harmless_width: 0, clear: joint.limits }),
   }
 }
@@ -70,7 +70,7 @@ pub fn Lookout.safe_stride(edit self, ranges: [Range], move: Move, stride: Strid
 
 // Whether even one step is risky, somewhere in a plan that was made from these ranges.
 pub fn has_risky_step(arm: Arm, take ranges: List<Range>, plan: Plan) -> Bool {
-  var lookout = Lookout.new(arm, plan)
+  var lookout = Lookout.new(arm, plan.blockages)
   for stage in plan.stages {
     for move in stage.moves {
       if lookout.safe_stride(ranges, move, stride: 1) is none { return true }
@@ -84,6 +84,17 @@ pub fn has_risky_step(arm: Arm, take ranges: List<Range>, plan: Plan) -> Bool {
     if stage.is_sure {
       ranges[stage.joint] = Range.at(arm.joints[stage.joint].switch)
     }
+  }
+
+  false
+}
+
+// Whether even one step is risky, somewhere on a route that starts from these exact ranges.
+pub fn is_route_risky(arm: Arm, take ranges: List<Range>, route: [Move]) -> Bool {
+  var lookout = Lookout.new(arm, blockages: [])
+  for move in route {
+    if lookout.safe_stride(ranges, move, stride: 1) is none { return true }
+    ranges[move.joint] = ranges[move.joint].shifted(move.motion.offset())
   }
 
   false

@@ -4,7 +4,10 @@
 // The best route among some of the zones is the best of all if it misses the rest, so a zone is
 // heeded only once the route so far runs into it. Joints that no heeded zone ties together can't
 // get in each other's way, so each group of them is searched alone.
+import ./arm { Arm }
+import ./motion { Motion, Move }
 import ./passage { Trip }
+import ./range { Range }
 import ./search { Leg }
 
 // Between two moves in the same place in two routes: the earlier joint, the longer, the upward.
@@ -110,7 +113,7 @@ fn heed(trip: Trip, edit groups: List<Group>, zone: Size) {
 }
 
 // There has to be a way. Among many zones any will do, since the best takes too long to find.
-pub fn choose(trip: Trip) -> List<Leg> {
+fn choose(trip: Trip) -> List<Leg> {
   if trip.arm.zones.size > search.few_zones {
     :found(legs) = trip.find_way() else panic("there's no way to the goal")
     return legs
@@ -124,4 +127,13 @@ pub fn choose(trip: Trip) -> List<Leg> {
     legs = interleaved(groups)
     heed(trip, edit groups, trip.first_zone_on(legs) else return legs)
   }
+}
+
+// A route is only a proposal. The journal tests each move before it's made.
+pub fn plan(arm: Arm, ranges: [Range], goal: [Int]) -> List<Move> {
+  require ranges.all(range => range.is_exact())
+
+  start = ranges.map(range => range.low)
+  legs = choose(Trip { arm, start, goal })
+  legs.map(leg => Move { joint: leg.joint, motion: Motion.by(leg.offset) })
 }

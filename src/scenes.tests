@@ -1,16 +1,17 @@
 // Helpers for the tests that run the real main on a simulated machine.
 import io
 import server/scenarios {
-  CommandResult, HostProcess, becomes_true, main_host, run_command, start_command, wait,
+  CommandResult, HostProcess, becomes_true, main_host, run_command, start_command, wait, write_file,
 }
 import ./journal { Journal }
 import ./main as program
 import ./mechanism { Mechanism }
 import ./rig
-import ./samples { rover_json }
+import ./samples { bulkhead_json, rover_json }
 import ./worlds { World }
 
 pub const kill_warning = "warning: a kill during this recovery may leave a joint with no safe way\n"
+pub const route_warning = "warning: a kill on this route may leave a joint with no safe way\n"
 
 pub fn with_machine(scene: fn()) {
   scenarios.run(program.main, autostart: false, files: [("rover.json", rover_json)], scene)
@@ -19,6 +20,14 @@ pub fn with_machine(scene: fn()) {
 pub fn with_rig(scene: fn()) {
   with_machine(() => {
     expect run_command("init rig rover.json") == CommandResult {}
+    scene()
+  })
+}
+
+pub fn with_bulkhead(scene: fn()) {
+  with_machine(() => {
+    write_file("bulkhead.json", bulkhead_json)
+    expect run_command("init rig bulkhead.json") == CommandResult {}
     scene()
   })
 }
@@ -63,6 +72,12 @@ pub fn kill_after(delay: Duration, command: Str) {
   wait(delay)
   process.signal(:kill)
   expect process.wait_for_exit(1s) is not none
+}
+
+// Leaves the shoulder at 1100..1100 + width, beyond the wheel, with the elbow up and the drill out.
+pub fn lose_shoulder(width: Int) {
+  make_moves(["shoulder 600", "elbow 400", "shoulder 500", "drill 200"])
+  kill_after(200ms, "move rig shoulder {width} --save-every 1h")
 }
 
 pub fn saved_journal(folder: Str = "rig") -> Journal {

@@ -138,6 +138,7 @@ pub fn Sample.best_route(self) -> List<Leg>? {
     (leg, next) = moves.first_where(((move, end)) => {
       costs.get(end) == (travel - move.offset.abs(), count - 1)
     }) else panic("some move gave this pose its cost")
+
     legs.push(leg)
     pose = next
   }
