@@ -42,6 +42,19 @@ pub fn Controller.open(folder: Path, save_every: Duration) -> Controller {
   Controller { journal, store, link, save_every }
 }
 
+pub fn Controller.aim(edit self, goal: [Int]) {
+  @journal.aim(goal)
+  @store.save(@journal)
+}
+
+pub fn Controller.arrive(edit self) {
+  if not @journal.arrive() {
+    panic("the route didn't end at the goal, which is still waiting")
+  }
+
+  @store.save(@journal)
+}
+
 // If this fails after the move was saved, the journal keeps it as unfinished, as after a kill.
 pub fn Controller.perform(edit self, wanted: Move) {
   move = Move { ..wanted, id: new_id() }

@@ -1,8 +1,8 @@
-// Runs the real `plan` with a goal.
-import server/scenarios { CommandResult, read_file_bytes, run_command }
+// Runs the real `plan` with a goal, and `go` with the goals that it refuses.
+import server/scenarios { CommandResult, read_file_bytes, run_command, wait }
 import ./scenes {
-  kill_after, kill_warning, lose_shoulder, make_moves, refusal, route_warning, start_simulator,
-  with_bulkhead, with_rig, with_simulator,
+  kill_after, kill_warning, lose_shoulder, make_moves, refusal, route_warning, saved_journal,
+  saved_truth, start_simulator, with_bulkhead, with_rig, with_simulator,
 }
 
 with scenarios
@@ -65,6 +65,13 @@ test "a recovery's warning comes before the route, and a blocked recovery has no
   })
 }
 
+// The goal is refused by both commands, and neither file changes.
+fn check_refused(goal: Str, refused: CommandResult) {
+  before = (saved_journal(), saved_truth())
+  for command in ["plan", "go"] { expect run_command("{command} rig {goal}") == refused }
+  expect (saved_journal(), saved_truth()) == before
+}
+
 test "a goal with a mistake in it, or that's forbidden, is refused" {
   (goal, exit_code, message) = each(
     ("shoulder=0 wrist=1", 2, "no joint is named wrist"),
@@ -84,8 +91,12 @@ test "a goal with a mistake in it, or that's forbidden, is refused" {
   )
 
   with_simulator(() => {
-    lose_shoulder(each(300, 700))
-    expect run_command("plan rig {goal}") == refusal(exit_code, message)
+    // Recovery is open, or else it's blocked and an earlier goal is waiting.
+    width = each(300, 700)
+    lose_shoulder(width)
+    if width == 700 { expect run_command("go rig shoulder=1400").exit_code == 3 }
+    wait(1s)
+    check_refused(goal, refusal(exit_code, message))
   })
 }
 
@@ -102,11 +113,12 @@ test "a route with a risky step ends with a warning" {
 test "a goal that no moves reach is refused, with the zones that close every way" {
   with_bulkhead(() => {
     closed = refusal(3, "refused: every way to that goal risks floor or bulkhead")
-    expect run_command("plan rig slide=10 lift=5") == closed
+    check_refused("slide=10 lift=5", closed)
 
     _ = start_simulator()
     kill_after(70ms, "move rig lift 10")
+    wait(1s)
     expect run_command("plan rig slide=10").exit_code == 2
-    expect run_command("plan rig slide=10 lift=5") == closed
+    check_refused("slide=10 lift=5", closed)
   })
 }

@@ -1,8 +1,8 @@
-// The controller's saved state: the arm's description, and a track for each joint.
+// The controller's saved state: the arm's description, a track for each joint, and any goal.
 import json { Json }
 import ./arm { Arm, Hazard, hits_obstacle, is_allowed, is_within }
 import ./motion { Move, Steps, can_take, position_after }
-import ./range { Range }
+import ./range { Range, exactly }
 import ./tally { Tally }
 import ./track { Intent, Track }
 
@@ -12,7 +12,8 @@ pub type Journal {
   pub readonly tally: Tally = Tally {},  // The moves that the arm is known to have received.
   pub readonly in_doubt: Move? = none,   // One more, which may not have reached it.
   pub readonly counted_on: Steps = 0,    // The steps that it has reported of the tally's last move.
-} where tracks.size == arm.joints.size
+  pub readonly goal: List<Int>? = none,  // The pose that's waiting to be reached.
+} where tracks.size == arm.joints.size, goal is none or goal?.size == arm.joints.size
 
 pub Journal is Json { is_saved = true }
 
@@ -51,6 +52,7 @@ pub spec fn Journal.recognizes(self, tally: Tally, last_taken: Steps) -> Bool {
 pub fn Journal.resume(edit self, tally: Tally, last_taken: Steps) {
   claim succeeds == (old self).recognizes(tally, last_taken)
   claim if fails { self == old self }
+  claim @goal == old @goal
 
   // The arm's steps would give its position away, so nothing is kept of them.
   claim @arm == old @arm and @tracks == old @tracks
@@ -72,9 +74,10 @@ fn Journal.note_receipt(edit self, taken: Steps) {
   (@tally, @in_doubt, @counted_on) = (@tally_if_received(), none, taken)
 }
 
-// The arm's description and every other joint's track are as they were.
+// The arm's description, the goal and every other joint's track are as they were.
 spec fn changes_only(joint: Size, before: Journal, after: Journal) -> Bool {
   after.arm == before.arm
+    and after.goal == before.goal
     and every other, track in before.tracks { other == joint or after.tracks.get(other) == track }
 }
 
@@ -198,4 +201,24 @@ pub fn Journal.finish(edit self, joint: Size, taken: Steps, is_on_switch: Bool) 
 
   @tracks[joint].finish(taken, is_on_switch)
   @note_receipt(taken)
+}
+
+// Makes this the waiting goal, in place of any other.
+pub fn Journal.aim(edit self, goal: [Int]) {
+  require goal.size == @tracks.size
+  claim self == Journal { ..old self, goal: copy goal }
+
+  @goal = copy goal
+}
+
+// Ends the wait for the goal, if every joint is known to be there. Returns whether it did.
+pub fn Journal.arrive(edit self) -> Bool {
+  claim result
+    == (old @goal is some(goal)
+      and every joint, track in @tracks { track.range() == Range.at(goal[joint]) })
+  claim self == if result { Journal { ..old self, goal: none } } else { old self }
+
+  if @ranges() != exactly(@goal else return false) { return false }
+  @goal = none
+  true
 }

@@ -65,7 +65,9 @@ type Command =
   // print how recover would go about it, and the route to a goal of JOINT=POSITION...
   | plan(rig: cli.File, goal: List<Text>)
   | recover(rig: cli.File, RecoverOptions)  // bring each uncertain joint to its switch
-  | truth(rig: cli.File)                    // print where each joint really is
+  // bring the arm to a goal of JOINT=POSITION..., recovering first if it has to
+  | go(rig: cli.File, goal: Targets, RecoverOptions)
+  | truth(rig: cli.File)  // print where each joint really is
 
 data SimulateOptions {
   on_loss: simulator.OnLoss = :stop,  // what a moving joint does when its controller dies
@@ -81,6 +83,7 @@ data RecoverOptions {
 }
 
 type Offset = Int where -motion.max_steps <= it <= motion.max_steps
+type Targets = List<Text> where it.size > 0
 type Interval = Duration where it >= 0s
 
 Command is cli.Cli
@@ -114,10 +117,14 @@ fn refuse_if_blocked(blockages: [Blockage]) {
   }
 }
 
-// Returns the goal that these words give, unless it's refused.
+// Returns the goal that these words give, or with no words the waiting one, unless it's refused.
 fn accepted_goal(journal: Journal, words: [Text]) -> List<Int>? {
-  if words.is_empty() { return none }
-  goal = goals.read(journal.arm, journal.ranges(), words)
+  goal = if words.is_empty() {
+    try journal.goal
+  } else {
+    goals.read(journal.arm, journal.ranges(), words)
+  }
+
   goals.check(journal.arm, journal.ranges(), goal) catch goals.Unreachable(why) {
     fail Refusal {
       exit_code: not_safe,
@@ -141,15 +148,35 @@ fn print_plan(folder: Path, words: [Text]) {
   if risk.is_route_risky(saved.arm, plan.ending, moves) { io.write_stdout(report.route_warning) }
 }
 
+fn conclude(journal: Journal, blockages: [Blockage]) {
+  io.write_stdout(report.status(journal))
+  for blockage in blockages { io.write_stdout(report.explanation(journal.arm, blockage)) }
+
+  refuse_if_blocked(blockages)
+}
+
 fn recover(folder: Path, options: RecoverOptions) {
   var control = Controller.open(folder, options.save_every)
   blockages = recovery.recover(edit control, options.stride)
-  io.write_stdout(report.status(control.journal))
-  for blockage in blockages {
-    io.write_stdout(report.explanation(control.journal.arm, blockage))
+  conclude(control.journal, blockages)
+}
+
+fn go(folder: Path, words: [Text], options: RecoverOptions) {
+  var control = Controller.open(folder, options.save_every) catch controller.NoSimulator(e) {
+    // Starting a simulator wouldn't help a goal that's refused, so that's said first.
+    _ = accepted_goal(rig.read_checked_journal(folder), words)
+    fail e
   }
 
-  refuse_if_blocked(blockages)
+  goal = accepted_goal(control.journal, words) else panic("go has words")
+  control.aim(goal)
+  blockages = recovery.recover(edit control, options.stride)
+  if blockages.is_empty() {
+    recovery.travel(edit control, goal, options.stride)
+    control.arrive()
+  }
+
+  conclude(control.journal, blockages)
 }
 
 fn run(command: Command) {
@@ -160,6 +187,7 @@ fn run(command: Command) {
     :status(folder) => io.write_stdout(report.status(rig.read_checked_journal(folder.path())))
     :plan(folder, words) => print_plan(folder.path(), words)
     :recover(folder, options) => recover(folder.path(), options)
+    :go(folder, words, options) => go(folder.path(), words, options)
     :truth(folder) => io.write_stdout(report.truth(rig.read_truth(folder.path())))
   }
 }

@@ -1,13 +1,14 @@
-// Carries out the planner's moves in small pieces, so that a kill during recovery widens a range by
+// Carries out the moves of a recovery or a route in small pieces, so that a kill widens a range by
 // no more than one piece. Where a whole stride would be risky, the pieces are shorter.
 import io
 import ./controller { Controller }
 import ./journal { Unsafe }
 import ./motion { Move }
-import ./planner { Blockage, Plan }
+import ./planner { Blockage }
 import ./range { Range }
 import ./report
 import ./risk { Lookout, Stride }
+import ./route
 
 // Returns true as soon as the joint finds its switch.
 fn creep(edit control: Controller, move: Move, stride: Stride) -> Bool {
@@ -27,18 +28,22 @@ fn creep(edit control: Controller, move: Move, stride: Stride) -> Bool {
   }
 }
 
-// Returns true as soon as any joint finds its switch, since the rest of the plan is then stale.
-fn follow(edit control: Controller, plan: Plan, stride: Stride, edit has_warned: Bool) -> Bool {
+// Returns true as soon as any joint finds its switch, since the rest of the moves are then stale.
+// The warning is used up once it's printed.
+fn follow(
+  edit control: Controller,
+  moves: [Move],
+  blockages: [Blockage],
+  stride: Stride,
+  edit warning: Text?,
+) -> Bool {
   claim before Controller.perform(_, piece) { piece.motion.steps <= stride }
 
   arm = copy control.journal.arm
-  var lookout = Lookout.new(arm, plan.blockages)
-  for move in plan.stages.flat_map(stage => stage.moves) {
+  var lookout = Lookout.new(arm, blockages)
+  for move in moves {
     safe_stride = lookout.safe_stride(control.journal.ranges(), move, stride)
-    if safe_stride is none and not has_warned {
-      io.write_stdout(report.kill_warning)
-      has_warned = true
-    }
+    if safe_stride is none and warning.take() is some(text) { io.write_stdout(text) }
 
     io.write_stdout("{report.move_text(arm, move)}\n")
     if creep(edit control, move, safe_stride else 1) {
@@ -52,9 +57,19 @@ fn follow(edit control: Controller, plan: Plan, stride: Stride, edit has_warned:
 
 // Returns an explanation for each joint that's still uncertain.
 pub fn recover(edit control: Controller, stride: Stride) -> List<Blockage> {
-  var has_warned = false
+  var warning: Text? = report.kill_warning
   loop {
     plan = planner.plan(control.journal.arm, control.journal.ranges())
-    if not follow(edit control, plan, stride, edit has_warned) { return plan.blockages }
+    moves = plan.stages.flat_map(stage => stage.moves)
+    if not follow(edit control, moves, plan.blockages, stride, edit warning) {
+      return plan.blockages
+    }
   }
+}
+
+// Takes the route to the goal. Every joint has to be exact.
+pub fn travel(edit control: Controller, goal: [Int], stride: Stride) {
+  var warning: Text? = report.route_warning
+  moves = route.plan(control.journal.arm, control.journal.ranges(), goal)
+  _ = follow(edit control, moves, [], stride, edit warning)
 }

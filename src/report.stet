@@ -47,6 +47,12 @@ pub fn hazard_text(arm: Arm, hazard: Hazard) -> Text {
   "{obstacle_name(arm, hazard.obstacle)} ({positions.join(", ")})"
 }
 
+fn goal_line(journal: Journal) -> Text {
+  goal = journal.goal else return ""
+  positions = List.filled_by(goal.size, joint => "{journal.arm.joints[joint].name} {goal[joint]}")
+  "goal: {positions.join(", ")}\n"
+}
+
 pub fn status(journal: Journal) -> Text {
   var rows: List<List<Text>> = [["joint", "position", "travel"]]
   for index, track in journal.tracks {
@@ -62,7 +68,7 @@ pub fn status(journal: Journal) -> Text {
     rows.push(row)
   }
 
-  unicode.format_table(rows, [:left, :right, :right])
+  unicode.format_table(rows, [:left, :right, :right]) + goal_line(journal)
 }
 
 pub fn truth(mechanism: Mechanism) -> Text {

@@ -90,6 +90,8 @@ pub fn saved_truth(folder: Str = "rig") -> Mechanism {
 
 pub fn true_position(joint: Size) -> Int { saved_truth().motors[joint].position }
 
+pub fn true_pose() -> List<Int> { saved_truth().motors.map(motor => motor.position) }
+
 // Compares the two saved files, and returns whether every joint is known exactly.
 pub fn check_rules() -> Bool {
   (saved, truth) = (saved_journal(), saved_truth())
