@@ -99,6 +99,7 @@ test "a journal from anywhere is refused or true, and the rig's latest is believ
 }
 
 test "that holds in 300 fixed mix-ups, of which many are believed and many aren't" {
+  set_time_limit(120s)
   with_rig(() => {
     believed =
       List.filled_by(300, seed => check_mixup(u64(seed))).count(was_believed => was_believed)
@@ -150,6 +151,7 @@ test "an arm from any moment is refused or in range, and believed beside its own
 }
 
 test "that holds of 300 fixed copies, of which many are believed and many aren't" {
+  set_time_limit(120s)
   with_rig(() => {
     believed =
       List.filled_by(300, seed => check_arm_copy(u64(seed))).count(was_believed => was_believed)
