@@ -1,5 +1,6 @@
-// Runs the real `go` on the example arms.
-import server/scenarios { CommandResult, run_command }
+// Runs the real `go` and `resume` on the example arms.
+import tasks
+import server/scenarios { CommandResult, main_host, run_command, start_command, wait }
 import ./scenes {
   check_rules, kill_after, kill_warning, lose_shoulder, make_moves, refusal, route_warning,
   saved_journal, saved_truth, start_simulator, true_pose, with_bulkhead, with_rig, with_simulator,
@@ -110,5 +111,80 @@ test "a recovery's warning doesn't stand in for the route's" {
     printed = run_command("go rig slide=7").stdout
     expect printed.starts_with(kill_warning) and printed.count(route_warning) == 1
     expect true_pose() == [7, 8]
+  })
+}
+
+test "with no goal waiting, resume says so and moves nothing, not even to recover" {
+  no_goal = refusal(1, "no goal is waiting")
+  with_rig(() => {
+    expect run_command("resume rig") == no_goal
+    _ = start_simulator()
+    expect run_command("go rig elbow=5").exit_code == 0
+    kill_after(200ms, "move rig shoulder 300")
+    wait(1s)
+    before = (saved_journal(), saved_truth())
+    expect run_command("resume rig") == no_goal and (saved_journal(), saved_truth()) == before
+  })
+}
+
+test "resume reaches the goal of a killed go, with an unnamed joint where it was at first" {
+  delay = each(100ms, 3200ms, 4500ms, 6s)
+  with_rig(() => {
+    _ = start_simulator("--on-loss {each("stop", "finish")}")
+    make_moves(["elbow -100"])
+    kill_after(delay, "go rig shoulder=1400")
+    kill_after(500ms, "resume rig")
+    expect run_command("status rig").stdout.ends_with("goal: shoulder 1400, elbow -100, drill 0\n")
+    resumed = run_command("resume rig --stride 300 --save-every 1s")
+    expect resumed.exit_code == 0 and resumed.stdout.ends_with(run_command("status rig").stdout)
+    expect check_rules() and true_pose() == [1400, -100, 0] and saved_journal().goal is none
+  })
+}
+
+test "a second controller can't replace the goal of one that's on its way" {
+  with_simulator(() => {
+    first = start_command("go rig {drilling}")
+    wait(100ms)
+    for command in ["go rig elbow=5", "resume rig"] {
+      expect run_command(command) == refusal(1, "another controller is using this rig")
+      expect run_command("status rig").stdout.ends_with(waiting)
+    }
+
+    expect first.wait_for_exit(20s) == 0 and true_pose() == [1400, 400, 200]
+  })
+}
+
+test "of several goes that start together, each arrives or is turned away" {
+  goals = ["shoulder=20", "elbow=30", "drill=40"]
+  with_simulator(() => {
+    results =
+      simulate(only: [], () => tasks.map_index(3, index => run_command("go rig {goals[index]}")))
+    expect check_rules() and saved_journal().goal is none and true_pose() != [0, 0, 0]
+    for joint, result in results {
+      was_busy = result == refusal(1, "another controller is using this rig")
+      expect was_busy or result.exit_code == 0
+      expect true_pose()[joint] == if was_busy { 0 } else { 20 + 10 * joint }
+    }
+  })
+}
+
+test "whatever fails during a go, it hasn't begun, or has arrived, or resume arrives" {
+  set_time_limit(120s)
+  with_rig(() => {
+    main_host().start_service("simulate rig --on-loss {each("stop", "finish")}")
+    make_moves(["drill 5"])
+    gone = simulate(() => run_command("go rig shoulder=10 elbow=-30 --save-every 0s"))
+    main_host().power_loss()
+    _ = start_simulator()
+    is_exact = check_rules()
+    if saved_journal().goal is some(goal) {
+      expect goal == [10, -30, 5] and gone.exit_code != 0
+      expect run_command("resume rig").exit_code == 0
+      main_host().power_loss()
+      expect check_rules() and true_pose() == goal and saved_journal().goal is none
+    } else {
+      has_not_begun = gone.exit_code != 0 and saved_truth().tally.count == 1
+      expect is_exact and (has_not_begun or true_pose() == [10, -30, 5])
+    }
   })
 }

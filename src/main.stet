@@ -67,7 +67,8 @@ type Command =
   | recover(rig: cli.File, RecoverOptions)  // bring each uncertain joint to its switch
   // bring the arm to a goal of JOINT=POSITION..., recovering first if it has to
   | go(rig: cli.File, goal: Targets, RecoverOptions)
-  | truth(rig: cli.File)  // print where each joint really is
+  | resume(rig: cli.File, RecoverOptions)  // carry on to the goal that's waiting
+  | truth(rig: cli.File)                   // print where each joint really is
 
 data SimulateOptions {
   on_loss: simulator.OnLoss = :stop,  // what a moving joint does when its controller dies
@@ -161,14 +162,20 @@ fn recover(folder: Path, options: RecoverOptions) {
   conclude(control.journal, blockages)
 }
 
+fn required_goal(journal: Journal, words: [Text]) -> List<Int> {
+  accepted_goal(journal, words)
+    else fail Refusal { exit_code: failed, message: "no goal is waiting" }
+}
+
+// With no words, this resumes.
 fn go(folder: Path, words: [Text], options: RecoverOptions) {
   var control = Controller.open(folder, options.save_every) catch controller.NoSimulator(e) {
     // Starting a simulator wouldn't help a goal that's refused, so that's said first.
-    _ = accepted_goal(rig.read_checked_journal(folder), words)
+    _ = required_goal(rig.read_checked_journal(folder), words)
     fail e
   }
 
-  goal = accepted_goal(control.journal, words) else panic("go has words")
+  goal = required_goal(control.journal, words)
   control.aim(goal)
   blockages = recovery.recover(edit control, options.stride)
   if blockages.is_empty() {
@@ -188,6 +195,7 @@ fn run(command: Command) {
     :plan(folder, words) => print_plan(folder.path(), words)
     :recover(folder, options) => recover(folder.path(), options)
     :go(folder, words, options) => go(folder.path(), words, options)
+    :resume(folder, options) => go(folder.path(), [], options)
     :truth(folder) => io.write_stdout(report.truth(rig.read_truth(folder.path())))
   }
 }

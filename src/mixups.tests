@@ -59,6 +59,12 @@ fn check_refused_or_true(mixed: Backup) -> Bool {
   looks = ["status rig", "plan rig"].map(command => run_command(command))
   simulator = start_simulator()
   moved = run_command("move rig drill 1")
+  if moved.exit_code != 0 {
+    for command in ["go rig drill=1", "go rig drill=-1", "resume rig", "plan rig drill=1"] {
+      expect run_command(command) == moved
+    }
+  }
+
   simulator.signal(:kill)
 
   if moved.exit_code == 0 {

@@ -16,8 +16,12 @@ fn Side.other(self) -> Side {
 
 fn Side.readers(self) -> List<Text> {
   match self {
-    :controller => ["status rig", "plan rig", "move rig elbow 5", "recover rig"]
-    :simulator => ["truth rig", "simulate rig", "status rig", "plan rig"]
+    :controller => [
+      "status rig", "plan rig", "move rig elbow 5", "recover rig", "go rig elbow=5", "resume rig",
+    ]
+    :simulator => [
+      "truth rig", "simulate rig", "status rig", "plan rig", "go rig elbow=5", "resume rig",
+    ]
   }
 }
 
