@@ -96,6 +96,16 @@ test "a good checksum doesn't excuse what no save could have written" {
   })
 }
 
+test "a journal with no goal is as an older build saved it, and a goal has to fit the arm" {
+  with_used_rig(:controller, () => {
+    saved = Side.controller.contents()
+    (body, _) = saved.cut('\n')
+    expect not body.contains("goal")
+    edited = body.replace(`"counted_on"`, `"goal":[1,2],"counted_on"`)
+    check_refused(:controller, concat([edited, "\n", checksum_line(edited)]))
+  })
+}
+
 test "a file that's missing isn't made afresh" {
   victim = each(Side.all)
   with_used_rig(victim, () => {

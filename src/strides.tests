@@ -1,10 +1,16 @@
-// Watches every move of the real `recover`, and asks a model what a kill during it could cost.
+// Watches every move of the real `recover` and `go`, and asks a model what a kill during it could
+// cost.
+import random
 import server/scenarios { run_command, start_command, wait }
 import ./arm { Arm }
 import ./motion { Motion, Move }
 import ./poses
 import ./range { Range }
-import ./scenes { install, kill_warning, saved_journal, saved_truth, start_simulator, with_machine }
+import ./scenes {
+  check_rules, install, kill_warning, route_warning, saved_journal, saved_truth, start_simulator,
+  with_machine,
+}
+import ./trips { goal_words, random_pose }
 import ./worlds { World, random_maze, random_world }
 
 with scenarios
@@ -54,25 +60,29 @@ fn has_risky_step(arm: Arm, take ranges: List<Range>, plan: Str) -> Bool {
 }
 
 // Returns whether the plan has a warning.
-fn check_plan(world: World) -> Bool {
-  install(world)
-  plan = run_command("plan rig").stdout
-  should_warn = has_risky_step(world.journal.arm, world.journal.ranges(), plan)
-  expect plan.count(kill_warning) == if should_warn { 1 } else { 0 }
-  expect plan.ends_with(kill_warning) == should_warn
+fn check_warning(command: Str, warning: Str) -> Bool {
+  (journal, plan) = (saved_journal(), run_command(command).stdout)
+  should_warn = has_risky_step(journal.arm, journal.ranges(), plan)
+  expect plan.count(warning) == if should_warn { 1 } else { 0 }
+  expect plan.ends_with(warning) == should_warn
   should_warn
 }
 
-// A move that recovery has saved, the ranges that it starts from, and what had been printed by
+fn check_plan(world: World) -> Bool {
+  install(world)
+  check_warning("plan rig", kill_warning)
+}
+
+// A move that a command has saved, the ranges that it starts from, and what had been printed by
 // then.
 data Sighting { move: Move, ranges: List<Range>, printed: Text }
 
 // A move lasts for at least a tick of the simulator's, so this looks often enough to see them all.
-fn watch_recovery(stride: Int) -> (List<Sighting>, Text) {
+fn watch(command: Str, stride: Int) -> (List<Sighting>, Text) {
   simulator = start_simulator()
   received = saved_truth().tally.count
   var sightings = List<Sighting>(), latest = saved_journal().in_doubt
-  process = start_command("recover rig --stride {stride} --save-every 1h")
+  process = start_command("{command} --stride {stride} --save-every 1h")
   while process.exit_code() is none {
     journal = saved_journal()
     if journal.in_doubt is some(move) and move != latest {
@@ -90,13 +100,12 @@ fn watch_recovery(stride: Int) -> (List<Sighting>, Text) {
   (sightings, process.stdout())
 }
 
-// What a recovery did about its risks.
+// What a command did about its risks.
 data Caution { shortened: Bool, warned: Bool }
 
-fn check_recovery(world: World, stride: Int) -> Caution {
-  install(world)
-  arm = world.journal.arm
-  (sightings, output) = watch_recovery(stride)
+fn check_strides(command: Str, stride: Int, warning: Str) -> Caution {
+  arm = saved_journal().arm
+  (sightings, output) = watch(command, stride)
   var caution = Caution { shortened: false, warned: false }, announced = 0, left = 0
   for Sighting { move, ranges, printed } in sightings {
     planned = printed.lines().filter_map(line => printed_move(arm, line))
@@ -114,12 +123,17 @@ fn check_recovery(world: World, stride: Int) -> Caution {
       caution.shortened = true
     }
 
-    expect printed.contains(kill_warning) == caution.warned
+    expect printed.contains(warning) == caution.warned
     left -= steps
   }
 
-  expect output.count(kill_warning) == if caution.warned { 1 } else { 0 }
+  expect output.count(warning) == if caution.warned { 1 } else { 0 }
   caution
+}
+
+fn check_recovery(world: World, stride: Int) -> Caution {
+  install(world)
+  check_strides("recover rig", stride, kill_warning)
 }
 
 fn drawn_world(seed: u64) -> World {
@@ -151,5 +165,40 @@ test "that holds of 300 fixed plans, of which many warn and most don't" {
   with_machine(() => {
     warnings = List.filled_by(300, seed => check_plan(drawn_world(u64(seed))))
     expect 20 <= warnings.count(has_warned => has_warned) <= 150
+  })
+}
+
+// Goes to one random pose, and watches the route from there to another. That's none if recovery is
+// blocked.
+fn check_route(seed: u64, stride: Int) -> Caution? {
+  world = if seed % 4 == 0 { random_world(seed) } else { random_maze(seed) }
+  arm = world.journal.arm
+  var rng = random.new(~seed)
+  install(world)
+  simulator = start_simulator()
+  _ = run_command("go rig {goal_words(arm, random_pose(arm, edit rng))}")
+  simulator.signal(:kill)
+  if not check_rules() { return none }
+
+  goal = goal_words(arm, random_pose(arm, edit rng))
+  plan_warned = check_warning("plan rig {goal}", route_warning)
+  caution = check_strides("go rig {goal}", stride, route_warning)
+  expect caution.warned == plan_warned
+  caution
+}
+
+test "a route's moves are shortened, and plan and go warn of it, by the same rules" (
+  seed: u64,
+  stride: DrawnStride,
+) {
+  with_machine(() => _ = check_route(seed, stride))
+}
+
+test "that holds of fixed routes, of which many need shorter moves and many a warning" {
+  set_time_limit(120s)
+  with_machine(() => {
+    cautions = List.filled_by(400, seed => check_route(u64(seed), 2 + seed % 7))
+    expect cautions.count(caution => caution?.shortened == true) >= 20
+    expect cautions.count(caution => caution?.warned == true) >= 20
   })
 }

@@ -18,6 +18,17 @@ pub fn is_free(arm: Arm, pose: [Int]) -> Bool {
     and not arm.zones.any(zone => forbids(zone, pose))
 }
 
+pub fn random_pose(arm: Arm, edit rng: random.Rng) -> List<Int> {
+  loop {
+    pose = arm.joints.map(joint => joint.limits.low + rng.below(joint.limits.width() + 1))
+    if is_free(arm, pose) { return pose }
+  }
+}
+
+pub fn goal_words(arm: Arm, pose: [Int]) -> Text {
+  List.filled_by(pose.size, joint => "{arm.joints[joint].name}={pose[joint]}").join(" ")
+}
+
 // An arm of two to four joints, with fewer positions if it has more joints, and two allowed poses.
 pub fn random_sample(seed: u64, zone_count: Int) -> Sample {
   var rng = random.new(seed)
