@@ -1,5 +1,5 @@
 #!/usr/bin/env python3
-"""Sends SIGKILL to real controllers and simulators, during moves and during recoveries."""
+"""Sends SIGKILL to real controllers and simulators, during moves, recoveries and routes."""
 import random
 import time
 
@@ -48,3 +48,25 @@ for _ in range(300):
         break
 
 assert kills_that_left_a_range >= 30
+
+# The drill has to come in whenever the shoulder swings across the deck.
+kills_on_the_way = 0
+for turn in range(300):
+    goal = {"shoulder": rng.randint(100, 300) * (-1) ** turn, "drill": rng.randint(150, 400)}
+    with simulator("rig", rng.choice(["stop", "finish"])) as arm:
+        interrupt(None, "go", "rig", *(f"{joint}={position}" for joint, position in goal.items()))
+        if "goal: " not in run("status", "rig"):
+            continue
+        interrupt(rng.choice([None, arm]), "resume", "rig", "--stride", 10)
+
+    if "goal: " in run("status", "rig"):
+        kills_on_the_way += 1
+        with simulator("rig"):
+            assert "goal: " not in run("resume", "rig", "--stride", 60)
+
+    assert check_rules("rig")
+    assert {joint: low for joint, (low, _, _) in reported("rig").items()} == goal
+    if kills_on_the_way >= 15:
+        break
+
+assert kills_on_the_way >= 15

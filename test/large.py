@@ -1,5 +1,5 @@
 #!/usr/bin/env python3
-"""Recovers an arm with the widest limits, the top speed, seven joints and a thousand zones."""
+"""Recovers and routes an arm with the widest limits, the top speed, seven joints and a thousand zones."""
 import random
 
 from rigs import check_rules, init, reported, run, simulator, start
@@ -41,3 +41,8 @@ with simulator("rig"):
 
     run("recover", "rig", "--stride", 2 * LIMIT)
     assert check_rules("rig")
+
+    # The far corner takes minutes to reach, so that's only planned.
+    assert run("plan", "rig", *(f"{name}={LIMIT}" for name in NAMES)).count(f" +{LIMIT}\n") == len(NAMES)
+    run("go", "rig", *(f"{name}=100000" for name in NAMES), "--stride", 2 * LIMIT)
+    assert check_rules("rig") and all(low == 100_000 for low, _, _ in reported("rig").values())

@@ -38,6 +38,8 @@ def reported(rig):
     """Returns each joint's lowest position, highest position and travel."""
     joints = {}
     for line in run("status", rig).splitlines()[1:]:
+        if line.startswith("goal: "):
+            continue
         name, position, travel = line.split()[:3]
         ends = position.split("..")
         joints[name] = (int(ends[0]), int(ends[-1]), int(travel))

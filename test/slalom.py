@@ -1,5 +1,5 @@
 #!/usr/bin/env python3
-"""Plans a way of 800 turns, which would take minutes if weighing each turn's risk took a search."""
+"""Plans ways of 800 turns, which would take minutes if weighing each turn's risk took a search."""
 import json
 import time
 import zlib
@@ -36,3 +36,8 @@ started = time.monotonic()
 plan = run("plan", "rig")
 assert time.monotonic() - started < 30
 assert len(plan.splitlines()) >= 2 * POSTS and "warning" not in plan
+
+started = time.monotonic()
+route = run("plan", "rig", f"slide={START}").removeprefix(plan)
+assert time.monotonic() - started < 60
+assert len(route.splitlines()) >= 2 * POSTS and "warning" not in route
