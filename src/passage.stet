@@ -143,19 +143,21 @@ fn joined(arm: Arm, here: [Range], legs: [Leg]) -> List<Leg>? {
 
 // Takes out the turns that only the grid called for.
 fn Trip.straightened(self, take legs: List<Leg>) -> List<Leg> {
-  count = legs.size
-  var here = exactly(@start), done = 0
-  while done < legs.size {
-    if joined(@arm, here, legs[done..]) is some(rest) {
-      legs = legs[..done] + rest
-    } else {
-      leg = legs[done]
-      here[leg.joint] = here[leg.joint].shifted(leg.offset)
-      done += 1
+  loop {
+    count = legs.size
+    var here = exactly(@start), done = 0
+    while done < legs.size {
+      if joined(@arm, here, legs[done..]) is some(rest) {
+        legs = legs[..done] + rest
+      } else {
+        leg = legs[done]
+        here[leg.joint] = here[leg.joint].shifted(leg.offset)
+        done += 1
+      }
     }
-  }
 
-  if legs.size < count { @straightened(legs) } else { legs }
+    if legs.size == count { return legs }
+  }
 }
 
 pub fn Trip.first_zone_on(self, legs: [Leg]) -> Size? {
