@@ -43,6 +43,10 @@ pub fn Controller.open(folder: Path, save_every: Duration) -> Controller {
 }
 
 pub fn Controller.aim(edit self, goal: [Int]) {
+  claim if succeeds {
+    last Store.save<Journal>(_, saved) returned _ and saved.goal == copy goal
+  }
+
   @journal.aim(goal)
   @store.save(@journal)
 }

@@ -52,6 +52,9 @@ claim before report.status(_) { last Journal.resume(_, _, _) returned _ }
 claim before planner.plan(_, _) { last Journal.resume(_, _, _) returned _ }
 claim before route.plan(_, _, _) { last Journal.resume(_, _, _) returned _ }
 
+// No goal replaces another until it has passed the check for one that can't be reached.
+claim before Journal.aim(_, goal) { goals.check(_, _, goal) returned _ }
+
 // The simulator says nothing before its first save has returned.
 claim before Link.send_report(_, _) { rig.Store.save<Mechanism>(_, _) returned _ }
 
@@ -137,6 +140,8 @@ fn accepted_goal(journal: Journal, words: [Text]) -> List<Int>? {
 }
 
 fn print_plan(folder: Path, words: [Text]) {
+  claim never uses files except [files.read]
+
   saved = rig.read_checked_journal(folder)
   goal = accepted_goal(saved, words)
   plan = planner.plan(saved.arm, saved.ranges())
@@ -169,6 +174,11 @@ fn required_goal(journal: Journal, words: [Text]) -> List<Int> {
 
 // With no words, this resumes.
 fn go(folder: Path, words: [Text], options: RecoverOptions) {
+  // Nothing moves or is printed until the goal has been accepted and saved.
+  claim before Controller.perform(_, _) { Controller.aim returned _ }
+  claim before io.write_stdout(_) { Controller.aim returned _ }
+  claim if succeeds { Journal.arrive returned true }
+
   var control = Controller.open(folder, options.save_every) catch controller.NoSimulator(e) {
     // Starting a simulator wouldn't help a goal that's refused, so that's said first.
     _ = required_goal(rig.read_checked_journal(folder), words)

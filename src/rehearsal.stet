@@ -21,6 +21,8 @@ pub type Event =
   | put_back(Size)        // The same as `restart`, but with one of those copies for a journal.
   | keep_arm              // Someone copies the arm's file.
   | put_back_arm(Size)    // The same as `restart`, but with one of those copies for an arm.
+  | aim(List<Int>)        // A goal is saved.
+  | arrive                // The goal is cleared, if the journal says that it's reached.
 
 // A move that the arm has received, and the steps that it has taken of it.
 data Run { move: Move, taken: Steps }
@@ -187,6 +189,12 @@ fn Rehearsal.put_back_arm(edit self, index: Size) {
   self = Rehearsal { journal, mechanism: copy earlier, run: none }
 }
 
+fn Rehearsal.aim(edit self, goal: [Int]) {
+  if goal.size == @journal.tracks.size { @journal.aim(goal) }
+}
+
+fn Rehearsal.arrive(edit self) -> Bool { @journal.arrive() }
+
 fn Rehearsal.apply(edit self, event: Event) {
   match event {
     :begin(move) => @begin(move)
@@ -199,6 +207,8 @@ fn Rehearsal.apply(edit self, event: Event) {
     :put_back(index) => @put_back(index)
     :keep_arm => @arms.push(@mechanism)
     :put_back_arm(index) => @put_back_arm(index)
+    :aim(goal) => @aim(goal)
+    :arrive => _ = @arrive()
   }
 }
 
@@ -241,6 +251,25 @@ pub fn rehearse(arm: Arm, history: [Event], joint: Size) -> Outcome {
   claim succeeds and result.collisions == 0
 
   Rehearsal.after(arm, history).outcome(joint)
+}
+
+// The goal that was waiting, and the joints as they truly are when it's taken to be reached.
+pub data Arrival { goal: List<Int>, motors: List<Motor> }
+
+pub fn rehearse_arrival(arm: Arm, history: [Event]) -> Arrival? {
+  proved require starts_clear(arm)
+
+  // No goal is taken to be reached unless every joint is truly there.
+  claim succeeds
+    and if result is some(arrival) {
+      arrival.goal.size == arrival.motors.size
+        and every joint, motor in arrival.motors { motor.position == arrival.goal[joint] }
+    }
+
+  var rehearsal = Rehearsal.after(arm, history)
+  goal = copy try rehearsal.journal.goal
+  if not rehearsal.arrive() { return none }
+  Arrival { goal, motors: rehearsal.mechanism.motors }
 }
 
 // One joint before a move, after a kill that comes just before its end is saved, and after its end.
