@@ -5,6 +5,7 @@
 // heeded only once the route so far runs into it. Joints that no heeded zone ties together can't
 // get in each other's way, so each group of them is searched alone.
 import ./arm { Arm }
+import ./detours { Cost }
 import ./motion { Motion, Move }
 import ./passage { Trip }
 import ./range { Range }
@@ -15,7 +16,7 @@ fn precedence(leg: Leg) -> (Int, Int, Int) { (leg.joint, -leg.offset.abs(), -leg
 
 // A pose that the search has reached, the way that it came, and the least travel and moves that a
 // route which begins that way could have.
-data Node { pose: List<Int>, legs: List<Leg>, cost: (Int, Int) }
+data Node { pose: List<Int>, legs: List<Leg>, cost: Cost }
 
 fn is_better(a: Node, b: Node) -> Bool {
   if a.cost != b.cost { return a.cost < b.cost }
@@ -27,10 +28,10 @@ fn is_better(a: Node, b: Node) -> Bool {
   a.legs.size < b.legs.size
 }
 
-// Where a joint's move may end. From anywhere else it could go further if it's to carry on later,
-// or less far if it's to come back, and either would make a better route.
+// Where a joint may stand. If a move ended anywhere else, it could go further if the joint's to
+// carry on later, or less far if it's to come back, and either would make a better route.
 fn stops(trip: Trip, joint: Size, zones: [Size]) -> List<Int> {
-  var ends: List<Int> = [trip.goal[joint]]
+  var ends: List<Int> = [trip.start[joint], trip.goal[joint]]
   for zone in zones {
     span = trip.arm.zones[zone].spans[joint]
     ends.extend([span.low - 1, span.high + 1])
@@ -51,8 +52,9 @@ fn leaves_a_span(trip: Trip, joint: Size, zones: [Size], from: Int, to: Int) -> 
 
 // An A* search that moves only these joints, and heeds only these zones.
 fn best_among(trip: Trip, joints: [Size], zones: [Size]) -> List<Leg> {
-  ends = Map.of(joints, joint => (joint, stops(trip, joint, zones)))
-  var frontier = Heap<Node>(), visited = Set<List<Int>>(), costs = Map<List<Int>, (Int, Int)>()
+  ends = List.filled_by(trip.goal.size, joint => stops(trip, joint, zones))
+  forced = detours.forced_by(trip, zones, ends)
+  var frontier = Heap<Node>(), visited = Set<List<Int>>(), costs = Map<List<Int>, Cost>()
   frontier.push(Node { pose: trip.start, legs: [], cost: (0, 0) }, is_better)
   loop {
     node = frontier.pop(is_better) else panic("a way was found among all the zones")
@@ -60,20 +62,18 @@ fn best_among(trip: Trip, joints: [Size], zones: [Size]) -> List<Leg> {
     if not visited.add(node.pose) { continue }
 
     reach = passage.reaches(trip.arm, zones, node.pose)
-    for joint, candidates in ends {
+    for joint in joints {
       if node.legs.last()?.joint == joint { continue }
       from = node.pose[joint]
-      for to in candidates {
+      for to in ends[joint] {
         if to == from or not reach[joint].has(to) { continue }
         if to != trip.goal[joint] and not leaves_a_span(trip, joint, zones, from, to) { continue }
 
         var pose = copy node.pose
         pose[joint] = to
         legs = node.legs + [Leg { joint, offset: to - from }]
-        cost = (
-          search.length(legs) + passage.distance(pose, trip.goal),
-          legs.size + joints.count(each => pose[each] != trip.goal[each]),
-        )
+        (travel, moves) = detours.least_cost(forced, pose, trip.goal)
+        cost = (search.length(legs) + travel, legs.size + moves)
         if costs.get(pose) is some(known) and known < cost { continue }
         costs[pose] = cost
         frontier.push(Node { pose, legs, cost }, is_better)
@@ -98,14 +98,14 @@ fn interleaved(groups: [Group]) -> List<Leg> {
 
 // Makes one group of all those that have a part in hitting this zone.
 fn heed(trip: Trip, edit groups: List<Group>, zone: Size) {
-  spans = trip.arm.zones[zone].spans
+  tied = detours.joints_of(trip.arm, zone)
   var joints = List<Size>(), zones: List<Size> = [zone]
   for group in replace(edit groups, []) {
-    if group.joints.all(joint => spans[joint].covers(trip.arm.joints[joint].limits)) {
-      groups.push(group)
-    } else {
+    if group.joints.any(joint => tied.has(joint)) {
       joints += group.joints
       zones += group.zones
+    } else {
+      groups.push(group)
     }
   }
 

@@ -40,6 +40,21 @@ test "forty joints that no zone ties together don't slow a detour" {
     == List.filled_by(40, joint => leg(joint, 9)) + [leg(41, 3), leg(40, 9), leg(41, -3)]
 }
 
+test "twelve joints that each have to stand aside don't multiply the search" {
+  zones = List.filled_by(12, index => {
+    var spans = List.filled(13, span(-9, 9))
+    spans[0] = span(4, 5)
+    spans[index + 1] = span(-2, 2)
+    Zone { name: "post", spans }
+  })
+
+  arm = Arm { joints: plain_joints(13), zones }
+  expect choose(Trip { arm, start: List.filled(13, 0), goal: [9] + List.filled(12, 0) })
+    == List.filled_by(12, index => leg(index + 1, 3))
+      + [leg(0, 9)]
+      + List.filled_by(12, index => leg(index + 1, -3))
+}
+
 // Returns the route, if there is one.
 fn check_sample(sample: Sample) -> List<Leg>? {
   best = try sample.best_route()
