@@ -43,3 +43,11 @@ test "a finished move leaves no doubt, and a kill leaves only its unconfirmed st
   expect stages.killed.range == Range { low: 3, high: 10 } and stages.unconfirmed == 7
   expect stages.finished.range == Range.at(10) and stages.finished.travel == 10
 }
+
+test "a goal is reached only once the journal knows that the joint is there" {
+  aim: List<Event> = [:aim([3, 0, 0])]
+  history = aim + started(move_by(shoulder, 3), 3)
+  expect rehearse_arrival(rover(), history + [:restart]) is none
+  expect rehearse_arrival(rover(), history + [:arrive, :save_end])?.goal == [3, 0, 0]
+  expect rehearse_arrival(rover(), history + [:save_end, :arrive]) is none
+}
