@@ -3,7 +3,8 @@
 A motion journal for a simulated rover arm, whose joints know their position only at a reference
 switch. Kill the controller in the middle of a move, and the journal gives a range for every joint,
 refuses any move that's unsafe anywhere in those ranges, and finds a safe way back to the switches
-or says why there's none. It runs on Linux.
+or says why there's none. It also takes the arm to a pose, and carries on there after a kill. It runs
+on Linux.
 
 ## Rehearse a reset
 
@@ -53,14 +54,45 @@ wheel and the mast:
       moving -1204 risks drill against the deck (shoulder at 0, drill at 200)
       every way between the hard stops risks forearm against the mast or forearm against the wheel
 
+## Go to a pose
+
+`go` finds its own way around the zones. A joint that you don't name ends where it started, and an
+uncertain one has to be named. From a new rig:
+
+    $ ./arm plan rig shoulder=1400 elbow=400 drill=200
+    every joint is known exactly
+    to reach the goal:
+      shoulder +899
+      elbow +400
+      shoulder +501
+      drill +200
+    $ timeout -s KILL 1 ./arm go rig shoulder=1400 elbow=400 drill=200
+    shoulder +899
+    $ ./arm status rig | tail -1
+    goal: shoulder 1400, elbow 400, drill 200
+    $ ./arm resume rig
+
+The goal waits until `go` or `resume` arrives, or another `go` replaces it, and plain `plan` shows the
+route to it. Both commands first recover if a joint is uncertain. A goal that's forbidden, or that no
+safe moves reach, is refused before anything moves.
+
+The route has the least travel, and then the fewest moves. In a tie, the first move that differs
+decides: the earlier joint, then the longer move, then the upward one. With more than twelve zones
+it's just some safe route, which may be longer. Risky moves are shortened as in `recover`, and a route
+with a risky step has a warning of its own:
+
+    warning: a kill on this route may leave a joint with no safe way
+
+## Options and exit codes
+
 | Option | Of | Sets |
 |-|-|-|
-| `--save-every 250ms` | `move`, `recover` | how often progress is saved |
-| `--stride 25` | `recover` | the most steps in one move |
+| `--save-every 250ms` | `move`, `recover`, `go`, `resume` | how often progress is saved |
+| `--stride 25` | `recover`, `go`, `resume` | the most steps in one move |
 | `--on-loss stop` | `simulate` | whether a joint will `stop` or `finish` its move if the controller dies |
 
-The exit code is 3 if a move is unsafe or a joint has no sure way to its switch, 2 for a bad command
-line or description, and 1 for any other failure.
+The exit code is 3 if a move is unsafe, a goal can't be reached or a joint has no sure way to its
+switch, 2 for a bad command line or description, and 1 for any other failure.
 
 ## Describe an arm
 
@@ -75,16 +107,22 @@ joints took 8 seconds and 300 MB, and twenty had taken 14 GB when they were stop
 Weighing the risks takes more searches: about one for each joint that moves where there's room to
 spare, and several for each planned move where there isn't.
 
+Routes for seven joints and 100 random zones took under half a second, and typically 0.01 seconds.
+Finding the best route among twelve random zones took over a second on 2 of 60,000 such arms, and at
+most 4. That search doubles or worse with each moving joint that zones of three or more joints tie
+together: a detour around one zone of sixteen joints took 1.5 seconds and 500 MB.
+
 ## How sure it is
 
-**Proved** of the journal and the simulated arm, through any history of moves, saves, kills and
-copies of either one that are put back ([rehearsal.stet](src/rehearsal.stet)):
+**Proved** of the journal and the simulated arm, through any history of moves, goals, saves, kills
+and copies of either one that are put back ([rehearsal.stet](src/rehearsal.stet)):
 - Each joint is inside its range, its recorded travel is no less than its real travel, and the arm
   hits nothing. A copy that's put back is either refused or keeps all of that true.
 - Joints start out exact. A finished move widens no range and adds exactly its steps to the travel,
   so a known joint stays exact. A kill widens the range, and overstates the travel, by no more than
   the move's unconfirmed steps.
 - A true report is never taken for a false one, nor the latest journal for an old one.
+- A goal is taken to be reached only when every joint is truly there.
 
 That proof has no processes, files or socket in it. It supposes that a file is read back as it was
 saved, that the arm is saved before it reports, and that one move stops before the next starts. Once
@@ -93,7 +131,7 @@ a copy of the arm has been accepted, it covers only the copies that are made fro
 **Proved** of the program's parts:
 - The journal accepts a move if, and only if, every step of it is clear of the zones and hard stops
   from every pose in the ranges. A refusal has a pose on the move's way, and what's hit there. No
-  move changes the description or another joint's record ([journal.stet](src/journal.stet)).
+  move changes the description, the goal or another joint's record ([journal.stet](src/journal.stet)).
 - If a description is accepted, the arm has its joints, allows exactly the poses that it does, and
   starts in one of them. This starts from what the JSON library reads
   ([description.stet](src/description.stet)).
@@ -104,26 +142,35 @@ a copy of the arm has been accepted, it covers only the copies that are made fro
   That it's the right journal, and is checked against this arm, is only tested.
 - From an allowed pose, the simulator counts a collision exactly when a step leads to a forbidden
   one. The reports that it works out give the steps that were taken, and the switch as it is.
-- No move of a recovery is longer than the stride.
+- No move of a recovery or a route is longer than the stride.
+- `go` and `resume` move nothing, and print nothing on standard output, until they've saved a goal,
+  and never save one that's forbidden or past a hard stop. They succeed only once the journal has
+  every joint exactly at its goal, which is checked on every call. That this is the goal that was
+  typed, and that a route gets there, is only tested. `plan` writes no file.
 
 None of the proofs rules out a panic, which acts as a kill.
 
 **Only tested:**
 - That the two processes, their files and their socket act as those proofs suppose. Tests inject
-  kills, power cuts and disk faults into moves and recoveries, and scripts send real SIGKILLs.
+  kills, power cuts and disk faults into moves, recoveries and routes, and scripts send real SIGKILLs.
 - That recovery makes as many joints certain as any safe moves could. The real `recover` is compared
   with a model that tries every sequence of steps, on arms of two or three joints. That includes
   small strides, a kill on the way, and mazes of up to about 150 zones.
 - That a kill during `recover` costs no joint its way unless it has warned. On those arms, each move
   that it makes, and each step that `plan` prints, is put to a model. No move is shorter than it has
   to be, and the warning comes exactly when a step is risky.
+- That a route is found whenever there is one, and is the best among twelve zones or fewer. It's
+  compared with a model that tries every move, on arms of two to four joints. So are the zones that
+  are said to close every way to a goal.
+- That routes are shortened and warned of as recoveries are, and that if `plan` exited with 0, `resume`
+  reaches the goal after kills with no warning. The real commands are killed on small random arms.
 - That a printed explanation is true on those arms: its pose is on the straight way and hits what it
   names, and its zones close every way, with none to spare.
 - That every valid description is accepted, and reaches both saved files with its meaning.
 - That every command refuses a damaged file that it reads, and that the controller refuses reports
   that stop short, go backward or come out of turn.
 - That a journal from another rig, or from a copy of this one that went another way, is refused.
-- That `move`, `recover`, `status` and `plan` all refuse a simulator/truth that's behind the journal.
+- That each command that reads the journal refuses a simulator/truth that's behind it.
 - All else that's printed.
 
 **Checked at run time:** each file's checksum, the journal against the arm's moves and steps,
@@ -134,4 +181,6 @@ as any other move.
 - A journal that's edited and given a new checksum may be believed, or make a command panic.
 - A copy of simulator/truth that an older build saved in mid-move is believed, until the journal has
   saved progress in a later move.
+- A goal isn't waiting until it has been saved, or after the arrival has been. A `go` that's killed
+  just before the one leaves the earlier goal, and one that's killed just after the other leaves none.
 - A false report that could have been true is believed.
