@@ -109,8 +109,8 @@ spare, and several for each planned move where there isn't.
 
 Routes for seven joints and 100 random zones took under half a second, and typically 0.01 seconds.
 Finding the best route among twelve random zones took over a second on 2 of 60,000 such arms, and at
-most 4. That search doubles or worse with each moving joint that zones of three or more joints tie
-together: a detour around one zone of sixteen joints took 1.5 seconds and 500 MB.
+most 4 seconds. That search doubles or worse with each moving joint that zones of three or more joints
+tie together: a detour around one zone of sixteen joints took 1.5 seconds and 500 MB.
 
 ## How sure it is
 
@@ -144,9 +144,9 @@ a copy of the arm has been accepted, it covers only the copies that are made fro
   one. The reports that it works out give the steps that were taken, and the switch as it is.
 - No move of a recovery or a route is longer than the stride.
 - `go` and `resume` move nothing, and print nothing on standard output, until they've saved a goal,
-  and never save one that's forbidden or past a hard stop. They succeed only once the journal has
-  every joint exactly at its goal, which is checked on every call. That this is the goal that was
-  typed, and that a route gets there, is only tested. `plan` writes no file.
+  and save only one that has passed the check for zones and hard stops. They succeed only once the
+  journal has every joint exactly at its goal, which is checked on every call. That this is the goal
+  that was typed, and that a route gets there, is only tested. `plan` writes no file.
 
 None of the proofs rules out a panic, which acts as a kill.
 
