@@ -1,7 +1,13 @@
 # Notes
 
 ## Open questions about the spec
-None.
+- **Should a new zone outrank a waiting goal?** Here rule 12 wins: `forbid` exits with 3 if the zone
+  would stop `resume` from reaching the goal. The obstacle then goes unrecorded until `go` has
+  replaced that goal, and if a joint is uncertain, that `go` recovers without knowing of it. The other
+  choice is to add the zone and let `resume` refuse, which needs an exception to rule 12.
+- **Should the simulated arm know of added zones?** Here they're in the journal alone. So `truth`
+  counts no collision with one, and a journal from before a `forbid` is accepted, without that zone,
+  if the arm hasn't moved on from it.
 
 ## Rules that must always hold
 1. Each joint really is inside the range that's reported for it, after any kill, even one during
@@ -25,6 +31,10 @@ None.
     longer move, then the upward one.
 14. A goal that's refused moves nothing, prints nothing on standard output, and leaves any earlier
     goal waiting. One that's accepted waits until `go` or `resume` arrives, or `go` replaces it.
+15. A refused `forbid` or `allow` changes no zone. A killed one leaves a rig that opens, with the
+    change made whole or not at all.
+16. Neither `forbid` nor `allow` moves a joint, or changes a range or the travel.
+17. The description's own zones are never lost or altered.
 
 ## Other rules that a user would notice
 - Each joint has one switch, anywhere in its travel. It's closed at exactly one position, and doesn't
@@ -61,16 +71,26 @@ None.
   go a step at a time. Its recovery has a warning of its own, so it may print both.
 - `go` prints one status table, at its end. If its recovery is blocked, it ends as `recover` does.
 - The goal is kept in the journal, so a copy that's put back and accepted brings its own goal.
-- Nobody can tell the journal a position by hand. A rig that's blocked is replaced by a new one.
-- `move`, `recover`, `go`, `resume`, `status` and `plan` exit with 1 if the journal doesn't match the
-  moves that the arm has received, or has counted on more steps of the last one than the arm has
-  taken. Putting the latest file back mends that. A journal from during the last move is still
-  accepted, and so is an arm that's at or beyond the saved progress.
+- `forbid` exits with 3 if any pose in the ranges is in the zone, wherever the arm really is.
+- It also does if a goal is waiting, and plain `plan` exits with 0 but wouldn't with the zone. If
+  `plan` exits with 3 already, the zone is added, and the goal goes on waiting even if it's shut off.
+- Otherwise a zone may cover the switches, or close a joint's way to its own. `recover` then says why.
+- `forbid` and `allow` report a damaged, mismatched or busy rig first, and then a mistake in the zone.
+- Zones' names are compared exactly, so case and spaces count.
+- Added zones are kept in the journal, so a copy that's put back and accepted brings its own. An older
+  build keeps clear of them too, but once it has saved the journal, `allow` can't take them away.
+- Nobody can tell the journal a position by hand. A rig that's blocked is replaced by a new one,
+  unless `allow` opens a way.
+- Every command that reads the journal exits with 1 if it doesn't match the moves that the arm has
+  received, or has counted on more steps of the last one than the arm has taken. Putting the latest
+  file back mends that. A journal from during the last move is still accepted, and so is an arm
+  that's at or beyond the saved progress.
 - A rig from a build that didn't count those steps still opens. Its arm's steps are checked once the
   journal has saved progress in its next move, or that move's end.
 - `status` and `plan` read those moves from simulator/truth, so they fail if it's damaged or missing.
   The commands that move ask the simulator, which reads that file only as it starts. If none is
-  running, `go` and `resume` read the file too.
+  running, `go` and `resume` read the file too. `forbid` and `allow` always read it, and also ask a
+  simulator that's running. They wait a second for its answer, and not for the arm to stop.
 - A copy of a whole rig is a rig too. It shares journals with the original until either one moves.
 - A simulator has to be restarted after an upgrade that changes its messages. Until then, the
   controller loses contact with it, and nothing moves.
