@@ -1,6 +1,6 @@
-// The controller's saved state: the arm's description, a track for each joint, and any goal.
+// The controller's saved state: the arm and its zones, a track for each joint, and any goal.
 import json { Json }
-import ./arm { Arm, Hazard, hits_obstacle, is_allowed, is_within }
+import ./arm { Arm, Hazard, Zone, hits_obstacle, is_allowed, is_within }
 import ./motion { Move, Steps, can_take, position_after }
 import ./range { Range, exactly }
 import ./tally { Tally }
@@ -13,7 +13,11 @@ pub type Journal {
   pub readonly in_doubt: Move? = none,   // One more, which may not have reached it.
   pub readonly counted_on: Steps = 0,    // The steps that it has reported of the tally's last move.
   pub readonly goal: List<Int>? = none,  // The pose that's waiting to be reached.
-} where tracks.size == arm.joints.size, goal is none or goal?.size == arm.joints.size
+  pub readonly added_zones: Size = 0,    // The arm's last zones, which its description didn't have.
+}
+  where tracks.size == arm.joints.size,
+    goal is none or goal?.size == arm.joints.size,
+    added_zones <= arm.zones.size
 
 pub Journal is Json { is_saved = true }
 
@@ -22,6 +26,9 @@ pub data Unsafe { hazard: Hazard }
 // The arm has made other moves than the journal knows of, as when an old copy of either is put
 // back, or the journal is another rig's.
 pub data Mismatch {}
+
+// A zone can't be added, since the arm may be in it, in this pose.
+pub data Occupied { pose: List<Int> }
 
 pub fn Journal.new(arm: Arm, rig_id: Int = 0) -> Journal {
   claim result.arm == arm
@@ -220,5 +227,23 @@ pub fn Journal.arrive(edit self) -> Bool {
 
   if @ranges() != exactly(@goal else return false) { return false }
   @goal = none
+  true
+}
+
+// Adds a zone after all the others, unless the arm may be in it.
+pub fn Journal.forbid(edit self, zone: Zone) {
+  require zone.spans.size == @tracks.size
+
+  if zone.contact(@ranges()) is some(pose) { fail Occupied { pose } }
+  @arm.zones.push(zone)
+  @added_zones += 1
+}
+
+// Takes away the added zone of this name. Returns whether there was one.
+pub fn Journal.allow(edit self, name: Str) -> Bool {
+  first = @arm.zones.size - @added_zones
+  index = @arm.zones[first..].find_where(zone => zone.name == name) else return false
+  @added_zones -= 1
+  _ = @arm.zones.remove(first + index)
   true
 }

@@ -38,3 +38,28 @@ test "an interrupted joint keeps its range while another moves" {
   journal.finish(elbow, 50, is_on_switch: false)
   expect journal.ranges() == [Range { low: 100, high: 800 }, Range.at(50), Range.at(0)]
 }
+
+fn shoulder_zone(name: Str, low: Int, high: Int) -> Zone {
+  var spans = rover().joints.map(joint => joint.limits)
+  spans[shoulder] = Range { low, high }
+  Zone { name, spans }
+}
+
+test "a zone can't be added where an unfinished move may have got to, or may yet" {
+  var journal = interrupted_after(100)
+  expect journal.forbid(shoulder_zone("rock", 0, 100)) fails Occupied { pose: [100, 0, 0] }
+  expect journal.forbid(shoulder_zone("rock", 800, 850)) fails Occupied { pose: [800, 0, 0] }
+  expect journal == interrupted_after(100)
+
+  journal.forbid(shoulder_zone("rock", 801, 850))
+  expect journal.begin(move_by(shoulder, 1)) fails e and e.hazard.obstacle == :zone(3)
+}
+
+test "only an added zone can be taken away, and the others keep their order" {
+  var journal = Journal.new(rover())
+  for name in ["a", "b", "c"] { journal.forbid(shoulder_zone(name, 5, 9)) }
+  expect not journal.allow("forearm against the wheel")
+  expect journal.allow("a") and not journal.allow("a")
+  expect journal.arm.zones[3..].map(zone => zone.name) == ["b", "c"]
+  expect journal.allow("c") and journal.allow("b") and journal == Journal.new(rover())
+}
