@@ -1,4 +1,4 @@
-// Reads the JSON file in which an engineer describes an arm.
+// Reads the JSON file in which an engineer describes an arm, and the words that give one more zone.
 import json { Json }
 import ./arm { Arm, Joint, Speed, Zone, is_allowed, starts_clear }
 import ./range { Position, Range }
@@ -88,8 +88,7 @@ fn to_joint(entry: JointEntry) -> Joint {
 }
 
 fn to_zone(entry: ZoneEntry, joints: [Joint]) -> Zone {
-  proved require has_distinct_names(joints)
-  claim if succeeds {
+  claim if succeeds and has_distinct_names(joints) {
     result.name == entry.name and has_spans_of(result, entry, joints) and entry.names_only(joints)
   }
 
@@ -144,4 +143,33 @@ pub fn parse(source: [u8]) -> Arm {
 
   description = json.decode_strict<Description>(source) catch e { fail Invalid { reason: "{e}" } }
   to_arm(description)
+}
+
+fn parse_ends(text: Str) -> Ends? {
+  (low, high) = text.cut_text("..")
+  Ends.of((try Position.of(try low.to_int()), try Position.of(try (try high).to_int())))
+}
+
+// Reads words such as "elbow=-600..450" as one more entry for this arm, with a name of its own.
+pub fn parse_zone(name: Str, words: [Text], arm: Arm) -> Zone {
+  if not is_phrase(name) {
+    fail Invalid { reason: "the name \"{name}\" must be one line that isn't blank" }
+  }
+
+  if arm.zones.any(zone => zone.name == name) {
+    fail Invalid { reason: "there's already a zone named \"{name}\"" }
+  }
+
+  if words.is_empty() { fail Invalid { reason: "\"{name}\" names no joint" } }
+
+  var when = Map<Text, Ends>()
+  for word in words {
+    (joint, range) = word.cut('=')
+    if when.has(joint) { fail Invalid { reason: "\"{name}\" names {joint} twice" } }
+    when[joint] = parse_ends(range else "") else fail Invalid {
+      reason: "the range of {joint} must be LOW..HIGH, whole numbers within a billion of zero, low end first",
+    }
+  }
+
+  to_zone(ZoneEntry { name, when }, arm.joints)
 }

@@ -1,4 +1,4 @@
-import ./samples { rover_json }
+import ./samples { rover, rover_json }
 
 // Returns why the example is refused once a part of it has been replaced.
 fn refusal(part: Str, replacement: Str) -> Text {
@@ -43,5 +43,39 @@ test "a key that's given twice is refused, so that neither of its values is lost
     (`"limits": [0, 400]`, `"limits": [0, 5], `),
   ] {
     expect refusal(part, repeat + part).contains("appears twice")
+  }
+}
+
+test "a zone's words mean what its entry does" {
+  expect parse_zone("deck", ["drill=+150..400", "shoulder=0..700"], rover()).spans
+    == rover().zones[0].spans
+}
+
+fn zone_refusal(name: Str, words: Str) -> Text {
+  _ = parse_zone(name, words.words().map(word => copy word), rover()) catch e { return e.reason }
+  "accepted"
+}
+
+test zone_refusal {
+  "rock", ""                             => `"rock" names no joint`
+  "rock", "elbow=1..2 wrist=1..2"        => `"rock" names wrist, which isn't a joint`
+  "rock", "elbow=1..2 elbow=1..2"        => `"rock" names elbow twice`
+  "rock", "elbow=901..1000"              => `"rock" is outside the limits of elbow`
+  "rock", "elbow=-700..-601"             => `"rock" is outside the limits of elbow`
+  "rock", "elbow=900..1000000000"        => "accepted"
+  "rock", "elbow=-1000000000..-600"      => "accepted"
+  "rock", "elbow=-5..-5"                 => "accepted"
+  " ", "elbow=1..2"                      => `the name " " must be one line that isn't blank`
+  "a\nb", "elbow=1..2"                   => "the name \"a\nb\" must be one line that isn't blank"
+  "drill against the deck", "elbow=1..2" => `there's already a zone named "drill against the deck"`
+  "Drill against the deck", "elbow=1..2" => "accepted"
+}
+
+test "a range is two whole numbers within a billion of zero, low end first" {
+  for range in [
+    "", "=", "=5", "=5..", "=..5", "=2..1", "=1...2", "=1..2..3", "=1.5..2", "=1..1e3", "=1..1_0",
+    "=0..1000000001", "=-1000000001..0", "=0..99999999999999999999",
+  ] {
+    expect zone_refusal("rock", "elbow{range}").starts_with("the range of elbow must be LOW..HIGH")
   }
 }
