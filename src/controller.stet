@@ -4,7 +4,7 @@
 import net
 import tasks
 import ./journal { Journal }
-import ./link { Link, OutOfTurn }
+import ./link { Link, Lost, OutOfTurn, Report }
 import ./motion { Move }
 import ./rig { Store }
 import ./tally { new_id }
@@ -88,4 +88,30 @@ pub fn Controller.perform(edit self, wanted: Move) {
       :ready(_, _) => fail OutOfTurn {}
     }
   }
+}
+
+// A simulator that doesn't greet at once is finishing a move, and saves its file as it goes.
+fn prompt_greeting(folder: Path) -> Report? {
+  tasks.limit_waits(1s, () => {
+    var link = Link.new(net.connect_at(rig.socket(folder)) catch _ { return none })
+    link.receive_report() catch Lost(_) { return none }
+  })
+}
+
+// Makes a change to the journal that moves nothing, with or without a simulator.
+pub fn amend<E>(folder: Path, change: fn(edit Journal) fails E) {
+  store = rig.lock(folder, :controller)
+  var journal = store.load<Journal>()
+  store.sync()
+
+  // Only copies are checked. A move that's in doubt has to stay so, since a simulator may have
+  // received it and not yet saved that.
+  _ = rig.read_checked_journal(folder)
+  if prompt_greeting(folder) is some(:ready(tally, last_taken)) {
+    var checked = copy journal
+    checked.resume(tally, last_taken)
+  }
+
+  change(edit journal)
+  store.save(journal)
 }

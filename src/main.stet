@@ -5,7 +5,7 @@ import io
 import ./controller { Controller }
 import ./description
 import ./goals
-import ./journal { Journal }
+import ./journal { Journal, Occupied }
 import ./link { Link }
 import ./mechanism { Mechanism }
 import ./motion { Motion, Move }
@@ -71,7 +71,10 @@ type Command =
   // bring the arm to a goal of JOINT=POSITION..., recovering first if it has to
   | go(rig: cli.File, goal: Targets, RecoverOptions)
   | resume(rig: cli.File, RecoverOptions)  // carry on to the goal that's waiting
-  | truth(rig: cli.File)                   // print where each joint really is
+  // add a zone, in which each JOINT=LOW..HIGH... is in its range
+  | forbid(rig: cli.File, name: cli.AnyText, ranges: List<Text>)
+  | allow(rig: cli.File, name: cli.AnyText)  // take away a zone that forbid added
+  | truth(rig: cli.File)                     // print where each joint really is
 
 data SimulateOptions {
   on_loss: simulator.OnLoss = :stop,  // what a moving joint does when its controller dies
@@ -196,6 +199,26 @@ fn go(folder: Path, words: [Text], options: RecoverOptions) {
   conclude(control.journal, blockages)
 }
 
+fn forbid(edit journal: Journal, name: Str, words: [Text]) {
+  zone = description.parse_zone(name, words, journal.arm) catch description.Invalid(e) {
+    fail Refusal { exit_code: bad_input, message: e.reason }
+  }
+
+  journal.forbid(zone) catch Occupied(e) {
+    pose = report.pose_text(journal.arm, e.pose)
+    fail Refusal {
+      exit_code: not_safe,
+      message: "refused: the arm may be in \"{name}\", at {pose}",
+    }
+  }
+}
+
+fn allow(edit journal: Journal, name: Str) {
+  if not journal.allow(name) {
+    fail Refusal { exit_code: bad_input, message: "no added zone is named \"{name}\"" }
+  }
+}
+
 fn run(command: Command) {
   match command {
     :init(folder, file) => rig.create(folder.path(), description.parse(io.read(file.path())))
@@ -206,6 +229,10 @@ fn run(command: Command) {
     :recover(folder, options) => recover(folder.path(), options)
     :go(folder, words, options) => go(folder.path(), words, options)
     :resume(folder, options) => go(folder.path(), [], options)
+    :forbid(folder, name, words) =>
+      controller.amend(folder.path(), (edit saved) => forbid(edit saved, name.text(), words))
+    :allow(folder, name) =>
+      controller.amend(folder.path(), (edit saved) => allow(edit saved, name.text()))
     :truth(folder) => io.write_stdout(report.truth(rig.read_truth(folder.path())))
   }
 }

@@ -56,7 +56,9 @@ fn rehearse(start: Backup, edit rng: random.Rng) -> List<Backup> {
 // were believed.
 fn check_refused_or_true(mixed: Backup) -> Bool {
   mixed.restore()
-  looks = ["status rig", "plan rig"].map(command => run_command(command))
+  looks = ["status rig", "plan rig", "forbid rig rock drill=9..9", "allow rig rock"].map(
+    command => run_command(command)
+  )
   simulator = start_simulator()
   moved = run_command("move rig drill 1")
   if moved.exit_code != 0 {

@@ -47,10 +47,13 @@ pub fn hazard_text(arm: Arm, hazard: Hazard) -> Text {
   "{obstacle_name(arm, hazard.obstacle)} ({positions.join(", ")})"
 }
 
+pub fn pose_text(arm: Arm, pose: [Int]) -> Text {
+  List.filled_by(pose.size, joint => "{arm.joints[joint].name} {pose[joint]}").join(", ")
+}
+
 fn goal_line(journal: Journal) -> Text {
   goal = journal.goal else return ""
-  positions = List.filled_by(goal.size, joint => "{journal.arm.joints[joint].name} {goal[joint]}")
-  "goal: {positions.join(", ")}\n"
+  "goal: {pose_text(journal.arm, goal)}\n"
 }
 
 pub fn status(journal: Journal) -> Text {

@@ -91,5 +91,8 @@ pub fn lock(rig: Path, side: Side) -> Store {
 
 pub fn Store.load<T: Json + Owned>(self) -> T { load<T>(@folder, @side.file) }
 
+// Makes sure that a power cut can't take back a save that was killed just before its end.
+pub fn Store.sync(self) { @folder.sync() }
+
 // Once this returns, the value survives a power cut.
 pub fn Store.save<T: Json>(self, value: T) { @folder.save(@side.file, seal(value)) }

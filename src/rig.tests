@@ -17,10 +17,24 @@ fn Side.other(self) -> Side {
 fn Side.readers(self) -> List<Text> {
   match self {
     :controller => [
-      "status rig", "plan rig", "move rig elbow 5", "recover rig", "go rig elbow=5", "resume rig",
+      "status rig",
+      "plan rig",
+      "move rig elbow 5",
+      "recover rig",
+      "go rig elbow=5",
+      "resume rig",
+      "forbid rig rock drill=9..9",
+      "allow rig rock",
     ]
     :simulator => [
-      "truth rig", "simulate rig", "status rig", "plan rig", "go rig elbow=5", "resume rig",
+      "truth rig",
+      "simulate rig",
+      "status rig",
+      "plan rig",
+      "go rig elbow=5",
+      "resume rig",
+      "forbid rig rock drill=9..9",
+      "allow rig rock",
     ]
   }
 }
@@ -102,6 +116,15 @@ test "a journal with no goal is as an older build saved it, and a goal has to fi
     (body, _) = saved.cut('\n')
     expect not body.contains("goal")
     edited = body.replace(`"counted_on"`, `"goal":[1,2],"counted_on"`)
+    check_refused(:controller, concat([edited, "\n", checksum_line(edited)]))
+  })
+}
+
+test "no more zones can have been added than there are" {
+  with_used_rig(:controller, () => {
+    saved = Side.controller.contents()
+    (body, _) = saved.cut('\n')
+    edited = body.replace(`"added_zones":0`, `"added_zones":4`)
     check_refused(:controller, concat([edited, "\n", checksum_line(edited)]))
   })
 }

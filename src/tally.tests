@@ -17,7 +17,12 @@ fn copy_of(path: Str) -> List<u8> { read_file_bytes(path) else panic("the file i
 
 fn check_nothing_moves() {
   before = (saved_journal(), saved_truth())
-  for command in ["move rig shoulder 600", "recover rig"] {
+  for command in [
+    "move rig shoulder 600",
+    "recover rig",
+    "forbid rig rock drill=9..9",
+    "allow rig rock",
+  ] {
     expect run_command(command)
       == refusal(1, "the journal doesn't match the moves that the arm has made")
   }
@@ -94,6 +99,16 @@ test "a simulator that's put back to before a reported move is refused" {
     arm.signal(:kill)
     write_file(truth_path, older)
     _ = start_simulator()
+    check_nothing_moves()
+  })
+}
+
+test "both files are refused if they're put back under a simulator that has moved on" {
+  with_simulator(() => {
+    (older_journal, older_truth) = (copy_of(journal_path), copy_of(truth_path))
+    make_moves(["elbow 400"])
+    write_file(journal_path, older_journal)
+    write_file(truth_path, older_truth)
     check_nothing_moves()
   })
 }

@@ -1,0 +1,233 @@
+// Runs the real `forbid` and `allow` on the example arm.
+import tasks
+import server/scenarios {
+  CommandResult, check_all_or_nothing, main_host, read_file_bytes, run_command, start_command, wait,
+  write_file,
+}
+import ./scenes {
+  check_rules, kill_after, make_moves, refusal, saved_journal, saved_truth, start_simulator,
+  true_pose, with_rig, with_simulator,
+}
+
+with scenarios
+
+const forbid_rock = `forbid rig "forearm against the rock" shoulder=1200..1300 elbow=-600..450`
+const allow_rock = `allow rig "forearm against the rock"`
+const drilling = "shoulder=1400 elbow=400 drill=200"
+
+fn check_done(command: Str) {
+  before = (saved_journal().tracks, saved_journal().goal)
+  expect run_command(command) == CommandResult {}
+  expect (saved_journal().tracks, saved_journal().goal) == before
+}
+
+fn check_refused(command: Str, exit_code: Int, message: Str) {
+  before = read_file_bytes("rig/controller/journal")
+  expect run_command(command) == refusal(exit_code, message)
+  expect read_file_bytes("rig/controller/journal") == before
+}
+
+fn check_route(moves: [Str]) {
+  stdout = "every joint is known exactly\nto reach the goal:\n  {moves.join("\n  ")}\n"
+  expect run_command("plan rig {drilling}") == CommandResult { stdout }
+}
+
+// A new rig's files, as a build that couldn't add zones saved them.
+const older_journal = [
+  `{"arm":{"joints":[`,
+  `{"name":"shoulder","limits":{"low":0,"high":1800},"switch":0,"speed":400},`,
+  `{"name":"elbow","limits":{"low":-600,"high":900},"switch":0,"speed":600},`,
+  `{"name":"drill","limits":{"low":0,"high":400},"switch":0,"speed":300}],"zones":[`,
+  `{"name":"drill against the deck",`,
+  `"spans":[{"low":0,"high":700},{"low":-600,"high":900},{"low":150,"high":400}]},`,
+  `{"name":"forearm against the mast",`,
+  `"spans":[{"low":300,"high":500},{"low":200,"high":900},{"low":0,"high":400}]},`,
+  `{"name":"forearm against the wheel",`,
+  `"spans":[{"low":900,"high":1000},{"low":-600,"high":300},{"low":0,"high":400}]}]},"tracks":[`,
+  `{"switch":0,"confirmed_range":{"low":0,"high":0},"confirmed_travel":0},`,
+  `{"switch":0,"confirmed_range":{"low":0,"high":0},"confirmed_travel":0},`,
+  `{"switch":0,"confirmed_range":{"low":0,"high":0},"confirmed_travel":0}],`,
+  `"tally":{"rig_id":4765802489725068,"count":0},"counted_on":0}`,
+  "\n9c0619a4\n",
+].join("")
+
+const older_truth = [
+  `{"arm":{"joints":[`,
+  `{"name":"shoulder","limits":{"low":0,"high":1800},"switch":0,"speed":400},`,
+  `{"name":"elbow","limits":{"low":-600,"high":900},"switch":0,"speed":600},`,
+  `{"name":"drill","limits":{"low":0,"high":400},"switch":0,"speed":300}],"zones":[`,
+  `{"name":"drill against the deck",`,
+  `"spans":[{"low":0,"high":700},{"low":-600,"high":900},{"low":150,"high":400}]},`,
+  `{"name":"forearm against the mast",`,
+  `"spans":[{"low":300,"high":500},{"low":200,"high":900},{"low":0,"high":400}]},`,
+  `{"name":"forearm against the wheel",`,
+  `"spans":[{"low":900,"high":1000},{"low":-600,"high":300},{"low":0,"high":400}]}]},"motors":[`,
+  `{"switch":0,"position":0,"travel":0},`,
+  `{"switch":0,"position":0,"travel":0},`,
+  `{"switch":0,"position":0,"travel":0}],"collisions":0,`,
+  `"tally":{"rig_id":4765802489725068,"count":0},"last_taken":0}`,
+  "\nec7569a1\n",
+].join("")
+
+test "an older rig's route goes over a rock until that's taken away, all with no simulator" {
+  with_rig(() => {
+    write_file("rig/controller/journal", older_journal)
+    write_file("rig/simulator/truth", older_truth)
+    check_done(forbid_rock)
+    check_refused(
+      `forbid rig "forearm against the rock" drill=300..400`,
+      2,
+      `there's already a zone named "forearm against the rock"`,
+    )
+    check_refused("forbid rig crane elbow=901..1000", 2, `"crane" is outside the limits of elbow`)
+    check_refused(
+      "forbid rig cradle shoulder=0..100 elbow=-50..0",
+      3,
+      `refused: the arm may be in "cradle", at shoulder 0, elbow 0, drill 0`,
+    )
+    check_refused(
+      `allow rig "forearm against the wheel"`,
+      2,
+      `no added zone is named "forearm against the wheel"`,
+    )
+    check_route(["shoulder +899", "elbow +451", "shoulder +501", "elbow -51", "drill +200"])
+    check_done(allow_rock)
+    check_route(["shoulder +899", "elbow +400", "shoulder +501", "drill +200"])
+    expect read_file_bytes("rig/simulator/truth") == older_truth.bytes
+  })
+}
+
+test "a name is any that a description could have, and is free again once its zone has gone" {
+  name = each("rock", "-north", "--rock", "a=1..2", "' Fels über '")
+  with_rig(() => {
+    before = saved_journal()
+    for _ in 0..2 {
+      check_done("forbid rig {name} drill=5..9")
+      check_done("allow rig {name}")
+    }
+
+    expect saved_journal() == before
+    check_refused("allow rig rock", 2, `no added zone is named "rock"`)
+    check_refused("forbid rig rock", 2, `"rock" names no joint`)
+    check_refused("forbid rig '' drill=5..9", 2, `the name "" must be one line that isn't blank`)
+  })
+}
+
+test "moves keep clear of a zone from then on, and the simulator needs no restart" {
+  with_simulator(() => {
+    check_done(forbid_rock)
+    expect run_command("go rig {drilling}").stdout.contains("elbow +451\n")
+    hit = "forearm against the rock (shoulder at 1200, elbow at 400)"
+    expect run_command("move rig shoulder -200") == refusal(3, "refused: that move risks {hit}")
+    expect run_command("go rig shoulder=1200") == refusal(3, "refused: that goal risks {hit}")
+    check_done(allow_rock)
+    make_moves(["shoulder -200"])
+    expect check_rules() and true_pose() == [1200, 400, 200]
+  })
+}
+
+test "a zone comes after those that the rig has" {
+  with_rig(() => {
+    for name in ["a", "b"] { check_done("forbid rig {name} drill=100..400") }
+    check_done("allow rig a")
+    check_done("forbid rig a drill=100..400")
+    expect run_command("plan rig drill=100").stderr.contains("risks b (")
+    expect run_command("plan rig drill=150").stderr.contains("risks drill against the deck (")
+  })
+}
+
+test "a joint that's still running on is anywhere in its range, and isn't waited for" {
+  with_rig(() => {
+    _ = start_simulator("--on-loss finish")
+    kill_after(100ms, "move rig shoulder 800")
+    check_done("forbid rig crane shoulder=801..850")
+    expect true_pose()[0] < 800
+    check_refused(
+      "forbid rig rock shoulder=800..850",
+      3,
+      `refused: the arm may be in "rock", at shoulder 800, elbow 0, drill 0`,
+    )
+    expect run_command("recover rig").exit_code == 0 and check_rules()
+  })
+}
+
+test "a zone may close a joint's way to its switch, until it's taken away" {
+  with_simulator(() => {
+    make_moves(["shoulder 100"])
+    kill_after(100ms, "move rig shoulder 100")
+    check_done("forbid rig cradle shoulder=0..10")
+    blocked = run_command("recover rig")
+    expect blocked.exit_code == 3 and blocked.stdout.ends_with("hard stops risks cradle\n")
+    check_done("allow rig cradle")
+    expect run_command("recover rig").exit_code == 0 and check_rules()
+  })
+}
+
+test "a move that the simulator has received, but not yet saved, stays in doubt" {
+  with_rig(() => {
+    arm = start_simulator()
+    unsaved = read_file_bytes("rig/simulator/truth") else panic("there's a truth")
+    kill_after(100ms, "move rig elbow 100 --save-every 1h")
+    arm.signal(:kill)
+    saved = read_file_bytes("rig/simulator/truth") else panic("there's a truth")
+
+    // The arm's file catches up only after the zone has been added.
+    write_file("rig/simulator/truth", unsaved)
+    check_done(forbid_rock)
+    write_file("rig/simulator/truth", saved)
+    _ = start_simulator()
+    expect saved_truth().tally.count == 1
+    expect run_command("recover rig").exit_code == 0 and check_rules()
+  })
+}
+
+test "no zone changes while another controller is using the rig" {
+  with_simulator(() => {
+    check_done(forbid_rock)
+    going = start_command("go rig {drilling}")
+    wait(100ms)
+    for command in ["forbid rig crane drill=300..400", allow_rock] {
+      expect run_command(command) == refusal(1, "another controller is using this rig")
+    }
+
+    expect going.wait_for_exit(20s) == 0 and saved_journal().added_zones == 1
+  })
+}
+
+test "of commands that start together, each takes effect or is refused, and none is lost" {
+  commands = [
+    "forbid rig a elbow=20..20",
+    "forbid rig b drill=9..9",
+    "allow rig c",
+    "move rig elbow 20",
+  ]
+  with_simulator(() => {
+    check_done("forbid rig c drill=5..5")
+    done = simulate(only: [], () => tasks.map_index(4, index => run_command(commands[index])))
+      .map(result => result.exit_code == 0)
+    names = saved_journal().arm.zones.map(zone => zone.name)
+    expect done == [names.has("a"), names.has("b"), not names.has("c"), true_pose()[1] == 20]
+    expect done.has(true) and not (done[0] and done[3]) and check_rules()
+  })
+}
+
+test "a zone is added or taken away whole or not at all" {
+  command = each(forbid_rock, "allow rig crane")
+  with_rig(() => {
+    check_done("forbid rig crane drill=200..400")
+    check_all_or_nothing(command, reads: [
+      "status rig",
+      "plan rig {drilling}",
+      "plan rig shoulder=1400",
+    ])
+  })
+}
+
+test "a zone that's said to be there already survives a power cut, even if its forbid was killed" {
+  with_rig(() => {
+    _ = simulate(() => run_command(forbid_rock))
+    expect run_command(forbid_rock).exit_code is 0 | 2
+    main_host().power_loss()
+    expect saved_journal().added_zones == 1
+  })
+}
