@@ -5,8 +5,8 @@ import server/scenarios {
   write_file,
 }
 import ./scenes {
-  check_rules, kill_after, make_moves, refusal, saved_journal, saved_truth, start_simulator,
-  true_pose, with_rig, with_simulator,
+  check_rules, kill_after, lose_shoulder, make_moves, refusal, saved_journal, saved_truth,
+  start_simulator, true_pose, with_rig, with_simulator,
 }
 
 with scenarios
@@ -160,6 +160,44 @@ test "a zone may close a joint's way to its switch, until it's taken away" {
     expect blocked.exit_code == 3 and blocked.stdout.ends_with("hard stops risks cradle\n")
     check_done("allow rig cradle")
     expect run_command("recover rig").exit_code == 0 and check_rules()
+  })
+}
+
+test "a zone is refused if it would keep resume from its goal, and gone around if it wouldn't" {
+  with_simulator(() => {
+    kill_after(300ms, "go rig {drilling}")
+    expect run_command("recover rig").exit_code == 0
+    make_moves(["shoulder 100"])
+    kill_after(100ms, "move rig shoulder 50 --save-every 1h")
+    for (ranges, why) in [
+      ("shoulder=1400..1400", "that goal risks wall (shoulder at 1400)"),
+      ("shoulder=1100..1100", "every way to that goal risks wall"),
+      (
+        "shoulder=10..10",
+        """
+          shoulder has no safe way from 100..150 to its switch at 0:
+            moving -100 risks wall (shoulder at 10)
+            every way between the hard stops risks wall
+          """,
+      ),
+    ] {
+      refused = "refused: \"wall\" would keep the arm from its waiting goal: {why}"
+      check_refused("forbid rig wall {ranges}", 3, refused)
+    }
+
+    check_done(forbid_rock)
+    expect run_command("resume rig").stdout.contains("elbow +451\n")
+    expect check_rules() and true_pose() == [1400, 400, 200]
+    check_done("forbid rig wall shoulder=1100..1100")
+  })
+}
+
+test "a goal whose recovery is blocked already stops no zone, and goes on waiting" {
+  with_simulator(() => {
+    lose_shoulder(700)
+    expect run_command("go rig shoulder=0 elbow=0 drill=0").exit_code == 3
+    check_done("forbid rig cradle shoulder=0..10")
+    check_refused("resume rig", 3, "refused: that goal risks cradle (shoulder at 0)")
   })
 }
 
