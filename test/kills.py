@@ -1,5 +1,5 @@
 #!/usr/bin/env python3
-"""Sends SIGKILL to real controllers and simulators, during moves, recoveries and routes."""
+"""Sends SIGKILL to real controllers and simulators, during moves, recoveries, routes and changes of zones."""
 import random
 import time
 
@@ -70,3 +70,17 @@ for turn in range(300):
         break
 
 assert kills_on_the_way >= 15
+
+# The drill is out of the rock, and has the same ranges and travel whenever a kill lands.
+status = run("status", "rig")
+for _ in range(100):
+    for words in [("forbid", "rig", "rock", "drill=0..9"), ("allow", "rig", "rock")]:
+        with start(*words) as controller:
+            time.sleep(rng.uniform(0, 0.01))
+            controller.kill()
+        assert run("status", "rig") == status
+        with start("plan", "rig", "drill=9") as planner:
+            has_rock = "risks rock" in planner.communicate()[1]
+        is_done = has_rock == (words[0] == "forbid")
+        assert controller.returncode == -9 or (controller.returncode == 0 and is_done)
+        run(*words, exit_code=2 if is_done else 0)

@@ -46,3 +46,19 @@ with simulator("rig"):
     assert run("plan", "rig", *(f"{name}={LIMIT}" for name in NAMES)).count(f" +{LIMIT}\n") == len(NAMES)
     run("go", "rig", *(f"{name}=100000" for name in NAMES), "--stride", 2 * LIMIT)
     assert check_rules("rig") and all(low == 100_000 for low, _, _ in reported("rig").values())
+
+    # Added zones count among the rest, with a goal waiting and a joint uncertain.
+    with start("go", "rig", *(f"{name}={LIMIT}" for name in NAMES), "--stride", LIMIT) as controller:
+        while reported("rig")["joint0"][1] == 100_000:
+            assert controller.poll() is None
+        controller.kill()
+
+    before = run("status", "rig"), run("plan", "rig")
+    for index in range(100):
+        run("forbid", "rig", f"rock {index}", *(f"{name}={-LIMIT}..{-1 - index}" for name in NAMES))
+    run("forbid", "rig", "everywhere", *(f"{name}={-LIMIT}..{LIMIT}" for name in NAMES), exit_code=3)
+    run("forbid", "rig", "wall", f"joint6={LIMIT - 1}..{LIMIT - 1}", exit_code=3)
+    run("allow", "rig", "zone 999", exit_code=2)
+    for index in range(100):
+        run("allow", "rig", f"rock {index}")
+    assert (run("status", "rig"), run("plan", "rig")) == before
