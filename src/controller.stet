@@ -100,6 +100,10 @@ fn prompt_greeting(folder: Path) -> Report? {
 
 // Makes a change to the journal that moves nothing, with or without a simulator.
 pub fn amend<E>(folder: Path, change: fn(edit Journal) fails E) {
+  claim Link.send_move never called
+  claim Store.save<Journal>.calls.size <= 1
+  claim before Store.save<Journal>(_, _) { rig.read_checked_journal returned _ }
+
   store = rig.lock(folder, :controller)
   var journal = store.load<Journal>()
   store.sync()

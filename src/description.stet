@@ -123,6 +123,7 @@ fn to_arm(description: Description) -> Arm {
     joints.push(to_joint(entry))
   }
 
+  prove has_distinct_names(joints)
   for entry in description.forbidden { zones.push(to_zone(entry, joints)) }
 
   start = joints.map(joint => Range.at(joint.switch))

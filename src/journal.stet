@@ -59,7 +59,7 @@ pub spec fn Journal.recognizes(self, tally: Tally, last_taken: Steps) -> Bool {
 pub fn Journal.resume(edit self, tally: Tally, last_taken: Steps) {
   claim succeeds == (old self).recognizes(tally, last_taken)
   claim if fails { self == old self }
-  claim @goal == old @goal
+  claim @goal == old @goal and @added_zones == old @added_zones
 
   // The arm's steps would give its position away, so nothing is kept of them.
   claim @arm == old @arm and @tracks == old @tracks
@@ -81,9 +81,10 @@ fn Journal.note_receipt(edit self, taken: Steps) {
   (@tally, @in_doubt, @counted_on) = (@tally_if_received(), none, taken)
 }
 
-// The arm's description, the goal and every other joint's track are as they were.
+// The arm, its zones, the goal and every other joint's track are as they were.
 spec fn changes_only(joint: Size, before: Journal, after: Journal) -> Bool {
   after.arm == before.arm
+    and after.added_zones == before.added_zones
     and after.goal == before.goal
     and every other, track in before.tracks { other == joint or after.tracks.get(other) == track }
 }
@@ -230,9 +231,38 @@ pub fn Journal.arrive(edit self) -> Bool {
   true
 }
 
+// The arm has the joints of this description, and its zones are those, and then the added ones.
+pub spec fn Journal.extends(self, described: Arm) -> Bool {
+  @arm.joints == described.joints
+    and @arm.zones.size == described.zones.size + @added_zones
+    and every index, zone in described.zones { @arm.zones[index] == zone }
+}
+
+// The description, the ranges, the travel, the goal and what's known of the moves are as they were.
+pub spec fn changes_only_added_zones(before: Journal, after: Journal) -> Bool {
+  described = before.arm.zones.size - before.added_zones
+  after.arm.joints == before.arm.joints
+    and after.arm.zones.size - after.added_zones == described
+    and every index in 0..described { after.arm.zones[index] == before.arm.zones[index] }
+    and after == Journal { ..before, arm: after.arm, added_zones: after.added_zones }
+}
+
 // Adds a zone after all the others, unless the arm may be in it.
 pub fn Journal.forbid(edit self, zone: Zone) {
   require zone.spans.size == @tracks.size
+  claim changes_only_added_zones(old self, self)
+  claim if fails { self == old self } else { @arm.zones == old @arm.zones + [zone] }
+
+  // It's refused if, and only if, it has a pose that the arm may be in.
+  claim if fails refusal {
+    is_within(refusal.pose, @ranges()) and is_within(refusal.pose, zone.spans)
+  }
+
+  claim if succeeds {
+    every pose: List<Int> {
+      not (is_within(pose, @ranges()) and is_within(pose, zone.spans))
+    }
+  }
 
   if zone.contact(@ranges()) is some(pose) { fail Occupied { pose } }
   @arm.zones.push(zone)
@@ -241,6 +271,19 @@ pub fn Journal.forbid(edit self, zone: Zone) {
 
 // Takes away the added zone of this name. Returns whether there was one.
 pub fn Journal.allow(edit self, name: Str) -> Bool {
+  claim changes_only_added_zones(old self, self)
+
+  // Just one zone goes, which has that name, and the others keep their order.
+  claim if result {
+    any index, zone in old @arm.zones {
+      zone.name == name and @arm.zones == (old @arm.zones)[..index] + (old @arm.zones)[index + 1..]
+    }
+  } else {
+    self == old self and every index in @arm.zones.size - @added_zones..@arm.zones.size {
+      @arm.zones[index].name != name
+    }
+  }
+
   first = @arm.zones.size - @added_zones
   index = @arm.zones[first..].find_where(zone => zone.name == name) else return false
   @added_zones -= 1

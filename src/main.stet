@@ -5,7 +5,7 @@ import io
 import ./controller { Controller }
 import ./description
 import ./goals
-import ./journal { Journal, Occupied }
+import ./journal { Journal, Occupied, changes_only_added_zones }
 import ./link { Link }
 import ./mechanism { Mechanism }
 import ./motion { Motion, Move }
@@ -210,6 +210,8 @@ fn goal_obstruction(journal: Journal) -> Text? {
 }
 
 fn forbid(edit journal: Journal, name: Str, words: [Text]) {
+  claim changes_only_added_zones(old journal, journal)
+
   zone = description.parse_zone(name, words, journal.arm) catch description.Invalid(e) {
     fail Refusal { exit_code: bad_input, message: e.reason }
   }
@@ -233,6 +235,8 @@ fn forbid(edit journal: Journal, name: Str, words: [Text]) {
 }
 
 fn allow(edit journal: Journal, name: Str) {
+  claim changes_only_added_zones(old journal, journal)
+
   if not journal.allow(name) {
     fail Refusal { exit_code: bad_input, message: "no added zone is named \"{name}\"" }
   }

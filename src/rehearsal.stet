@@ -1,7 +1,7 @@
 // The proof that the journal stays true through any history of moves and kills. The program doesn't
 // call this module. It drives the real Journal and the real Mechanism in every possible order.
-import ./arm { Arm, is_allowed, starts_clear }
-import ./journal { Journal, Mismatch, Unsafe }
+import ./arm { Arm, Zone, is_allowed, starts_clear }
+import ./journal { Journal, Mismatch, Occupied, Unsafe }
 import ./mechanism { Mechanism, Motor }
 import ./motion { Move, Steps, can_take, position_after }
 import ./range { Range }
@@ -23,6 +23,8 @@ pub type Event =
   | put_back_arm(Size)    // The same as `restart`, but with one of those copies for an arm.
   | aim(List<Int>)        // A goal is saved.
   | arrive                // The goal is cleared, if the journal says that it's reached.
+  | forbid(Zone)          // A zone is added, unless it's refused. The arm may still be moving.
+  | allow(Text)           // An added zone is taken away.
 
 // A move that the arm has received, and the steps that it has taken of it.
 data Run { move: Move, taken: Steps }
@@ -62,7 +64,7 @@ spec fn may_be_in(journal: Journal, pose: [Int]) -> Bool {
 // The journal is right about every motor, and will stay right as its last move is made.
 spec fn is_true_of(journal: Journal, mechanism: Mechanism, run: Run?) -> Bool {
   has_arrived = journal.in_doubt is none or journal.tally != mechanism.tally
-  journal.arm == mechanism.arm
+  journal.extends(mechanism.arm)
     and journal.recognizes(mechanism.tally, mechanism.last_taken)
     and every joint, track in journal.tracks { covers(track, mechanism.motors[joint]) }
     and match run {
@@ -100,7 +102,7 @@ spec fn is_behind(earlier: Mechanism, now: Mechanism, run: Run?) -> Bool {
 
 spec fn is_covered_or_refused(journal: Journal, earlier: Mechanism) -> Bool {
   if journal.recognizes(earlier.tally, earlier.last_taken) {
-    journal.arm == earlier.arm
+    journal.extends(earlier.arm)
       and every joint, track in journal.tracks { covers(track, earlier.motors[joint]) }
   }
 }
@@ -195,6 +197,14 @@ fn Rehearsal.aim(edit self, goal: [Int]) {
 
 fn Rehearsal.arrive(edit self) -> Bool { @journal.arrive() }
 
+fn Rehearsal.forbid(edit self, zone: Zone) {
+  if zone.spans.size == @journal.tracks.size {
+    @journal.forbid(zone) catch Occupied(_) {}
+  }
+}
+
+fn Rehearsal.allow(edit self, name: Str) { _ = @journal.allow(name) }
+
 fn Rehearsal.apply(edit self, event: Event) {
   match event {
     :begin(move) => @begin(move)
@@ -209,12 +219,14 @@ fn Rehearsal.apply(edit self, event: Event) {
     :put_back_arm(index) => @put_back_arm(index)
     :aim(goal) => @aim(goal)
     :arrive => _ = @arrive()
+    :forbid(zone) => @forbid(zone)
+    :allow(name) => @allow(name)
   }
 }
 
 fn Rehearsal.after(arm: Arm, history: [Event]) -> Rehearsal {
   proved require starts_clear(arm)
-  claim succeeds and result.journal.arm == arm
+  claim succeeds and result.mechanism.arm == arm and result.journal.extends(arm)
 
   var rehearsal = Rehearsal { journal: Journal.new(arm), mechanism: Mechanism.new(arm), run: none }
   for event in history { rehearsal.apply(event) }
@@ -251,6 +263,24 @@ pub fn rehearse(arm: Arm, history: [Event], joint: Size) -> Outcome {
   claim succeeds and result.collisions == 0
 
   Rehearsal.after(arm, history).outcome(joint)
+}
+
+// The journal with whatever zones it has by then, and the joints as they truly are.
+pub data Standing { journal: Journal, pose: List<Int> }
+
+pub fn rehearse_zones(arm: Arm, history: [Event]) -> Standing {
+  proved require starts_clear(arm)
+
+  // The description's zones are all there, just as they were.
+  claim succeeds and result.journal.extends(arm)
+
+  // The arm is in no zone. The simulator doesn't know of the added ones, so it can't count those.
+  claim succeeds and is_allowed(result.journal.arm, result.pose)
+
+  rehearsal = Rehearsal.after(arm, history)
+  pose = rehearsal.mechanism.motors.map(motor => motor.position)
+  prove may_be_in(rehearsal.journal, pose)
+  Standing { journal: rehearsal.journal, pose }
 }
 
 // The goal that was waiting, and the joints as they truly are when it's taken to be reached.

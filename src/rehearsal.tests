@@ -51,3 +51,19 @@ test "a goal is reached only once the journal knows that the joint is there" {
   expect rehearse_arrival(rover(), history + [:arrive, :save_end])?.goal == [3, 0, 0]
   expect rehearse_arrival(rover(), history + [:save_end, :arrive]) is none
 }
+
+test "a zone stops a move if it was added first and is still there, and not one that has begun" {
+  var spans = rover().joints.map(joint => joint.limits)
+  spans[shoulder] = Range.at(2)
+  forbid: List<Event> = [:forbid(Zone { name: "rock", spans })]
+  move = started(move_by(shoulder, 3), 3)
+  (history, position, added) = each(
+    (forbid + move, 0, 1),
+    (forbid + [:allow("rock")] + move, 3, 0),
+    (move[..2] + forbid + move[2..], 3, 0),
+    (move + [:save_end] + forbid, 3, 1),
+  )
+
+  standing = rehearse_zones(rover(), history)
+  expect standing.pose[shoulder] == position and standing.journal.added_zones == added
+}
