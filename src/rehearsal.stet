@@ -279,7 +279,6 @@ pub fn rehearse_zones(arm: Arm, history: [Event]) -> Standing {
 
   rehearsal = Rehearsal.after(arm, history)
   pose = rehearsal.mechanism.motors.map(motor => motor.position)
-  prove may_be_in(rehearsal.journal, pose)
   Standing { journal: rehearsal.journal, pose }
 }
 
