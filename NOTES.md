@@ -78,7 +78,7 @@
 - `forbid` and `allow` report a damaged, mismatched or busy rig first, and then a mistake in the zone.
 - Zones' names are compared exactly, so case and spaces count.
 - Added zones are kept in the journal, so a copy that's put back and accepted brings its own. An older
-  build keeps clear of them too, but once it has saved the journal, `allow` can't take them away.
+  build takes a journal for damaged while it has any.
 - Nobody can tell the journal a position by hand. A rig that's blocked is replaced by a new one,
   unless `allow` opens a way.
 - Every command that reads the journal exits with 1 if it doesn't match the moves that the arm has

@@ -19,7 +19,11 @@ pub type Journal {
     goal is none or goal?.size == arm.joints.size,
     added_zones <= arm.zones.size
 
-pub Journal is Json { is_saved = true }
+// An older build refuses a field that it doesn't know, so one that isn't in use is left out.
+pub Journal is Json {
+  is_saved = true
+  omits_defaults = true
+}
 
 pub data Unsafe { hazard: Hazard }
 

@@ -120,11 +120,12 @@ test "a journal with no goal is as an older build saved it, and a goal has to fi
   })
 }
 
-test "no more zones can have been added than there are" {
+test "a journal counts added zones only if it has some, and no more than there are" {
   with_used_rig(:controller, () => {
     saved = Side.controller.contents()
     (body, _) = saved.cut('\n')
-    edited = body.replace(`"added_zones":0`, `"added_zones":4`)
+    expect not body.contains("added_zones")
+    edited = body.replace(`"counted_on"`, `"added_zones":4,"counted_on"`)
     check_refused(:controller, concat([edited, "\n", checksum_line(edited)]))
   })
 }
