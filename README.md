@@ -3,8 +3,8 @@
 A motion journal for a simulated rover arm, whose joints know their position only at a reference
 switch. Kill the controller in the middle of a move, and the journal gives a range for every joint,
 refuses any move that's unsafe anywhere in those ranges, and finds a safe way back to the switches
-or says why there's none. It also takes the arm to a pose, and carries on there after a kill. It runs
-on Linux.
+or says why there's none. It also takes the arm to a pose, carries on there after a kill, and keeps
+clear of obstacles that turn up later. It runs on Linux.
 
 ## Rehearse a reset
 
@@ -83,6 +83,28 @@ with a risky step has a warning of its own:
 
     warning: a kill on this route may leave a joint with no safe way
 
+## Keep clear of a new obstacle
+
+`forbid` adds a zone to a rig, and `allow` takes an added one away. Both ends of a range are included,
+and a joint that you don't name may be anywhere. Neither command needs a simulator. From a new rig:
+
+    $ ./arm forbid rig "forearm against the rock" shoulder=1200..1300 elbow=-600..450
+    $ ./arm plan rig shoulder=1400 elbow=400
+    every joint is known exactly
+    to reach the goal:
+      shoulder +899
+      elbow +451
+      shoulder +501
+      elbow -51
+    $ ./arm allow rig "forearm against the rock"
+    $ ./arm forbid rig cradle shoulder=0..100 elbow=-50..0
+    arm: refused: the arm may be in "cradle", at shoulder 0, elbow 0, drill 0
+
+A zone is refused if the arm may be in it, anywhere in its ranges. It's also refused if `resume` was
+sure to reach a waiting goal, and with the zone wouldn't be. The rig then knows nothing of the
+obstacle, so don't `resume`: replace the goal with `go`, and try again. If a joint is uncertain, that
+`go` recovers first, so read its `plan` with the obstacle in mind.
+
 ## Options and exit codes
 
 | Option | Of | Sets |
@@ -91,8 +113,8 @@ with a risky step has a warning of its own:
 | `--stride 25` | `recover`, `go`, `resume` | the most steps in one move |
 | `--on-loss stop` | `simulate` | whether a joint will `stop` or `finish` its move if the controller dies |
 
-The exit code is 3 if a move is unsafe, a goal can't be reached or a joint has no sure way to its
-switch, 2 for a bad command line or description, and 1 for any other failure.
+The exit code is 3 if a move is unsafe, a goal can't be reached, a zone can't be added or a joint has
+no sure way to its switch, 2 for a bad command line or description, and 1 for any other failure.
 
 ## Describe an arm
 
@@ -114,8 +136,8 @@ tie together: a detour around one zone of sixteen joints took 1.5 seconds and 50
 
 ## How sure it is
 
-**Proved** of the journal and the simulated arm, through any history of moves, goals, saves, kills
-and copies of either one that are put back ([rehearsal.stet](src/rehearsal.stet)):
+**Proved** of the journal and the simulated arm, through any history of moves, goals, saves, kills,
+changes of zones and copies of either one that are put back ([rehearsal.stet](src/rehearsal.stet)):
 - Each joint is inside its range, its recorded travel is no less than its real travel, and the arm
   hits nothing. A copy that's put back is either refused or keeps all of that true.
 - Joints start out exact. A finished move widens no range and adds exactly its steps to the travel,
@@ -123,6 +145,8 @@ and copies of either one that are put back ([rehearsal.stet](src/rehearsal.stet)
   the move's unconfirmed steps.
 - A true report is never taken for a false one, nor the latest journal for an old one.
 - A goal is taken to be reached only when every joint is truly there.
+- The description's zones are never lost or altered, and the arm is never in a zone that the journal
+  has at the time.
 
 That proof has no processes, files or socket in it. It supposes that a file is read back as it was
 saved, that the arm is saved before it reports, and that one move stops before the next starts. Once
@@ -131,7 +155,11 @@ a copy of the arm has been accepted, it covers only the copies that are made fro
 **Proved** of the program's parts:
 - The journal accepts a move if, and only if, every step of it is clear of the zones and hard stops
   from every pose in the ranges. A refusal has a pose on the move's way, and what's hit there. No
-  move changes the description, the goal or another joint's record ([journal.stet](src/journal.stet)).
+  move changes a zone, the goal or another joint's record ([journal.stet](src/journal.stet)).
+- The journal accepts a zone if, and only if, no pose in the ranges is in it, and puts it last. It
+  takes away just the added zone that's named. Neither changes anything else, and a refusal changes
+  nothing. `forbid` and `allow` send no move, and save the journal once at most. That they save it
+  with just that change, and not at all after a refusal, is only tested.
 - If a description is accepted, the arm has its joints, allows exactly the poses that it does, and
   starts in one of them. This starts from what the JSON library reads
   ([description.stet](src/description.stet)).
@@ -164,6 +192,11 @@ None of the proofs rules out a panic, which acts as a kill.
   are said to close every way to a goal.
 - That routes are shortened and warned of as recoveries are, and that if `plan` exited with 0, `resume`
   reaches the goal after kills with no warning. The real commands are killed on small random arms.
+- That a zone's words are read with their meaning, and that it's refused for a waiting goal exactly
+  when it would stop `resume`. Random zones are put to the models on small random arms, where
+  `recover` or `resume` then has to keep clear of them.
+- That a killed `forbid` or `allow` makes its change whole or not at all, by injected faults and real
+  SIGKILLs.
 - That a printed explanation is true on those arms: its pose is on the straight way and hits what it
   names, and its zones close every way, with none to spare.
 - That every valid description is accepted, and reaches both saved files with its meaning.
@@ -183,4 +216,6 @@ as any other move.
   saved progress in a later move.
 - A goal isn't waiting until it has been saved, or after the arrival has been. A `go` that's killed
   just before the one leaves the earlier goal, and one that's killed just after the other leaves none.
+- Only the journal has the added zones. `truth` counts no collision with one, and a copy of the journal
+  that's put back and accepted brings back the zones that it had.
 - A false report that could have been true is believed.
