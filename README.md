@@ -136,47 +136,53 @@ tie together: a detour around one zone of sixteen joints took 1.5 seconds and 50
 
 ## How sure it is
 
-**Proved** of the journal and the simulated arm, through any history of moves, goals, saves, kills,
-changes of zones and copies of either one that are put back ([rehearsal.stet](src/rehearsal.stet)):
-- Each joint is inside its range, its recorded travel is no less than its real travel, and the arm
-  hits nothing. A copy that's put back is either refused or keeps all of that true.
+**Proved** of the journal and the simulated arm, through any history of moves, goals, saves, kills and
+changes of zones ([rehearsal.stet](src/rehearsal.stet)):
+- Each joint is inside its range, and its recorded travel is no less than its real travel.
+- The arm never hits a hard stop, or enters a zone that the journal has at the time. The description's
+  zones are never lost or altered.
 - Joints start out exact. A finished move widens no range and adds exactly its steps to the travel,
   so a known joint stays exact. A kill widens the range, and overstates the travel, by no more than
   the move's unconfirmed steps.
-- A true report is never taken for a false one, nor the latest journal for an old one.
-- A goal is taken to be reached only when every joint is truly there.
-- The description's zones are never lost or altered, and the arm is never in a zone that the journal
-  has at the time.
+- The journal accepts every true report of a move, and the latest journal is never taken for an old one.
+- A goal counts as reached only when every joint is truly there.
+- If an earlier copy of the journal or of the arm's file is put back, it's either refused or keeps all
+  of that true. But an accepted journal may lack a zone that `forbid` added, and the arm can then go
+  through that obstacle with no warning.
 
 That proof has no processes, files or socket in it. It supposes that a file is read back as it was
 saved, that the arm is saved before it reports, and that one move stops before the next starts. Once
-a copy of the arm has been accepted, it covers only the copies that are made from then on.
+a copy of the arm's file has been accepted, it covers only the copies that are made from then on.
 
 **Proved** of the program's parts:
 - The journal accepts a move if, and only if, every step of it is clear of the zones and hard stops
-  from every pose in the ranges. A refusal has a pose on the move's way, and what's hit there. No
+  from every pose in the ranges. A refusal gives a pose on the move's way, and what's hit there. No
   move changes a zone, the goal or another joint's record ([journal.stet](src/journal.stet)).
-- The journal accepts a zone if, and only if, no pose in the ranges is in it, and puts it last. It
-  takes away just the added zone that's named. Neither changes anything else, and a refusal changes
-  nothing. `forbid` and `allow` send no move, and save the journal once at most. That they save it
-  with just that change, and not at all after a refusal, is only tested.
+- The journal accepts a zone if, and only if, the arm can't be in it, and puts it last. It takes away
+  just the added zone that's named. Nothing else in the journal changes. `forbid` also refuses a zone
+  for the sake of a waiting goal, which is only tested.
+- `forbid` and `allow` send no move, and save the journal once at most. That they save just their
+  change, and nothing after a refusal, is only tested.
 - If a description is accepted, the arm has its joints, allows exactly the poses that it does, and
-  starts in one of them. This starts from what the JSON library reads
+  starts in one of them. Reading the JSON itself is left to a library
   ([description.stet](src/description.stet)).
-- The controller sends a move only after the arm's greeting has been checked, the journal has
-  accepted the move, and a save of it has returned. What it tells the journal of a move is what the
-  arm last reported ([main.stet](src/main.stet)).
+- The controller sends a move only after it has checked the journal against the arm, and the journal
+  has accepted the move and been saved. It records a move's progress just as the arm reported it
+  ([main.stet](src/main.stet)).
 - No command prints a status or makes a plan until a journal has passed the check for an old copy.
   That it's the right journal, and is checked against this arm, is only tested.
-- From an allowed pose, the simulator counts a collision exactly when a step leads to a forbidden
-  one. The reports that it works out give the steps that were taken, and the switch as it is.
-- No move of a recovery or a route is longer than the stride.
-- `go` and `resume` move nothing, and print nothing on standard output, until they've saved a goal,
-  and save only one that has passed the check for zones and hard stops. They succeed only once the
-  journal has every joint exactly at its goal, which is checked on every call. That this is the goal
-  that was typed, and that a route gets there, is only tested. `plan` writes no file.
+- From an allowed pose, the simulator counts a collision exactly when a step hits a hard stop or one
+  of the description's zones. It doesn't know of added zones. The reports that it works out give the
+  steps that were taken, and whether the switch is closed.
+- A recovery or a route is sent to the arm in pieces that are no longer than the stride.
+- `go` and `resume` move nothing, and print nothing on standard output, until they've saved a goal.
+  That goal is clear of the zones and hard stops, but that a route reaches it is only tested. They
+  succeed only once the journal has every joint exactly at the goal, which is checked on every call.
+- `plan` writes no file.
 
-None of the proofs rules out a panic, which acts as a kill.
+The proofs don't cover the command line: that a move, a goal, a zone or a stride is the one that you
+typed is only tested. Nor do they limit how long planning takes, or rule out a panic, which acts as a
+kill.
 
 **Only tested:**
 - That the two processes, their files and their socket act as those proofs suppose. Tests inject
