@@ -46,7 +46,7 @@ random zones, and expects 20 seconds only of several hundred. The second answer 
 lies between j0 and its switch, whatever the other joints do. With the same zones in a journal that
 lists the wall first, `plan` says so in 0.003 seconds.
 
-**What it did:** it gave the right answers, after these times, and printed nothing while it searched.
+**What it did:** it gave the right answers, after these times.
 
 | Seed | First `plan` | After the `forbid` |
 |-|-|-|
@@ -60,7 +60,7 @@ Those are the five worst of seeds 0 to 29. Refusing a goal can be slow too: on a
 `plan` with the goal above took 31 seconds, where README.md gives under half a second for a route.
 
 ### Bug 2 (minor): a rig with a long path is made, but can't be simulated, and `forbid` prints noise
-Use a relative path of 89 bytes or more. An absolute one is cut off a little later.
+Use a relative path of 89 bytes or more.
 
     long=$(python3 -c "print('d' * 100)") && mkdir $long
     ./arm init $long/rig examples/rover.json
