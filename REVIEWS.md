@@ -97,3 +97,96 @@ from a new rig of examples/rover.json, with a simulator running.
 5. **Putting both files back under a running simulator fools `status` and `plan`.** Copy both, move the
    shoulder by 200, and put both back. They exit with 0 and start from shoulder 0, while the simulator
    has it at 200. `move` and `forbid` refuse the rig. Should `status` and `plan` ask the simulator too?
+
+## 2027-01-08, a second look at the same code
+
+Two more bugs, both minor: the simulator can't keep up with a fast arm that has many zones, and a
+hard-linked copy of a running rig moves the original's arm. I saw no collision and no panic, and no
+wrong range or route apart from that copy. No code has changed since the review above, so its bugs and
+questions stand.
+
+### What I tried
+All of it was on the built program, and I looked where the review above didn't.
+- 3,600 random arms of four to seven joints, with journals written to have several joints uncertain,
+  against new models. They checked which joints are blocked, each printed step, exactly when either
+  warning comes, the zones that are said to close a goal, and the best route. All agreed, and about 300
+  real `go`s ended as they should.
+- The simulator's side: signals, a freeze, 300 kills of both processes in mid-move, 3,000 callers that
+  sent rubbish or nothing, and a controller that waited over five minutes for a move to finish.
+- A rig renamed, removed or copied while in use, a removed socket, failing saves, a closed or full
+  standard output, 300 kills aimed at `init`, and 20 `init`s or `go`s at once.
+- Rigs with a killed move from five earlier builds, and those builds' simulators. Every rig opened.
+- Odd descriptions (repeated keys, a byte-order mark, fractions), odd numbers and options, plans of two
+  billion steps, 2,000 joints, and 100,000 zones.
+- The time that `plan` takes. With up to 150 zones drawn from round obstacles, 2,300 arms each took under
+  0.1 seconds. With twelve random zones, 107,000 arms took 2 seconds at most. Tuning one of those to be
+  slow got it to 29 seconds, which README.md's warning covers.
+
+### Bug 3 (minor): with many zones, a fast joint crawls, and with very many its moves fail
+Save this as zones.py. None of its zones is near the move, or names the moving joint.
+
+    import json, sys
+    joints = [{"name": n, "limits": [-10**9, 10**9], "switch": 0, "speed": 10**6} for n in "abcdefg"]
+    zones = [{"name": f"z{k}", "when": {"g": [-k, -k]}} for k in range(1, int(sys.argv[1]) + 1)]
+    print(json.dumps({"joints": joints, "forbidden": zones}))
+
+Then:
+
+    python3 zones.py 10000 > arm.json && ./arm init rig arm.json
+    ./arm simulate rig &
+    sleep 2
+    time ./arm move rig a 1000000
+
+**Right answer:** the move takes about a second, and leaves `a` exactly at 1000000. README.md allows a
+speed of a million steps a second, and says only of planning that zones slow it. A timed kill lands in
+the wrong place if the arm doesn't keep its speed.
+
+**What it did:**
+
+| Zones | The move |
+|-|-|
+| 100 | 1.4 s |
+| 1,000, as many as test/large.py has | 11 s |
+| 10,000 | 122 s |
+| 100,000 | exit 1 after 10 s, with `lost contact with the simulator` |
+
+In the last case nothing was killed and the simulator was still running, but `a` was left at 0..1000000.
+
+### Bug 4 (minor): moving a hard-linked copy of a running rig moves the original's arm
+`cp -al` is a common way to take a snapshot. A plain `cp -a` doesn't have this fault.
+
+    ./arm init rig examples/rover.json
+    ./arm simulate rig &
+    sleep 1
+    cp -al rig copy
+    ./arm move copy shoulder 200
+
+**Right answer:** the move is refused, since no simulator was started for `copy`, and `rig` is left
+alone. NOTES.md says that a copy of a whole rig is a rig too, and that each joint really is inside the
+range that's reported for it.
+
+**What it did:** it exited with 0 and printed the shoulder at exactly 200, while `truth copy` has it at 0
+and `truth rig` at 200. After that, `status` refuses both rigs with `the journal doesn't match the moves
+that the arm has made`, and so does `recover rig`. The original's lifetime travel is then only in the
+copy's journal. Copying that into `rig` mends the original, but nothing says so. `simulate copy` also
+fails while the original's simulator runs, with `the address is already in use`.
+
+### For the owner to decide
+These carry on from the five above. The first two start from a new rig of examples/rover.json, with a
+simulator running, after `move rig shoulder 200`.
+
+6. **`forbid` can wall a joint off from its switch without a word.** `forbid rig rock shoulder=100..150`
+   exits with 0, and `plan` says only that every joint is known exactly. But a kill during any `move` of
+   the shoulder now leaves it with no safe way, and `move` doesn't warn. `go` does, and goes a step at a
+   time: 600 steps took 20 seconds, against 1.5 before, both with `--stride 1000`. Should `plan` or
+   `forbid` say that a switch is out of reach?
+7. **A waiting goal that's shut off hides the recovery plan.** Add that rock, and kill
+   `go rig shoulder=800` so that the shoulder is uncertain. Then `forbid rig crate shoulder=750..850` is
+   accepted, and plain `plan` prints nothing but `that goal risks crate`. It still does after
+   `allow rig rock`, when `recover` will move the arm and succeed. Should plain `plan` show the recovery
+   before it refuses the waiting goal?
+8. **A frozen controller stalls the arm, which then outruns its speed.** On one joint with a speed of
+   20, send SIGSTOP to a move of 800 steps after a second. The joint halts at 131, with either
+   `--on-loss`. Send SIGCONT 25 seconds later, and it takes 276 steps in the next second. After 45
+   seconds, the controller instead exits with `lost contact with the simulator`. The ranges held, but no
+   page says what a hang does, and an engineer may well rehearse one. Should the arm keep its own pace?
