@@ -163,28 +163,69 @@ test "a zone may close a joint's way to its switch, until it's taken away" {
   })
 }
 
-test "a zone is refused if it would keep resume from its goal, and gone around if it wouldn't" {
+// Leaves the shoulder at 375..400, with a goal of 800 waiting.
+fn interrupt_swing() {
+  going = start_command("go rig shoulder=800")
+  while saved_journal().ranges()[0].high < 400 { wait(5ms) }
+  going.signal(:kill)
+  wait(1s)
+}
+
+const swing_status = """
+  joint     position  travel
+  shoulder  375..400     400  unfinished: 0 confirmed of +25
+  elbow            0       0
+  drill            0       0
+  goal: shoulder 800, elbow 0, drill 0
+
+  """
+
+test "a zone may shut off a waiting goal, which goes on waiting until the zone is taken away" {
+  (ranges, why) = each(
+    ("shoulder=600..620", "every way to that goal risks rock"),
+    ("shoulder=800..800", "that goal risks rock (shoulder at 800)"),
+  )
+
+  with_simulator(() => {
+    interrupt_swing()
+    before = true_pose()
+    check_done("forbid rig rock {ranges}")
+    for command in ["resume rig", "plan rig"] { check_refused(command, 3, "refused: {why}") }
+    expect run_command("status rig") == CommandResult { stdout: swing_status }
+    expect true_pose() == before
+
+    check_done("allow rig rock")
+    expect run_command("resume rig").exit_code == 0 and check_rules()
+    expect true_pose() == [800, 0, 0]
+  })
+}
+
+test "a zone may block the recovery that a waiting goal needs, until it's taken away" {
+  why = """
+    shoulder has no safe way from 375..400 to its switch at 0:
+      moving -375 risks rock (shoulder at 100)
+      every way between the hard stops risks rock
+
+    """
+  blocked = refusal(3, "no safe recovery for 1 joint")
+  with_simulator(() => {
+    interrupt_swing()
+    check_done("forbid rig rock shoulder=100..150")
+    expect run_command("plan rig") == CommandResult { ..blocked, stdout: why }
+    expect run_command("resume rig") == CommandResult { ..blocked, stdout: swing_status + why }
+
+    check_done("allow rig rock")
+    expect run_command("resume rig").exit_code == 0 and check_rules()
+    expect true_pose() == [800, 0, 0]
+  })
+}
+
+test "resume goes around a zone that leaves a way to its goal" {
   with_simulator(() => {
     kill_after(300ms, "go rig {drilling}")
     expect run_command("recover rig").exit_code == 0
     make_moves(["shoulder 100"])
     kill_after(100ms, "move rig shoulder 50 --save-every 1h")
-    for (ranges, why) in [
-      ("shoulder=1400..1400", "that goal risks wall (shoulder at 1400)"),
-      ("shoulder=1100..1100", "every way to that goal risks wall"),
-      (
-        "shoulder=10..10",
-        """
-          shoulder has no safe way from 100..150 to its switch at 0:
-            moving -100 risks wall (shoulder at 10)
-            every way between the hard stops risks wall
-          """,
-      ),
-    ] {
-      refused = "refused: \"wall\" would keep the arm from its waiting goal: {why}"
-      check_refused("forbid rig wall {ranges}", 3, refused)
-    }
-
     check_done(forbid_rock)
     expect run_command("resume rig").stdout.contains("elbow +451\n")
     expect check_rules() and true_pose() == [1400, 400, 200]
