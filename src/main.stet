@@ -2,6 +2,7 @@
 import cli
 import error
 import io
+import ./arm { is_within }
 import ./controller { Controller }
 import ./description
 import ./goals
@@ -211,6 +212,17 @@ fn goal_obstruction(journal: Journal) -> Text? {
 
 fn forbid(edit journal: Journal, name: Str, words: [Text]) {
   claim changes_only_added_zones(old journal, journal)
+
+  // An obstacle that's well described is kept out only by the arm itself, which may be in it.
+  claim if description.parse_zone(name, words, (old journal).arm) returns described {
+    if succeeds {
+      journal.arm.zones == (old journal).arm.zones + [described]
+    } else {
+      any pose: List<Int> {
+        is_within(pose, (old journal).ranges()) and is_within(pose, described.spans)
+      }
+    }
+  }
 
   zone = description.parse_zone(name, words, journal.arm) catch description.Invalid(e) {
     fail Refusal { exit_code: bad_input, message: e.reason }

@@ -44,15 +44,15 @@ fn check_forbid(edit arm: Arm, world: World, name: Str, edit rng: random.Rng) ->
   } else if not poses.is_clear(wider, world.journal.ranges(), arm.joints.map(_ => 0)) {
     (Verdict.occupied, 3)
   } else if is_sure_of_goal(arm, world) and not is_sure_of_goal(wider, world) {
-    (Verdict.stops_goal, 3)
+    (Verdict.stops_goal, 0)
   } else {
     (Verdict.added, 0)
   }
 
   result = run_command("forbid rig {name}{words}")
   expect result.exit_code == exit_code and result.stdout == ""
-  expect if verdict is :added { result.stderr == "" } else { result.stderr.contains("\"{name}\"") }
-  if verdict is :added { arm = wider }
+  expect if exit_code == 0 { result.stderr == "" } else { result.stderr.contains("\"{name}\"") }
+  if exit_code == 0 { arm = wider }
   verdict
 }
 
@@ -69,15 +69,17 @@ fn check_allow(edit arm: Arm, world: World, name: Str) -> Verdict {
 fn check_carrying_on(arm: Arm, world: World) {
   install(World { journal: saved_journal(), mechanism: Mechanism { ..world.mechanism, arm } })
   simulator = start_simulator()
-  if is_sure_of_goal(world.journal.arm, world) {
+  if is_sure_of_goal(arm, world) {
     expect run_command("resume rig").exit_code == 0
     expect check_rules() and true_pose() == world.journal.goal
   } else {
+    if world.journal.goal is not none { expect run_command("plan rig").exit_code == 3 }
     recovered = run_command("recover rig")
     expect recovered.exit_code == if check_rules() { 0 } else { 3 }
     ranges = saved_journal().ranges()
     expect poses.sure_joints(arm, world.journal.ranges()).all(joint => ranges[joint].is_exact())
     _ = check_explanations(arm, ranges, recovered.stdout)
+    expect saved_journal().goal == world.journal.goal
   }
 
   simulator.signal(:kill)
@@ -108,7 +110,9 @@ fn check_seed(seed: u64) -> List<Verdict> {
   verdicts
 }
 
-test "zones come and go as the models say, and resume still reaches its goal" (seed: u64) {
+test "zones come and go as the models say, and resume reaches any goal that they leave open" (
+  seed: u64,
+) {
   with_machine(() => _ = check_seed(seed))
 }
 
