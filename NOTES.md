@@ -1,10 +1,6 @@
 # Notes
 
 ## Open questions about the spec
-- **Should a new zone outrank a waiting goal?** Here rule 12 wins: `forbid` exits with 3 if the zone
-  would stop `resume` from reaching the goal. The obstacle then goes unrecorded until `go` has
-  replaced that goal, and if a joint is uncertain, that `go` recovers without knowing of it. The other
-  choice is to add the zone and let `resume` refuse, which needs an exception to rule 12.
 - **Should the simulated arm know of added zones?** Here they're in the journal alone. So `truth`
   counts no collision with one, and a journal from before a `forbid` is accepted, without that zone,
   if the arm hasn't moved on from it.
@@ -25,7 +21,8 @@
     its reported range.
 11. `go` and `resume` exit with 0 only when every joint is truly at the goal.
 12. If `plan` exited with 0 for a goal, and `go` or `resume` is killed on its way there without having
-    warned, an undisturbed `resume` reaches that same goal.
+    warned, an undisturbed `resume` reaches that same goal. The one exception is a zone that `forbid`
+    has added since, for as long as it shuts the goal off or blocks the recovery.
 13. A route is found whenever there is one. With at most twelve zones, it has the least travel and
     then the fewest moves. In a tie, the first move that differs decides: the earlier joint, then the
     longer move, then the upward one.
@@ -72,9 +69,8 @@
 - `go` prints one status table, at its end. If its recovery is blocked, it ends as `recover` does.
 - The goal is kept in the journal, so a copy that's put back and accepted brings its own goal.
 - `forbid` exits with 3 if any pose in the ranges is in the zone, wherever the arm really is.
-- It also does if a goal is waiting, and plain `plan` exits with 0 but wouldn't with the zone. If
-  `plan` exits with 3 already, the zone is added, and the goal goes on waiting even if it's shut off.
-- Otherwise a zone may cover the switches, or close a joint's way to its own. `recover` then says why.
+- Otherwise a zone may cover the switches, close a joint's way to its own, or shut off a waiting goal.
+  `forbid` says nothing of that. `plan`, `recover` and `resume` then say why.
 - `forbid` and `allow` report a damaged, mismatched or busy rig first, and then a mistake in the zone.
 - Zones' names are compared exactly, so case and spaces count.
 - Added zones are kept in the journal, so a copy that's put back and accepted brings its own. An older

@@ -100,10 +100,9 @@ and a joint that you don't name may be anywhere. Neither command needs a simulat
     $ ./arm forbid rig cradle shoulder=0..100 elbow=-50..0
     arm: refused: the arm may be in "cradle", at shoulder 0, elbow 0, drill 0
 
-A zone is refused if the arm may be in it, anywhere in its ranges. It's also refused if `resume` was
-sure to reach a waiting goal, and with the zone wouldn't be. The rig then knows nothing of the
-obstacle, so don't `resume`: replace the goal with `go`, and try again. If a joint is uncertain, that
-`go` recovers first, so read its `plan` with the obstacle in mind.
+A zone is refused if the arm may be in it, anywhere in its ranges, and never for the sake of a waiting
+goal. If it shuts that goal off, or blocks the recovery, `plan` and `resume` say so and exit with 3.
+The goal goes on waiting, and after `allow`, `resume` carries on.
 
 ## Options and exit codes
 
@@ -159,8 +158,8 @@ a copy of the arm's file has been accepted, it covers only the copies that are m
   from every pose in the ranges. A refusal gives a pose on the move's way, and what's hit there. No
   move changes a zone, the goal or another joint's record ([journal.stet](src/journal.stet)).
 - The journal accepts a zone if, and only if, the arm can't be in it, and puts it last. It takes away
-  just the added zone that's named. Nothing else in the journal changes. `forbid` also refuses a zone
-  for the sake of a waiting goal, which is only tested.
+  just the added zone that's named. Nothing else in the journal changes. Once the rig has opened and
+  the zone's words have been read, `forbid` has no other reason to refuse it.
 - `forbid` and `allow` send no move, and save the journal once at most. That they save just their
   change, and nothing after a refusal, is only tested.
 - If a description is accepted, the arm has its joints, allows exactly the poses that it does, and
@@ -198,8 +197,8 @@ kill.
   are said to close every way to a goal.
 - That routes are shortened and warned of as recoveries are, and that if `plan` exited with 0, `resume`
   reaches the goal after kills with no warning. The real commands are killed on small random arms.
-- That a zone's words are read with their meaning, and that it's refused for a waiting goal exactly
-  when it would stop `resume`. Random zones are put to the models on small random arms, where
+- That a zone's words are read with their meaning, and that `resume` reaches any waiting goal that
+  the zones leave open. Random zones are put to the models on small random arms, where
   `recover` or `resume` then has to keep clear of them.
 - That a killed `forbid` or `allow` makes its change whole or not at all, by injected faults and real
   SIGKILLs.

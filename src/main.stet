@@ -200,16 +200,6 @@ fn go(folder: Path, words: [Text], options: RecoverOptions) {
   conclude(control.journal, blockages)
 }
 
-// Why `resume` couldn't be sure to reach the goal that's waiting, if there's a reason.
-fn goal_obstruction(journal: Journal) -> Text? {
-  goals.check(journal.arm, journal.ranges(), try journal.goal) catch goals.Unreachable(why) {
-    return report.unreachable_text(journal.arm, why)
-  }
-
-  plan = planner.plan(journal.arm, journal.ranges())
-  report.explanation(journal.arm, try plan.blockages.first()).trim_end()
-}
-
 fn forbid(edit journal: Journal, name: Str, words: [Text]) {
   claim changes_only_added_zones(old journal, journal)
 
@@ -228,20 +218,11 @@ fn forbid(edit journal: Journal, name: Str, words: [Text]) {
     fail Refusal { exit_code: bad_input, message: e.reason }
   }
 
-  before = copy journal
   journal.forbid(zone) catch Occupied(e) {
     pose = report.pose_text(journal.arm, e.pose)
     fail Refusal {
       exit_code: not_safe,
       message: "refused: the arm may be in \"{name}\", at {pose}",
-    }
-  }
-
-  // A goal that `resume` was sure to reach has to stay so.
-  if goal_obstruction(journal) is some(why) and goal_obstruction(before) is none {
-    fail Refusal {
-      exit_code: not_safe,
-      message: "refused: \"{name}\" would keep the arm from its waiting goal: {why}",
     }
   }
 }

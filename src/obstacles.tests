@@ -116,10 +116,10 @@ test "zones come and go as the models say, and resume reaches any goal that they
   with_machine(() => _ = check_seed(seed))
 }
 
-test "that holds in 300 fixed worlds, in which every answer is common" {
+test "that holds in 400 fixed worlds, in which every answer is common" {
   set_time_limit(120s)
   with_machine(() => {
-    verdicts = List.filled_by(300, seed => check_seed(u64(seed))).flat_map(each => each)
+    verdicts = List.filled_by(400, seed => check_seed(u64(seed))).flat_map(each => each)
     expect Verdict.all.all(verdict => verdicts.count(each => each == verdict) >= 30)
   })
 }

@@ -57,7 +57,9 @@ with simulator("rig"):
     for index in range(100):
         run("forbid", "rig", f"rock {index}", *(f"{name}={-LIMIT}..{-1 - index}" for name in NAMES))
     run("forbid", "rig", "everywhere", *(f"{name}={-LIMIT}..{LIMIT}" for name in NAMES), exit_code=3)
-    run("forbid", "rig", "wall", f"joint6={LIMIT - 1}..{LIMIT - 1}", exit_code=3)
+    run("forbid", "rig", "wall", f"joint6={LIMIT - 1}..{LIMIT - 1}")
+    run("resume", "rig", exit_code=3)
+    run("allow", "rig", "wall")
     run("allow", "rig", "zone 999", exit_code=2)
     for index in range(100):
         run("allow", "rig", f"rock {index}")
