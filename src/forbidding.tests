@@ -310,3 +310,43 @@ test "a zone that's said to be there already survives a power cut, even if its f
     expect saved_journal().added_zones == 1
   })
 }
+
+fn journal_file() -> List<u8> {
+  read_file_bytes("rig/controller/journal") else panic("there's a journal")
+}
+
+fn put_back(journal: [u8]) { write_file("rig/controller/journal", journal) }
+
+const lacks_rock = `the journal doesn't match the rig: it lacks the added zone "rock"`
+
+test "a journal from before a forbid is refused, until the latest is back or the zone has gone" {
+  has_simulator = each(true, false)
+  with_rig(() => {
+    if has_simulator { _ = start_simulator() }
+    older = journal_file()
+    check_done("forbid rig rock shoulder=100..150")
+    latest = journal_file()
+    put_back(older)
+    for command in ["status rig", "plan rig", "resume rig"] {
+      check_refused(command, 1, lacks_rock)
+    }
+
+    if not has_simulator { _ = start_simulator() }
+    for command in [
+      "move rig shoulder 200",
+      "recover rig",
+      "go rig shoulder=200",
+      "forbid rig crane drill=9..9",
+      "allow rig rock",
+    ] {
+      check_refused(command, 1, lacks_rock)
+    }
+
+    put_back(latest)
+    check_refused("move rig shoulder 200", 3, "refused: that move risks rock (shoulder at 100)")
+    check_done("allow rig rock")
+    put_back(older)
+    make_moves(["shoulder 200"])
+    expect check_rules()
+  })
+}
