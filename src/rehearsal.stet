@@ -1,6 +1,6 @@
 // The proof that the journal stays true through any history of moves and kills. The program doesn't
 // call this module. It drives the real Journal and the real Mechanism in every possible order.
-import ./arm { Arm, Zone, is_allowed, starts_clear }
+import ./arm { Arm, Zone, is_allowed, is_within, starts_clear }
 import ./journal { Journal, Mismatch, Occupied, Unsafe }
 import ./mechanism { Mechanism, Motor }
 import ./motion { Move, Steps, can_take, position_after }
@@ -35,8 +35,10 @@ type Rehearsal {
   run: Run?,
   copies: List<Journal> = [],
   arms: List<Mechanism> = [],
+  obstacles: List<Zone> = [],  // What `forbid` has added, and `allow` hasn't taken away.
 }
   claim @mechanism.collisions == 0
+  claim every zone in @obstacles { @journal.arm.zones.has(zone) }
   claim is_clear(@journal)
   claim is_true_of(@journal, @mechanism, @run)
   claim every kept in @copies {
@@ -188,7 +190,7 @@ fn Rehearsal.put_back_arm(edit self, index: Size) {
   earlier = @arms.get(index) else return
   var journal = copy @journal
   journal.resume(earlier.tally, earlier.last_taken) catch Mismatch(_) { return }
-  self = Rehearsal { journal, mechanism: copy earlier, run: none }
+  self = Rehearsal { journal, mechanism: copy earlier, run: none, obstacles: @obstacles }
 }
 
 fn Rehearsal.aim(edit self, goal: [Int]) {
@@ -198,12 +200,14 @@ fn Rehearsal.aim(edit self, goal: [Int]) {
 fn Rehearsal.arrive(edit self) -> Bool { @journal.arrive() }
 
 fn Rehearsal.forbid(edit self, zone: Zone) {
-  if zone.spans.size == @journal.tracks.size {
-    @journal.forbid(zone) catch Occupied(_) {}
-  }
+  if zone.spans.size != @journal.tracks.size { return }
+  @journal.forbid(zone) catch Occupied(_) { return }
+  @obstacles.push(zone)
 }
 
-fn Rehearsal.allow(edit self, name: Str) { _ = @journal.allow(name) }
+fn Rehearsal.allow(edit self, name: Str) {
+  if @journal.allow(name) { @obstacles.retain(zone => zone.name != name) }
+}
 
 fn Rehearsal.apply(edit self, event: Event) {
   match event {
@@ -265,8 +269,8 @@ pub fn rehearse(arm: Arm, history: [Event], joint: Size) -> Outcome {
   Rehearsal.after(arm, history).outcome(joint)
 }
 
-// The journal with whatever zones it has by then, and the joints as they truly are.
-pub data Standing { journal: Journal, pose: List<Int> }
+// The journal with whatever zones it has by then, and the joints and obstacles as they truly are.
+pub data Standing { journal: Journal, pose: List<Int>, obstacles: List<Zone> }
 
 pub fn rehearse_zones(arm: Arm, history: [Event]) -> Standing {
   proved require starts_clear(arm)
@@ -277,9 +281,12 @@ pub fn rehearse_zones(arm: Arm, history: [Event]) -> Standing {
   // The arm is in no zone. The simulator doesn't know of the added ones, so it can't count those.
   claim succeeds and is_allowed(result.journal.arm, result.pose)
 
+  // Nor is it in any obstacle, whichever journals have been put back.
+  claim succeeds and every zone in result.obstacles { not is_within(result.pose, zone.spans) }
+
   rehearsal = Rehearsal.after(arm, history)
   pose = rehearsal.mechanism.motors.map(motor => motor.position)
-  Standing { journal: rehearsal.journal, pose }
+  Standing { journal: rehearsal.journal, pose, obstacles: rehearsal.obstacles }
 }
 
 // The goal that was waiting, and the joints as they truly are when it's taken to be reached.

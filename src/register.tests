@@ -1,0 +1,94 @@
+// Adds and takes away zones, cuts that short, and puts back journals from any point on the way.
+import random
+import server/scenarios { main_host, read_file_bytes, run_command, write_file }
+import ./scenes { with_rig }
+
+with scenarios
+
+const journal_path = "rig/controller/journal"
+
+fn journal_file() -> List<u8> {
+  read_file_bytes(journal_path) else panic("there's a journal")
+}
+
+// The drill's positions that are forbidden, out of those that these tests use.
+fn forbidden_positions() -> List<Int> {
+  [1, 2, 3].filter(position => {
+    planned = run_command("plan rig drill={position}")
+    expect planned.exit_code is 0 | 3
+    planned.stderr.contains("(drill at {position})")
+  })
+}
+
+// Returns how many journals were put back and believed, and how many were refused.
+fn check_history(seed: u64) -> (Int, Int) {
+  var rng = random.new(seed), obstacles = Map<Text, Int>(), believed = 0, refused = 0
+  var copies: List<List<u8>> = [journal_file()]
+  for _ in 0..20 {
+    (name, position) = (["a", "b"][rng.below(2)], 1 + rng.below(3))
+    match rng.below(3) {
+      0 => if run_command("forbid rig {name} drill={position}..{position}").exit_code == 0 {
+        obstacles[name] = position
+      }
+      1 => if run_command("allow rig {name}").exit_code == 0 { _ = obstacles.swap_remove(name) }
+      else => {
+        latest = journal_file()
+        write_file(journal_path, copies[rng.below(copies.size)])
+        if run_command("status rig").exit_code == 1 {
+          write_file(journal_path, latest)
+          refused += 1
+        } else {
+          believed += 1
+        }
+      }
+    }
+
+    forbidden = forbidden_positions()
+    expect obstacles.values().all(each => forbidden.has(each))
+    copies.push(journal_file())
+  }
+
+  (believed, refused)
+}
+
+test "whichever journal is put back, it's refused or keeps clear of every obstacle" (seed: u64) {
+  with_rig(() => _ = check_history(seed))
+}
+
+test "that holds in fixed histories, in which some journals are believed and some aren't" {
+  with_rig(() => {
+    (believed, refused) = check_history(each(1, 2, 3))
+    expect believed > 0 and refused > 0
+  })
+}
+
+// The rig opens, and a journal without the rock is refused exactly if the rig has the rock.
+fn check_whole(without_rock: [u8]) -> Bool {
+  (has_rock, latest) = (forbidden_positions().has(1), journal_file())
+  write_file(journal_path, without_rock)
+  expect run_command("status rig").exit_code == if has_rock { 1 } else { 0 }
+  write_file(journal_path, latest)
+  has_rock
+}
+
+test "whatever cuts a change short, the rock is either held to or gone, and it stays so" {
+  is_added = each(true, false)
+  with_rig(() => {
+    without_rock = journal_file()
+    var command = "forbid rig rock drill=1..1"
+    if not is_added {
+      expect run_command(command).exit_code == 0
+      command = "allow rig rock"
+    }
+
+    done = simulate(() => run_command(command))
+    has_rock = check_whole(without_rock)
+    expect done.exit_code != 0 or has_rock == is_added
+
+    _ = simulate(() => run_command("forbid rig crane drill=2..2"))
+    expect run_command("allow rig crane").exit_code is 0 | 2
+    settled = check_whole(without_rock)
+    main_host().power_loss()
+    expect check_whole(without_rock) == settled
+  })
+}
