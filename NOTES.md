@@ -1,9 +1,9 @@
 # Notes
 
 ## Open questions about the spec
-- **Should the simulated arm know of added zones?** Here they're in the journal alone. So `truth`
-  counts no collision with one, and a journal from before a `forbid` is accepted, without that zone,
-  if the arm hasn't moved on from it.
+- **Should putting back both the journal and simulator/truth undo a later `forbid`?** Here it doesn't:
+  that journal lacks the zone, so it's refused. If the latest files are lost, removing simulator/zones
+  lets it in, and the obstacles then have to be added again.
 
 ## Rules that must always hold
 1. Each joint really is inside the range that's reported for it, after any kill, even one during
@@ -32,6 +32,8 @@
     change made whole or not at all.
 16. Neither `forbid` nor `allow` moves a joint, or changes a range or the travel.
 17. The description's own zones are never lost or altered.
+18. Whichever journal alone is put back, no move risks a zone that `forbid` added with exit 0, until
+    `allow` takes it away.
 
 ## Other rules that a user would notice
 - Each joint has one switch, anywhere in its travel. It's closed at exactly one position, and doesn't
@@ -73,8 +75,11 @@
   `forbid` says nothing of that. `plan`, `recover` and `resume` then say why.
 - `forbid` and `allow` report a damaged, mismatched or busy rig first, and then a mistake in the zone.
 - Zones' names are compared exactly, so case and spaces count.
-- Added zones are kept in the journal, so a copy that's put back and accepted brings its own. An older
-  build takes a journal for damaged while it has any.
+- Every command that reads the journal exits with 1 if it lacks an added zone, even `allow`, or if
+  simulator/zones is damaged. A zone of the same name with other ranges isn't the same zone.
+- A journal that's put back and accepted brings back any zone of its own that has been taken away.
+- A build from before `forbid` takes a journal for damaged while it has added zones. Zones that were
+  added by a build with no simulator/zones are held to from the next `forbid` or `allow` that's made.
 - Nobody can tell the journal a position by hand. A rig that's blocked is replaced by a new one,
   unless `allow` opens a way.
 - Every command that reads the journal exits with 1 if it doesn't match the moves that the arm has

@@ -104,6 +104,9 @@ A zone is refused if the arm may be in it, anywhere in its ranges, and never for
 goal. If it shuts that goal off, or blocks the recovery, `plan` and `resume` say so and exit with 3.
 The goal goes on waiting, and after `allow`, `resume` carries on.
 
+The rig also lists its added zones in simulator/zones. A journal that lacks one is refused with exit
+code 1, like any other old copy, and putting the latest journal back mends that.
+
 ## Options and exit codes
 
 | Option | Of | Sets |
@@ -146,8 +149,9 @@ changes of zones ([rehearsal.stet](src/rehearsal.stet)):
 - The journal accepts every true report of a move, and the latest journal is never taken for an old one.
 - A goal counts as reached only when every joint is truly there.
 - If an earlier copy of the journal or of the arm's file is put back, it's either refused or keeps all
-  of that true. But an accepted journal may lack a zone that `forbid` added, and the arm can then go
-  through that obstacle with no warning.
+  of that true.
+- Whichever journal is put back, the arm never enters a zone that `forbid` added and `allow` hasn't
+  taken away.
 
 That proof has no processes, files or socket in it. It supposes that a file is read back as it was
 saved, that the arm is saved before it reports, and that one move stops before the next starts. Once
@@ -160,7 +164,8 @@ a copy of the arm's file has been accepted, it covers only the copies that are m
 - The journal accepts a zone if, and only if, the arm can't be in it, and puts it last. It takes away
   just the added zone that's named. Nothing else in the journal changes. Once the rig has opened and
   the zone's words have been read, `forbid` has no other reason to refuse it.
-- `forbid` and `allow` send no move, and save the journal once at most. That they save just their
+- `forbid` and `allow` send no move, and save the journal once at most. When they succeed, the list in
+  simulator/zones has been saved with just that journal's added zones. That they save just their
   change, and nothing after a refusal, is only tested.
 - If a description is accepted, the arm has its joints, allows exactly the poses that it does, and
   starts in one of them. Reading the JSON itself is left to a library
@@ -168,8 +173,8 @@ a copy of the arm's file has been accepted, it covers only the copies that are m
 - The controller sends a move only after it has checked the journal against the arm, and the journal
   has accepted the move and been saved. It records a move's progress just as the arm reported it
   ([main.stet](src/main.stet)).
-- No command prints a status or makes a plan until a journal has passed the check for an old copy.
-  That it's the right journal, and is checked against this arm, is only tested.
+- No command prints a status or makes a plan until a journal has passed the checks for an old copy
+  and for a lost zone. That it's the right journal, and is checked against this rig, is only tested.
 - From an allowed pose, the simulator counts a collision exactly when a step hits a hard stop or one
   of the description's zones. It doesn't know of added zones. The reports that it works out give the
   steps that were taken, and whether the switch is closed.
@@ -221,6 +226,7 @@ as any other move.
   saved progress in a later move.
 - A goal isn't waiting until it has been saved, or after the arrival has been. A `go` that's killed
   just before the one leaves the earlier goal, and one that's killed just after the other leaves none.
-- Only the journal has the added zones. `truth` counts no collision with one, and a copy of the journal
-  that's put back and accepted brings back the zones that it had.
+- `truth` counts no collision with an added zone.
+- If simulator/zones is removed or put back, a lost zone may go unnoticed. So may one that an older
+  build added, until the next `forbid` or `allow` has listed it.
 - A false report that could have been true is believed.

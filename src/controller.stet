@@ -6,6 +6,7 @@ import tasks
 import ./journal { Journal }
 import ./link { Link, Lost, OutOfTurn, Report }
 import ./motion { Move }
+import ./register { Register }
 import ./rig { Store }
 import ./tally { new_id }
 import ./track { Contradiction }
@@ -38,6 +39,7 @@ pub fn Controller.open(folder: Path, save_every: Duration) -> Controller {
   var link = Link.new(connection)
   :ready(tally, last_taken) = link.receive_report() else fail OutOfTurn {}
   journal.resume(tally, last_taken)
+  rig.read_lasting_register(folder).check(edit journal)
 
   Controller { journal, store, link, save_every }
 }
@@ -98,11 +100,16 @@ fn prompt_greeting(folder: Path) -> Report? {
   })
 }
 
-// Makes a change to the journal that moves nothing, with or without a simulator.
+// Changes the added zones, which moves nothing, with or without a simulator.
 pub fn amend<E>(folder: Path, change: fn(edit Journal) fails E) {
   claim Link.send_move never called
   claim Store.save<Journal>.calls.size <= 1
   claim before Store.save<Journal>(_, _) { rig.read_checked_journal returned _ }
+  claim if succeeds {
+    last Store.save<Journal>(_, saved) returned _
+      and last rig.save_register(_, listed) returned _
+      and listed.zones == saved.added()
+  }
 
   store = rig.lock(folder, :controller)
   var journal = store.load<Journal>()
@@ -116,6 +123,11 @@ pub fn amend<E>(folder: Path, change: fn(edit Journal) fails E) {
     checked.resume(tally, last_taken)
   }
 
+  register = rig.read_lasting_register(folder)
+  register.check(edit journal)
+  before = copy journal
   change(edit journal)
+  rig.save_register(folder, register.during(before, journal))
   store.save(journal)
+  rig.save_register(folder, Register.of(journal))
 }

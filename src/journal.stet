@@ -50,6 +50,8 @@ pub fn Journal.ranges(self) -> List<Range> {
   @tracks.map(track => track.range())
 }
 
+pub fn Journal.added(self) -> [Zone] { @arm.zones[@arm.zones.size - @added_zones..] }
+
 // The arm has got at least as far as the journal knows, in the same moves, or has gone on to the
 // one in doubt.
 pub spec fn Journal.recognizes(self, tally: Tally, last_taken: Steps) -> Bool {
@@ -287,6 +289,8 @@ pub fn Journal.allow(edit self, name: Str) -> Bool {
       @arm.zones[index].name != name
     }
   }
+
+  claim every zone in (old self).added() { zone.name == name or @added().has(zone) }
 
   first = @arm.zones.size - @added_zones
   index = @arm.zones[first..].find_where(zone => zone.name == name) else return false

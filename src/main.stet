@@ -12,6 +12,7 @@ import ./mechanism { Mechanism }
 import ./motion { Motion, Move }
 import ./planner { Blockage }
 import ./recovery
+import ./register { Register }
 import ./report
 import ./rig
 import ./risk
@@ -52,6 +53,12 @@ claim before Controller.perform(_, _) {
 claim before report.status(_) { last Journal.resume(_, _, _) returned _ }
 claim before planner.plan(_, _) { last Journal.resume(_, _, _) returned _ }
 claim before route.plan(_, _, _) { last Journal.resume(_, _, _) returned _ }
+
+// Nor is a move begun, a range reported or a plan made from a journal that lacks an added zone.
+claim before Controller.perform(_, _) { last Register.check(_, _) returned _ }
+claim before report.status(_) { last Register.check(_, _) returned _ }
+claim before planner.plan(_, _) { last Register.check(_, _) returned _ }
+claim before route.plan(_, _, _) { last Register.check(_, _) returned _ }
 
 // No goal replaces another until it has passed the check for one that can't be reached.
 claim before Journal.aim(_, goal) { goals.check(_, _, goal) returned _ }
@@ -262,6 +269,8 @@ pub fn main() -> u8 {
       goals.Invalid(e) => (bad_input, e.reason)
       rig.Damaged(e) => (failed, "{e.file} is damaged")
       journal.Mismatch(_) => (failed, "the journal doesn't match the moves that the arm has made")
+      register.LostZone(e) =>
+        (failed, "the journal doesn't match the rig: it lacks the added zone \"{e.name}\"")
       rig.InUse(e) => (failed, "another {e.side.name} is using this rig")
       controller.NoSimulator(e) => (failed, "can't reach the simulator: {e.reason}")
       controller.Collided(_) => (failed, "the arm hit something that the journal didn't foresee")

@@ -1,7 +1,8 @@
 // Adds and takes away zones, cuts that short, and puts back journals from any point on the way.
 import random
-import server/scenarios { main_host, read_file_bytes, run_command, write_file }
-import ./scenes { with_rig }
+import tasks
+import server/scenarios { main_host, read_file_bytes, remove_file, run_command, write_file }
+import ./scenes { refusal, start_simulator, with_rig }
 
 with scenarios
 
@@ -48,6 +49,7 @@ fn check_history(seed: u64) -> (Int, Int) {
     copies.push(journal_file())
   }
 
+  for name in ["a", "b"] { _ = run_command("allow rig {name}") }
   (believed, refused)
 }
 
@@ -57,13 +59,16 @@ test "whichever journal is put back, it's refused or keeps clear of every obstac
 
 test "that holds in fixed histories, in which some journals are believed and some aren't" {
   with_rig(() => {
-    (believed, refused) = check_history(each(1, 2, 3))
-    expect believed > 0 and refused > 0
+    counts = List.filled_by(20, seed => check_history(u64(seed)))
+    expect counts.sum(count => count.0) >= 20 and counts.sum(count => count.1) >= 20
   })
 }
 
 // The rig opens, and a journal without the rock is refused exactly if the rig has the rock.
 fn check_whole(without_rock: [u8]) -> Bool {
+  // Even if there's no crane this syncs the rig, or a late power cut could change it between the
+  // two looks.
+  expect run_command("allow rig crane").exit_code is 0 | 2
   (has_rock, latest) = (forbidden_positions().has(1), journal_file())
   write_file(journal_path, without_rock)
   expect run_command("status rig").exit_code == if has_rock { 1 } else { 0 }
@@ -86,9 +91,41 @@ test "whatever cuts a change short, the rock is either held to or gone, and it s
     expect done.exit_code != 0 or has_rock == is_added
 
     _ = simulate(() => run_command("forbid rig crane drill=2..2"))
-    expect run_command("allow rig crane").exit_code is 0 | 2
-    settled = check_whole(without_rock)
+    expect check_whole(without_rock) == has_rock
     main_host().power_loss()
-    expect check_whole(without_rock) == settled
+    expect check_whole(without_rock) == has_rock
+  })
+}
+
+test "a damaged register is refused" {
+  with_rig(() => {
+    expect run_command("forbid rig rock drill=1..1").exit_code == 0
+    saved = read_file_bytes("rig/simulator/zones") else panic("forbid saves the register")
+    write_file("rig/simulator/zones", saved.replace("rock", "sock"))
+    _ = start_simulator()
+    for command in ["status rig", "plan rig", "move rig drill 1", "allow rig rock"] {
+      expect run_command(command) == refusal(1, "rig/simulator/zones is damaged")
+    }
+  })
+}
+
+test "a rig with no register keeps its added zones, and is held to them from the next change" {
+  with_rig(() => {
+    without_rock = journal_file()
+    expect run_command("forbid rig rock drill=1..1").exit_code == 0
+    remove_file("rig/simulator/zones")
+    expect forbidden_positions() == [1]
+    expect run_command("forbid rig crane drill=2..2").exit_code == 0
+    expect check_whole(without_rock)
+  })
+}
+
+test "status is accepted at every moment of a change" {
+  with_rig(() => {
+    for command in ["forbid rig rock drill=1..1", "allow rig rock"] {
+      results =
+        simulate(only: [], () => tasks.map([command, "status rig"], each => run_command(each)))
+      expect results.all(result => result.exit_code == 0)
+    }
   })
 }

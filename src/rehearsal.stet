@@ -5,6 +5,7 @@ import ./journal { Journal, Mismatch, Occupied, Unsafe }
 import ./mechanism { Mechanism, Motor }
 import ./motion { Move, Steps, can_take, position_after }
 import ./range { Range }
+import ./register { LostZone, Register }
 import ./track { Track }
 
 // A kill isn't an event. It's the absence of the events that would have come next, so any list of
@@ -25,6 +26,9 @@ pub type Event =
   | arrive                // The goal is cleared, if the journal says that it's reached.
   | forbid(Zone)          // A zone is added, unless it's refused. The arm may still be moving.
   | allow(Text)           // An added zone is taken away.
+  // A `forbid` saves its journal, which is one more copy, and gets no further.
+  | killed_forbid(Zone)
+  | killed_allow(Text)  // An `allow` saves the register once.
 
 // A move that the arm has received, and the steps that it has taken of it.
 data Run { move: Move, taken: Steps }
@@ -33,12 +37,13 @@ type Rehearsal {
   journal: Journal,
   mechanism: Mechanism,
   run: Run?,
+  register: Register = Register {},
   copies: List<Journal> = [],
   arms: List<Mechanism> = [],
   obstacles: List<Zone> = [],  // What `forbid` has added, and `allow` hasn't taken away.
 }
   claim @mechanism.collisions == 0
-  claim every zone in @obstacles { @journal.arm.zones.has(zone) }
+  claim every zone in @obstacles { @register.zones.has(zone) and @journal.added().has(zone) }
   claim is_clear(@journal)
   claim is_true_of(@journal, @mechanism, @run)
   claim every kept in @copies {
@@ -181,6 +186,7 @@ fn Rehearsal.put_back(edit self, index: Size) {
   var kept = @copies.get(index) else return
   @run = none
   kept.resume(@mechanism.tally, @mechanism.last_taken) catch Mismatch(_) { return }
+  @register.check(edit kept) catch LostZone(_) { return }
   @journal = kept
 }
 
@@ -190,7 +196,13 @@ fn Rehearsal.put_back_arm(edit self, index: Size) {
   earlier = @arms.get(index) else return
   var journal = copy @journal
   journal.resume(earlier.tally, earlier.last_taken) catch Mismatch(_) { return }
-  self = Rehearsal { journal, mechanism: copy earlier, run: none, obstacles: @obstacles }
+  self = Rehearsal {
+    journal,
+    mechanism: copy earlier,
+    run: none,
+    register: @register,
+    obstacles: @obstacles,
+  }
 }
 
 fn Rehearsal.aim(edit self, goal: [Int]) {
@@ -199,14 +211,25 @@ fn Rehearsal.aim(edit self, goal: [Int]) {
 
 fn Rehearsal.arrive(edit self) -> Bool { @journal.arrive() }
 
-fn Rehearsal.forbid(edit self, zone: Zone) {
+fn Rehearsal.forbid(edit self, zone: Zone, is_killed: Bool) {
   if zone.spans.size != @journal.tracks.size { return }
-  @journal.forbid(zone) catch Occupied(_) { return }
-  @obstacles.push(zone)
+  var after = copy @journal
+  after.forbid(zone) catch Occupied(_) { return }
+  if is_killed {
+    @register = @register.during(@journal, after)
+    @copies.push(after)
+  } else {
+    (@register, @journal) = (Register.of(after), after)
+    @obstacles.push(zone)
+  }
 }
 
-fn Rehearsal.allow(edit self, name: Str) {
-  if @journal.allow(name) { @obstacles.retain(zone => zone.name != name) }
+fn Rehearsal.allow(edit self, name: Str, is_killed: Bool) {
+  var after = copy @journal
+  if not after.allow(name) { return }
+  @register = if is_killed { @register.during(@journal, after) } else { Register.of(after) }
+  @journal = after
+  @obstacles.retain(zone => zone.name != name)
 }
 
 fn Rehearsal.apply(edit self, event: Event) {
@@ -223,8 +246,10 @@ fn Rehearsal.apply(edit self, event: Event) {
     :put_back_arm(index) => @put_back_arm(index)
     :aim(goal) => @aim(goal)
     :arrive => _ = @arrive()
-    :forbid(zone) => @forbid(zone)
-    :allow(name) => @allow(name)
+    :forbid(zone) => @forbid(zone, is_killed: false)
+    :allow(name) => @allow(name, is_killed: false)
+    :killed_forbid(zone) => @forbid(zone, is_killed: true)
+    :killed_allow(name) => @allow(name, is_killed: true)
   }
 }
 

@@ -62,6 +62,10 @@ test "a zone stops a move if it was added first and is still there, and not one 
     (forbid + [:allow("rock")] + move, 3, 0),
     (move[..2] + forbid + move[2..], 3, 0),
     (move + [:save_end] + forbid, 3, 1),
+    ([Event.keep_copy] + forbid + [:put_back(0)] + move, 0, 1),
+    (forbid + [:keep_copy, :allow("rock"), :put_back(0)] + move, 0, 1),
+    (forbid + [:keep_copy, :killed_allow("rock"), :put_back(0)] + move, 3, 0),
+    ([Event.killed_forbid(Zone { name: "rock", spans }), :put_back(0)] + move, 3, 0),
   )
 
   standing = rehearse_zones(rover(), history)

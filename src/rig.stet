@@ -2,6 +2,7 @@
 //
 //     controller/journal   what the controller knows
 //     simulator/truth      where the arm really is
+//     simulator/zones      the added zones that a journal has to have, once there have been any
 //     simulator/socket     where the controller reaches the simulator
 //
 // Each file is a line of JSON and a line with its checksum. It's replaced whole at every save, so a
@@ -13,8 +14,9 @@ import io
 import json { Json }
 import system
 import ./arm { Arm }
-import ./journal { Journal, Mismatch }
+import ./journal { Journal }
 import ./mechanism { Mechanism }
+import ./register { Register }
 import ./tally
 
 // Each side has a folder of its name.
@@ -64,17 +66,41 @@ pub fn read_journal(rig: Path) -> Journal { peek<Journal>(rig, :controller) }
 
 pub fn read_truth(rig: Path) -> Mechanism { peek<Mechanism>(rig, :simulator) }
 
+// The register is on the simulator's side, so that it isn't put back along with the journal's
+// folder. Only the holder of the controller's Store changes it.
+const register_file = "zones"
+
+fn read_register(rig: Path) -> Register {
+  folder = io.Folder.open_to_read("{rig}/simulator")
+  load<Register>(folder, register_file) catch io.Error { reason: :missing, .. } { Register {} }
+}
+
+// A controller builds on what it reads, so a power cut mustn't take back a save that was killed.
+pub fn read_lasting_register(rig: Path) -> Register {
+  io.sync("{rig}/simulator")
+  read_register(rig)
+}
+
+pub fn save_register(rig: Path, register: Register) {
+  io.Folder.open_to_edit("{rig}/simulator").save(register_file, seal(register))
+}
+
 // Refuses a journal just as a controller would, but needs no simulator. It takes only what a
 // greeting has from the simulator's file. That's read second, since the arm is always saved ahead
 // of the progress in the journal.
 pub fn read_checked_journal(rig: Path) -> Journal {
   loop {
-    var journal = read_journal(rig)
+    saved = read_journal(rig)
     Mechanism { tally: arm_tally, last_taken, .. } = peek<Mechanism>(rig, :simulator)
-    journal.resume(arm_tally, last_taken) catch Mismatch(mismatch) {
-      // A controller may have begun another move between the two reads.
-      if read_journal(rig) != journal { continue }
-      fail mismatch
+    register = read_register(rig)
+    var journal = copy saved
+    {
+      journal.resume(arm_tally, last_taken)
+      register.check(edit journal)
+    } catch refusal {
+      // A controller may have begun another move, or changed a zone, between the reads.
+      if read_journal(rig) != saved or read_register(rig) != register { continue }
+      fail refusal
     }
 
     return journal

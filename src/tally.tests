@@ -72,8 +72,11 @@ test "a move that never reached the arm isn't mistaken for the one that took its
   with_rig(() => {
     // This simulator dies before it has saved anything of the move.
     arm = start_simulator()
+    moving = start_command("move rig elbow 5")
+    while saved_journal().in_doubt is none { wait(1ms) }
     main_host().set_disk_fault(:stalled("rig/simulator"))
-    kill_after(100ms, "move rig elbow 5")
+    wait(100ms)
+    moving.signal(:kill)
     arm.signal(:kill)
     main_host().set_disk_fault(:ok)
     expect saved_journal().in_doubt is not none and saved_truth().tally.count == 0

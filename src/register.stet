@@ -1,0 +1,51 @@
+// The rig's own record of its added zones, by which a journal that lacks one is noticed.
+//
+// A change of zones has to reach two files, and a kill may come between them. So it saves
+// `Register.during`, then the journal, and then `Register.of`. The zone counts only while the
+// register lists it, so one save of the register makes the whole change: the last of a `forbid`, or
+// the first of an `allow`.
+import json { Json }
+import ./arm { Zone }
+import ./journal { Journal, changes_only_added_zones }
+
+pub data Register {
+  zones: List<Zone> = [],     // A journal has to have these.
+  withheld: List<Text> = [],  // Zones of these names don't count, though a journal may have them.
+}
+
+pub Register is Json { is_saved = true }
+
+pub data LostZone { name: Text }
+
+pub fn Register.of(journal: Journal) -> Register { Register { zones: journal.added() } }
+
+// What stands while one journal is being saved over another. Either then opens with just the zones
+// that they both have.
+pub fn Register.during(self, before: Journal, after: Journal) -> Register {
+  claim every zone in before.added() {
+    if after.added().has(zone) { result.zones.has(zone) }
+  }
+
+  var zones = List<Zone>(), withheld = copy @withheld
+  for zone in before.added() {
+    if after.added().has(zone) { zones.push(zone) } else { withheld.push_unique(zone.name) }
+  }
+
+  for zone in after.added() {
+    if not zones.has(zone) { withheld.push_unique(zone.name) }
+  }
+
+  Register { zones, withheld }
+}
+
+// Takes the withheld zones out of a journal, and refuses it unless it has all those that are
+// listed.
+pub fn Register.check(self, edit journal: Journal) {
+  claim changes_only_added_zones(old journal, journal)
+  claim succeeds == every zone in @zones { journal.added().has(zone) }
+
+  for name in @withheld { _ = journal.allow(name) }
+  for zone in @zones {
+    if not journal.added().has(zone) { fail LostZone { name: zone.name } }
+  }
+}
