@@ -34,6 +34,7 @@
 17. The description's own zones are never lost or altered.
 18. Whichever journal alone is put back, no move risks a zone that `forbid` added with exit 0, until
     `allow` takes it away.
+19. A command moves only the arm of the rig that it names.
 
 ## Other rules that a user would notice
 - Each joint has one switch, anywhere in its travel. It's closed at exactly one position, and doesn't
@@ -92,7 +93,8 @@
   The commands that move ask the simulator, which reads that file only as it starts. If none is
   running, `go` and `resume` read the file too. `forbid` and `allow` always read it, and also ask a
   simulator that's running. They wait a second for its answer, and not for the arm to stop.
-- A copy of a whole rig is a rig too. It shares journals with the original until either one moves.
+- A copy of a whole rig is a rig too, even one of hard links, and needs a simulator of its own. It
+  shares journals with the original until either one moves or gains a zone.
 - A simulator has to be restarted after an upgrade that changes its messages. Until then, the
   controller loses contact with it, and nothing moves.
 - A rig keeps the description that it was made from, and `init` never replaces a folder.

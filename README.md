@@ -213,6 +213,8 @@ kill.
 - That every command refuses a damaged file that it reads, and that the controller refuses reports
   that stop short, go backward or come out of turn.
 - That a journal from another rig, or from a copy of this one that went another way, is refused.
+- That a command moves only the arm of the rig that it names, among rigs that are copied by hard links
+  or given each other's sockets.
 - That each command that reads the journal refuses a simulator/truth that's behind it.
 - All else that's printed.
 

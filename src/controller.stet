@@ -4,7 +4,7 @@
 import net
 import tasks
 import ./journal { Journal }
-import ./link { Link, Lost, OutOfTurn, Report }
+import ./link { Link, Lost, OutOfTurn, Report, Stranger }
 import ./motion { Move }
 import ./register { Register }
 import ./rig { Store }
@@ -24,6 +24,16 @@ pub unique type Controller {
   save_every: Duration,
 }
 
+fn connect(folder: Path) -> Link {
+  connection = net.connect_at(rig.socket(folder)) catch e {
+    fail NoSimulator { reason: e.operator_message() }
+  }
+
+  // Another rig's simulator would be refused at its greeting, but may be too busy to give one.
+  home = rig.running_home(folder) else fail NoSimulator { reason: "none is running for this rig" }
+  Link.new(connection, home)
+}
+
 pub fn Controller.open(folder: Path, save_every: Duration) -> Controller {
   store = rig.lock(folder, :controller)
   var journal = store.load<Journal>()
@@ -31,13 +41,13 @@ pub fn Controller.open(folder: Path, save_every: Duration) -> Controller {
   // A kill in the middle of a save can leave a journal that a power cut would still take back.
   store.save(journal)
 
-  connection = net.connect_at(rig.socket(folder)) catch e {
-    fail NoSimulator { reason: e.operator_message() }
+  // There's no time limit, since the arm may be finishing a long move of an earlier controller's.
+  var link = connect(folder)
+  greeting = link.receive_report() catch Stranger(_) {
+    fail NoSimulator { reason: "the socket leads to another rig's" }
   }
 
-  // There's no time limit, since the arm may be finishing a long move of an earlier controller's.
-  var link = Link.new(connection)
-  :ready(tally, last_taken) = link.receive_report() else fail OutOfTurn {}
+  :ready(tally, last_taken) = greeting else fail OutOfTurn {}
   journal.resume(tally, last_taken)
   rig.read_lasting_register(folder).check(edit journal)
 
@@ -95,8 +105,8 @@ pub fn Controller.perform(edit self, wanted: Move) {
 // A simulator that doesn't greet at once is finishing a move, and saves its file as it goes.
 fn prompt_greeting(folder: Path) -> Report? {
   tasks.limit_waits(1s, () => {
-    var link = Link.new(net.connect_at(rig.socket(folder)) catch _ { return none })
-    link.receive_report() catch Lost(_) { return none }
+    var link = connect(folder) catch NoSimulator(_) { return none }
+    link.receive_report() catch Lost(_) | Stranger(_) { return none }
   })
 }
 

@@ -13,6 +13,7 @@ with scenarios
 fn run_against(command: Str, replies: [Text]) -> CommandResult {
   process = main_host().run_function(() => {
     {
+      _running = rig.lock("rig", :simulator)
       listener = net.listen_at(rig.socket("rig"))
       started = start_command(command)
       :ok(connection) = listener.next_client() else panic("the controller connects")
@@ -33,7 +34,13 @@ fn run_against(command: Str, replies: [Text]) -> CommandResult {
 }
 
 fn lines(reports: [Report], turn: Int = 1) -> Text {
-  reports.map(report => "{json.encode(Reply { version: link.version, turn, report })}\n").join("")
+  home = main_host().run_function(() => {
+    rig.lock("rig", :simulator).home() catch e { panic("{e}") }
+  })
+
+  reports
+    .map(report => "{json.encode(Reply { version: link.version, home, turn, report })}\n")
+    .join("")
 }
 
 fn ready() -> Report { :ready(saved_journal().tally, saved_journal().counted_on) }
@@ -105,18 +112,18 @@ test "a move that passes the switch may not stop short there" {
 }
 
 test "reports that break off, or aren't messages, leave the move unfinished" {
-  end = lines([:stopped(100, false)])
-  rest = each(
-    "",
-    end.first_bytes(end.size / 2),
-    end.trim_end(),
-    "\n{end}",
-    end.replace("100", "-100"),
-    end.replace("stopped", "stalled"),
-    "{" ".repeat(2000)}{end}",
-  )
-
   with_rig(() => {
+    end = lines([:stopped(100, false)])
+    rest = each(
+      "",
+      end.first_bytes(end.size / 2),
+      end.trim_end(),
+      "\n{end}",
+      end.replace("100", "-100"),
+      end.replace("stopped", "stalled"),
+      "{" ".repeat(2000)}{end}",
+    )
+
     reports = lines([:progress(40)]) + rest
     expect run_against("move rig elbow 100 --save-every 0s", [greeting(), reports])
       == lost_contact()
@@ -136,9 +143,13 @@ test "no move is begun without a greeting" {
   with_rig(() => {
     (first, outcome) = each(
       ("", lost_contact()),
-      (greeting().replace(`"version":3,`, ""), lost_contact()),
-      (greeting().replace(`"version":3`, `"version":2`), lost_contact()),
-      (greeting().replace(`"version":3`, `"version":4`), lost_contact()),
+      (greeting().replace(`"version":4,`, ""), lost_contact()),
+      (greeting().replace(`"version":4`, `"version":3`), lost_contact()),
+      (greeting().replace(`"version":4`, `"version":5`), lost_contact()),
+      (
+        greeting().replace(`"inode":`, `"inode":1`),
+        refusal(1, "can't reach the simulator: the socket leads to another rig's"),
+      ),
       (lines([:progress(5), ready()], turn: 0), out_of_turn()),
       (lines([:stopped(100, false)], turn: 0), out_of_turn()),
       (lines([ready()], turn: 1), out_of_turn()),

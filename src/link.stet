@@ -4,6 +4,7 @@ import json { Json }
 import net
 import streams
 import ./motion { Move, Steps }
+import ./rig { Home }
 import ./tally { Tally }
 
 // A report never has a position in it, since the joints don't know theirs.
@@ -15,25 +16,29 @@ pub type Report =
   | collided
 
 // Each report says how many moves the simulator had received on this link. Recovery makes many
-// moves that are alike, so a late or repeated report could otherwise pass for a later move's.
-pub data Reply is Json { version: Version, turn: Int, report: Report }
+// moves that are alike, so a late or repeated report could otherwise pass for a later move's. It
+// also says whose simulator this is, since a socket can be linked into another rig.
+pub data Reply is Json { version: Version, home: Home, turn: Int, report: Report }
 
 // A simulator may outlive its build. One that dropped a part of each move would spoil its tally for
 // good, so the controller gives up on another version at the greeting.
-pub const version = 3
+pub const version = 4
 type Version = Int where it == version
 
 pub data OutOfTurn {}
 
+// The simulator that answered is another rig's.
+pub data Stranger {}
+
 // The other side has gone, has taken too long, or has sent something that isn't a message.
 pub data Lost {}
 
-pub unique type Link { connection: net.Conn, lines: streams.LineReader, turn: Int = 0 }
+pub unique type Link { connection: net.Conn, home: Home, lines: streams.LineReader, turn: Int = 0 }
 
 const max_message_bytes = 1024
 
-pub fn Link.new(take connection: net.Conn) -> Link {
-  Link { connection, lines: streams.LineReader.new_fail_fast(max_message_bytes) }
+pub fn Link.new(take connection: net.Conn, home: Home) -> Link {
+  Link { connection, home, lines: streams.LineReader.new_fail_fast(max_message_bytes) }
 }
 
 fn Link.send<T: Json>(self, message: T) {
@@ -57,10 +62,13 @@ pub fn Link.receive_move(edit self) -> Move {
   move
 }
 
-pub fn Link.send_report(self, report: Report) { @send(Reply { version, turn: @turn, report }) }
+pub fn Link.send_report(self, report: Report) {
+  @send(Reply { version, home: @home, turn: @turn, report })
+}
 
 pub fn Link.receive_report(edit self) -> Report {
   reply = @receive<Reply>()
+  if reply.home != @home { fail Stranger {} }
   if reply.turn != @turn { fail OutOfTurn {} }
   reply.report
 }

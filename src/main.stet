@@ -276,7 +276,7 @@ pub fn main() -> u8 {
       controller.Collided(_) => (failed, "the arm hit something that the journal didn't foresee")
       track.Contradiction(_) => (failed, "the simulator's report contradicts the journal")
       link.OutOfTurn(_) => (failed, "the simulator's report came out of turn")
-      link.Lost(_) => (failed, "lost contact with the simulator")
+      link.Lost(_) | link.Stranger(_) => (failed, "lost contact with the simulator")
       io.Error(e) => (failed, "{e.unquoted()}")
       error.Error(e) => (failed, e.operator_message())
     }

@@ -61,7 +61,7 @@ fn send_unchecked(move: Move, max_reports: Int) -> List<Report> {
   var reports = List<Report>()
   main_host().run_function(() => {
     {
-      var link = Link.new(net.connect_at(rig.socket("rig")))
+      var link = Link.new(net.connect_at(rig.socket("rig")), rig.running_home("rig") else return)
       expect link.receive_report() is :ready(_, _)
       link.send_move(move)
       while reports.size < max_reports and reports.last() is none | some(:progress(_)) {

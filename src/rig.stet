@@ -57,6 +57,25 @@ pub fn create(rig: Path, arm: Arm) {
 
 pub fn socket(rig: Path) -> Path { "{rig}/simulator/socket" }
 
+// Which folder a simulator runs in. Every copy of a rig has its own, even if it has the same id and
+// links to the same files.
+pub data Home { device: Int, inode: Int }
+
+fn Home.of(folder: io.Folder) -> Home {
+  stat = folder.stat() else fail folder.error("", :missing)
+  Home { device: stat.device, inode: stat.inode }
+}
+
+// Returns none unless a simulator is running there.
+pub fn running_home(rig: Path) -> Home? {
+  folder = io.Folder.open_to_read("{rig}/simulator")
+  _probe = folder.lock(wait: 0s, shared: true) catch io.Error { reason: :busy, .. } {
+    return Home.of(folder)
+  }
+
+  none
+}
+
 // A reader takes no lock, so it can watch a move.
 fn peek<T: Json + Owned>(rig: Path, side: Side) -> T {
   load<T>(io.Folder.open_to_read("{rig}/{side.name}"), side.file)
@@ -116,6 +135,8 @@ pub fn lock(rig: Path, side: Side) -> Store {
 }
 
 pub fn Store.load<T: Json + Owned>(self) -> T { load<T>(@folder, @side.file) }
+
+pub fn Store.home(self) -> Home { Home.of(@folder) }
 
 // Makes sure that a power cut can't take back a save that was killed just before its end.
 pub fn Store.sync(self) { @folder.sync() }

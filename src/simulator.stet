@@ -1,4 +1,5 @@
 // The process that plays the arm, in real time. It outlives the controllers that are killed.
+import io
 import net
 import tasks
 import ./link { Link, Lost, Report }
@@ -63,7 +64,7 @@ fn Simulator.drive(edit self, link: Link, move: Move) {
 }
 
 fn Simulator.obey(edit self, take connection: net.Conn) {
-  var link = Link.new(connection)
+  var link = Link.new(connection, @store.home())
   link.send_report(:ready(@mechanism.tally, @mechanism.last_taken))
   loop {
     move = link.receive_move()
@@ -82,6 +83,9 @@ pub fn run(folder: Path, on_loss: OnLoss) {
   store.save(mechanism)
 
   var simulator = Simulator { store, mechanism, on_loss }
+
+  // No other simulator has this rig, but a socket that was linked here may be another rig's.
+  io.remove(rig.socket(folder), durable: false)
   listener = net.listen_at(rig.socket(folder))
   Console.print("the simulator is ready")
 
