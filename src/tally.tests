@@ -116,6 +116,28 @@ test "both files are refused if they're put back under a simulator that has move
   })
 }
 
+test "status and plan refuse them too, until that simulator has stopped" {
+  with_rig(() => {
+    arm = start_simulator()
+    (older_journal, older_truth) = (copy_of(journal_path), copy_of(truth_path))
+    commands = ["status rig", "plan rig", "plan rig elbow=5"]
+    before = commands.map(command => run_command(command))
+    make_moves(["shoulder 200"])
+    write_file(journal_path, older_journal)
+    write_file(truth_path, older_truth)
+    for command in commands {
+      expect run_command(command)
+        == refusal(1, "the journal doesn't match the moves that the arm has made")
+    }
+
+    arm.signal(:kill)
+    expect commands.map(command => run_command(command)) == before
+    _ = start_simulator()
+    make_moves(["shoulder 10"])
+    expect check_rules() and true_position(shoulder) == 10
+  })
+}
+
 test "an arm from the middle of a finished move can't put the drill into the deck" {
   with_rig(() => {
     arm = start_simulator()
