@@ -1,6 +1,8 @@
 // Holds random rehearsals, and gives a rig a journal or an arm from any point in them.
 import random
-import server/scenarios { read_file_bytes, run_command, start_command, wait, write_file }
+import server/scenarios {
+  HostProcess, read_file_bytes, run_command, start_command, wait, write_file,
+}
 import ./samples { rover_json }
 import ./scenes {
   check_rules, kill_after, make_moves, refusal, saved_journal, saved_truth, start_simulator,
@@ -116,7 +118,8 @@ test "that holds in 300 fixed mix-ups, of which many are believed and many aren'
 }
 
 // Returns the rig as it was at every moment of a few moves and recoveries, half of them killed.
-fn film(start: Backup, edit rng: random.Rng) -> List<Backup> {
+// The simulator is left running.
+fn film(start: Backup, edit rng: random.Rng) -> (List<Backup>, HostProcess) {
   start.restore()
   simulator = start_simulator(if rng.below(2) == 0 { "--on-loss stop" } else { "--on-loss finish" })
   var frames: List<Backup> = [start]
@@ -136,15 +139,15 @@ fn film(start: Backup, edit rng: random.Rng) -> List<Backup> {
     }
   }
 
-  simulator.signal(:kill)
   frames.dedup()
-  frames
+  (frames, simulator)
 }
 
 // Returns whether the arm was believed. The journal is usually the latest.
 fn check_arm_copy(seed: u64) -> Bool {
   var rng = random.new(seed)
-  frames = film(new_rig("filmed{seed}", "[300, 500]"), edit rng)
+  (frames, simulator) = film(new_rig("filmed{seed}", "[300, 500]"), edit rng)
+  simulator.signal(:kill)
   journal = frames[if rng.below(4) == 0 { rng.below(frames.size) } else { frames.size - 1 }].journal
   mixed = Backup { journal, truth: frames[rng.below(frames.size)].truth }
   is_believed = check_refused_or_true(mixed)
@@ -164,5 +167,60 @@ test "that holds of 300 fixed copies, of which many are believed and many aren't
     believed =
       List.filled_by(300, seed => check_arm_copy(u64(seed))).count(was_believed => was_believed)
     expect 60 <= believed <= 240
+  })
+}
+
+// What keeps a simulator from answering anyone else.
+type Business = idle | moving | finishing_alone | held_by_controller
+
+// Puts both files back under the simulator. Returns whether they were believed.
+fn check_running_restore(seed: u64) -> Bool {
+  var rng = random.new(seed)
+  (frames, simulator) = film(new_rig("restored{seed}", "[300, 500]"), edit rng)
+  business = Business.all[rng.below(4)]
+  var controller: HostProcess? = none
+  if business is not :idle {
+    mover = start_command("move rig shoulder 150 --save-every 1h")
+    wait(100ms)
+    if business is :finishing_alone { mover.signal(:kill) }
+    if business is :held_by_controller { mover.signal(:stop) }
+    controller = mover
+  }
+
+  (truth, restored) = (saved_truth(), frames[rng.below(frames.size)])
+  looks = ["status rig", "plan rig"].map(command => {
+    restored.restore()
+    run_command(command)
+  })
+
+  is_believed = looks[0].exit_code == 0
+  if is_believed {
+    expect looks[1].exit_code is 0 | 3
+    for joint, range in saved_journal().ranges() { expect range.has(truth.motors[joint].position) }
+  } else {
+    mismatch = refusal(1, "the journal doesn't match the moves that the arm has made")
+    expect looks.all(look => look == mismatch)
+  }
+
+  if business is :idle {
+    expect (run_command("move rig drill 1").exit_code == 0) == is_believed
+  }
+
+  if controller is some(process) { process.signal(:kill) }
+  simulator.signal(:kill)
+  restored.restore()
+  expect run_command("status rig").exit_code == 0
+  is_believed
+}
+
+test "a rig that's restored while it runs is refused, or has the running arm in range" (seed: u64) {
+  with_rig(() => _ = check_running_restore(seed))
+}
+
+test "that holds of 100 fixed restores, of which some are believed and most aren't" {
+  set_time_limit(120s)
+  with_rig(() => {
+    believed = List.filled_by(100, seed => check_running_restore(u64(seed))).count(each => each)
+    expect 5 <= believed <= 50
   })
 }
