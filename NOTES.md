@@ -34,7 +34,8 @@
 17. The description's own zones are never lost or altered.
 18. Whichever journal alone is put back, no move risks a zone that `forbid` added with exit 0, until
     `allow` takes it away.
-19. A command moves only the arm of the rig that it names.
+19. A command moves only the arm of the rig that it names, and no printed range leaves out where that
+    arm is.
 
 ## Other rules that a user would notice
 - Each joint has one switch, anywhere in its travel. It's closed at exactly one position, and doesn't
@@ -91,12 +92,17 @@
   journal has saved progress in its next move, or that move's end.
 - `status` and `plan` read those moves from simulator/truth, so they fail if it's damaged or missing.
   The commands that move ask the simulator, which reads that file only as it starts. If none is
-  running, `go` and `resume` read the file too. `forbid` and `allow` always read it, and also ask a
-  simulator that's running. They wait a second for its answer, and not for the arm to stop.
+  running, `go` and `resume` read the file too. `forbid` and `allow` always read it.
+- `status`, `plan`, `forbid` and `allow` also check the journal against a simulator that's running, by
+  the notice that it keeps in its folder, so they don't wait for one that's busy or frozen. If that
+  notice has been removed or replaced, they exit with 1 after three seconds, until the simulator's
+  next move or its restart.
+- `truth` prints the simulator's file, even if that was put back under a running simulator.
 - A copy of a whole rig is a rig too, even one of hard links, and needs a simulator of its own. It
   shares journals with the original until either one moves or gains a zone.
 - A simulator has to be restarted after an upgrade that changes its messages. Until then, the
-  controller loses contact with it, and nothing moves.
+  controller loses contact with it, and nothing moves. If it keeps no notice, the other commands that
+  read the journal exit with 1 too.
 - A rig keeps the description that it was made from, and `init` never replaces a folder.
 - `init` refuses an arm whose starting pose is forbidden, and a zone that's wholly outside its limits.
 - A rig has one controller and one simulator at a time. Another waits a second, and then gives up.

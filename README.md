@@ -182,7 +182,7 @@ a copy of the arm's file has been accepted, it covers only the copies that are m
 - `go` and `resume` move nothing, and print nothing on standard output, until they've saved a goal.
   That goal is clear of the zones and hard stops, but that a route reaches it is only tested. They
   succeed only once the journal has every joint exactly at the goal, which is checked on every call.
-- `plan` writes no file.
+- `plan` writes no file. It only reads them, and tries their locks.
 
 The proofs don't cover the command line: that a move, a goal, a zone or a stride is the one that you
 typed is only tested. Nor do they limit how long planning takes, or rule out a panic, which acts as a
@@ -216,6 +216,8 @@ kill.
 - That a command moves only the arm of the rig that it names, among rigs that are copied by hard links
   or given each other's sockets.
 - That each command that reads the journal refuses a simulator/truth that's behind it.
+- That `status` and `plan` refuse files that are put back under a running simulator, unless its arm is
+  in their ranges, and that they neither wait for a move nor slow it.
 - All else that's printed.
 
 **Checked at run time:** each file's checksum, the journal against the arm's moves and steps,

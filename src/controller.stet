@@ -4,7 +4,7 @@
 import net
 import tasks
 import ./journal { Journal }
-import ./link { Link, Lost, OutOfTurn, Report, Stranger }
+import ./link { Link, OutOfTurn, Stranger }
 import ./motion { Move }
 import ./register { Register }
 import ./rig { Store }
@@ -102,14 +102,6 @@ pub fn Controller.perform(edit self, wanted: Move) {
   }
 }
 
-// A simulator that doesn't greet at once is finishing a move, and saves its file as it goes.
-fn prompt_greeting(folder: Path) -> Report? {
-  tasks.limit_waits(1s, () => {
-    var link = connect(folder) catch NoSimulator(_) { return none }
-    link.receive_report() catch Lost(_) | Stranger(_) { return none }
-  })
-}
-
 // Changes the added zones, which moves nothing, with or without a simulator.
 pub fn amend<E>(folder: Path, change: fn(edit Journal) fails E) {
   claim Link.send_move never called
@@ -125,14 +117,9 @@ pub fn amend<E>(folder: Path, change: fn(edit Journal) fails E) {
   var journal = store.load<Journal>()
   store.sync()
 
-  // Only copies are checked. A move that's in doubt has to stay so, since a simulator may have
+  // Only a copy is checked. A move that's in doubt has to stay so, since a simulator may have
   // received it and not yet saved that.
   _ = rig.read_checked_journal(folder)
-  if prompt_greeting(folder) is some(:ready(tally, last_taken)) {
-    var checked = copy journal
-    checked.resume(tally, last_taken)
-  }
-
   register = rig.read_lasting_register(folder)
   register.check(edit journal)
   before = copy journal

@@ -151,7 +151,7 @@ fn accepted_goal(journal: Journal, words: [Text]) -> List<Int>? {
 }
 
 fn print_plan(folder: Path, words: [Text]) {
-  claim never uses files except [files.read]
+  claim never uses files except [files.read, io.Folder.lock, io.File.lock]
 
   saved = rig.read_checked_journal(folder)
   goal = accepted_goal(saved, words)
@@ -272,6 +272,7 @@ pub fn main() -> u8 {
       register.LostZone(e) =>
         (failed, "the journal doesn't match the rig: it lacks the added zone \"{e.name}\"")
       rig.InUse(e) => (failed, "another {e.side.name} is using this rig")
+      rig.NoNotice(_) => (failed, "can't check the journal against the simulator: restart that")
       controller.NoSimulator(e) => (failed, "can't reach the simulator: {e.reason}")
       controller.Collided(_) => (failed, "the arm hit something that the journal didn't foresee")
       track.Contradiction(_) => (failed, "the simulator's report contradicts the journal")

@@ -3,6 +3,7 @@
 //     controller/journal   what the controller knows
 //     simulator/truth      where the arm really is
 //     simulator/zones      the added zones that a journal has to have, once there have been any
+//     simulator/notice-ID  which moves the running simulator has received
 //     simulator/socket     where the controller reaches the simulator
 //
 // Each file is a line of JSON and a line with its checksum. It's replaced whole at every save, so a
@@ -13,11 +14,13 @@ import file_trees
 import io
 import json { Json }
 import system
+import tasks
 import ./arm { Arm }
 import ./journal { Journal }
 import ./mechanism { Mechanism }
+import ./motion { Steps }
 import ./register { Register }
-import ./tally
+import ./tally { Tally }
 
 // Each side has a folder of its name.
 pub table Side | file: Str {
@@ -38,11 +41,14 @@ fn seal<T: Json>(value: T) -> Text {
   "{body}\n{checksum_line(body)}"
 }
 
-fn load<T: Json + Owned>(folder: io.Folder, name: Str) -> T {
-  contents = folder.read(name)
+fn unseal<T: Json + Owned>(contents: [u8], file: Text) -> T {
   (body, checksum) = contents.cut('\n')
-  if checksum != checksum_line(body).bytes { fail Damaged { file: folder.name_of(name) } }
-  json.decode_saved<T>(body) catch _ { fail Damaged { file: folder.name_of(name) } }
+  if checksum != checksum_line(body).bytes { fail Damaged { file } }
+  json.decode_saved<T>(body) catch _ { fail Damaged { file } }
+}
+
+fn load<T: Json + Owned>(folder: io.Folder, name: Str) -> T {
+  unseal<T>(folder.read(name), folder.name_of(name))
 }
 
 // The folder appears whole or not at all, and never replaces one that's there.
@@ -104,6 +110,60 @@ pub fn save_register(rig: Path, register: Register) {
   io.Folder.open_to_edit("{rig}/simulator").save(register_file, seal(register))
 }
 
+// What a running simulator would greet a controller with. A watcher can't ask it, since it may be
+// busy or frozen, and can't trust its file, which may have been put back.
+//
+// So the simulator posts a notice before each move, and holds a lock on it. No copy can pass for
+// that: each notice has a new name, and an earlier one isn't locked. In place of the steps taken,
+// it has the most that there may be by now.
+data Notice is Json { home: Home, tally: Tally, last_taken: Steps }
+
+const notice_prefix = "notice-"
+
+// A simulator is running, and its notice is gone, or it's from a build that posted none.
+pub data NoNotice {}
+
+// The notice stands until the file that this returns is dropped.
+pub fn Store.post(self, arm_tally: Tally, last_taken: Steps) -> io.File {
+  // It's locked before a watcher could open it, so the simulator never waits for one.
+  (draft, name) = ("draft", "{notice_prefix}{tally.new_id()}")
+  @folder.remove(draft, durable: false)
+  file = @folder.create_new(draft, replacing: none)
+  file.add(seal(Notice { home: @home(), tally: arm_tally, last_taken }))
+  file.lock()
+  @folder.rename(draft, name, durable: false)
+  for other in @folder.list_names() {
+    if other.starts_with(notice_prefix) and other != name { @folder.remove(other, durable: false) }
+  }
+
+  file
+}
+
+fn standing_notice(folder: io.Folder, name: Str) -> Notice? {
+  file = folder.open(name) catch io.Error { reason: :missing, .. } { return none }
+  file.lock(wait: 0s, shared: true) catch io.Error { reason: :busy, .. } {
+    return unseal<Notice>(file.read_all(), folder.name_of(name))
+  }
+
+  none
+}
+
+// Returns none if no simulator is running. It waits three seconds for one that's only just
+// starting.
+fn read_notice(rig: Path) -> Notice? {
+  folder = io.Folder.open_to_read("{rig}/simulator")
+  for _ in 0..300 {
+    home = try running_home(rig)
+    for name in folder.list_names().filter(each => each.starts_with(notice_prefix)) {
+      if standing_notice(folder, name) is some(notice) and notice.home == home { return notice }
+    }
+
+    _ = tasks.sleep(10ms)
+  }
+
+  fail NoNotice {}
+}
+
 // Refuses a journal just as a controller would, but needs no simulator. It takes only what a
 // greeting has from the simulator's file. That's read second, since the arm is always saved ahead
 // of the progress in the journal.
@@ -111,9 +171,14 @@ pub fn read_checked_journal(rig: Path) -> Journal {
   loop {
     saved = read_journal(rig)
     Mechanism { tally: arm_tally, last_taken, .. } = peek<Mechanism>(rig, :simulator)
-    register = read_register(rig)
+    (notice, register) = (read_notice(rig), read_register(rig))
     var journal = copy saved
     {
+      if notice is some(running) {
+        var checked = copy saved
+        checked.resume(running.tally, running.last_taken)
+      }
+
       journal.resume(arm_tally, last_taken)
       register.check(edit journal)
     } catch refusal {

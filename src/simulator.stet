@@ -13,7 +13,7 @@ pub type OnLoss = stop | finish
 
 const ticks_per_second = 50
 
-unique type Simulator { store: Store, mechanism: Mechanism, on_loss: OnLoss }
+unique type Simulator { store: Store, mechanism: Mechanism, on_loss: OnLoss, notice: io.File }
 
 // Steps the motor until it has taken `due` steps of the move, or stops.
 fn advance(edit mechanism: Mechanism, move: Move, edit taken: Steps, due: Int) -> Report {
@@ -70,6 +70,7 @@ fn Simulator.obey(edit self, take connection: net.Conn) {
     move = link.receive_move()
     if move.joint >= @mechanism.motors.size { fail Lost {} }
     @mechanism.receive(move)
+    @notice = @store.post(@mechanism.tally, last_taken: move.motion.steps)
     @drive(link, move)
   }
 }
@@ -78,11 +79,12 @@ fn Simulator.obey(edit self, take connection: net.Conn) {
 pub fn run(folder: Path, on_loss: OnLoss) {
   store = rig.lock(folder, :simulator)
   mechanism = store.load<Mechanism>()
+  notice = store.post(mechanism.tally, mechanism.last_taken)
 
   // A kill in the middle of a save can leave a tally that a power cut would still take back.
   store.save(mechanism)
 
-  var simulator = Simulator { store, mechanism, on_loss }
+  var simulator = Simulator { store, mechanism, on_loss, notice }
 
   // No other simulator has this rig, but a socket that was linked here may be another rig's.
   io.remove(rig.socket(folder), durable: false)

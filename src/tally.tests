@@ -1,6 +1,9 @@
 // Puts old copies of a rig's files back, which no checksum would notice.
+import io
+import sim
 import server/scenarios {
-  CommandResult, main_host, read_file_bytes, run_command, start_command, wait, write_file,
+  CommandResult, becomes_true, main_host, read_file_bytes, remove_file, run_command, start_command,
+  wait, write_file,
 }
 import ./samples { rover_json, shoulder }
 import ./scenes {
@@ -272,5 +275,82 @@ test "a move that's made while status is between its two files isn't taken for a
     write_file(journal_path, latest)
     main_host().set_disk_fault(:ok)
     expect watcher.wait_for_exit(1s) == 0 and watcher.stdout() == expected
+  })
+}
+
+test "status and plan are prompt, and slow no move, whatever holds up the simulator" {
+  sim.set_max_delay(0ms)
+  with_rig(() => {
+    arm = start_simulator("--on-loss finish")
+    (moving, started) = (start_command("move rig shoulder 800"), Clock.monotonic())
+    wait(100ms)
+    is_frozen = each(true, false)
+    if is_frozen { arm.signal(:stop) } else if each(true, false) { moving.signal(:kill) }
+    for _ in 0..20 {
+      asked = Clock.monotonic()
+      expect run_command("status rig").exit_code == 0 and run_command("plan rig").exit_code == 0
+      expect Clock.monotonic() - asked < 50ms
+    }
+
+    if is_frozen { arm.signal(:cont) }
+    wait(started + 2200ms - Clock.monotonic())
+    expect true_position(shoulder) == 800
+  })
+}
+
+fn simulator_files() -> List<Text> {
+  main_host()
+    .run_function(() => io.list_names("rig/simulator") catch e { panic("{e}") })
+    .filter(name => name != "socket")
+    .map(name => "rig/simulator/{name}")
+}
+
+test "putting back every file doesn't fool status, even if the newer ones are removed" {
+  is_pruned = each(true, false)
+  with_simulator(() => {
+    older = (simulator_files() + [journal_path]).map(path => (path, copy_of(path)))
+    make_moves(["shoulder 200"])
+    if is_pruned {
+      for path in simulator_files() { remove_file(path) }
+    }
+
+    for (path, contents) in older { write_file(path, contents) }
+    expect run_command("status rig") == refusal(
+      1,
+      if is_pruned {
+        "can't check the journal against the simulator: restart that"
+      } else {
+        "the journal doesn't match the moves that the arm has made"
+      },
+    )
+  })
+}
+
+test "status refuses the latest files under a simulator that was started from an earlier step" {
+  with_rig(() => {
+    arm = start_simulator()
+    moving = start_command("move rig shoulder 100")
+    wait(100ms)
+    midway = copy_of(truth_path)
+    expect moving.wait_for_exit(1s) == 0
+    arm.signal(:kill)
+    latest = copy_of(truth_path)
+    write_file(truth_path, midway)
+    _ = start_simulator()
+    write_file(truth_path, latest)
+    expect run_command("status rig")
+      == refusal(1, "the journal doesn't match the moves that the arm has made")
+  })
+}
+
+test "status is accepted while a simulator starts, and one notice is all that it leaves" {
+  sim.set_max_delay(100ms)  // One that takes three seconds to post its notice is given up on.
+  with_rig(() => {
+    start_simulator().signal(:kill)
+    arm = start_command("simulate rig")
+    expect simulate(only: [], () => run_command("status rig")).exit_code == 0
+    expect becomes_true(1m, () => arm.stdout() == "the simulator is ready\n")
+    make_moves(["elbow 5", "elbow 5"])
+    expect simulator_files().size == 2
   })
 }
