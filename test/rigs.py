@@ -3,6 +3,7 @@ import contextlib
 import json
 import os
 import subprocess
+import zlib
 
 PROGRAM = os.environ["PROGRAM"]
 
@@ -22,6 +23,17 @@ def init(rig, joints, forbidden):
     with open(f"{rig}.json", "w") as file:
         json.dump({"joints": joints, "forbidden": forbidden}, file)
     run("init", rig, f"{rig}.json")
+
+
+def place(rig, ranges):
+    """Gives the journal's first joints these ranges. A plan needs no more, and driving there is slow."""
+    with open(f"{rig}/controller/journal") as file:
+        journal = json.loads(file.readline())
+    for track, (low, high) in zip(journal["tracks"], ranges):
+        track["confirmed_range"] = {"low": low, "high": high}
+    body = json.dumps(journal)
+    with open(f"{rig}/controller/journal", "w") as file:
+        file.write(f"{body}\n{zlib.crc32(body.encode()):08x}\n")
 
 
 @contextlib.contextmanager

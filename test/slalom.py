@@ -1,10 +1,8 @@
 #!/usr/bin/env python3
 """Plans ways of 800 turns, which would take minutes if weighing each turn's risk took a search."""
-import json
 import time
-import zlib
 
-from rigs import init, run
+from rigs import init, place, run
 
 POSTS = 400
 START = 200 * POSTS + 100
@@ -24,13 +22,7 @@ init(
     ],
 )
 
-# Driving out there would take half a minute, and a plan needs only the journal.
-with open("rig/controller/journal", "r+") as file:
-    journal = json.loads(file.readline())
-    journal["tracks"][0]["confirmed_range"] = {"low": START, "high": START + 30}
-    body = json.dumps(journal)
-    file.seek(0)
-    file.write(f"{body}\n{zlib.crc32(body.encode()):08x}\n")
+place("rig", [(START, START + 30)])
 
 started = time.monotonic()
 plan = run("plan", "rig")
