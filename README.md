@@ -124,14 +124,23 @@ Positions are motor steps, within a billion of zero, and a range includes both e
 `limits`, a `switch` where it starts, and a `speed` of up to a million steps a second. An entry in
 `forbidden` rules out every pose in which all the joints that it names are in their ranges.
 
-Planning took under a second on arms with seven joints and 100 random zones. The search is
-exhaustive, so a dense maze of several hundred zones can take 20 seconds or far longer. Time and
-memory also multiply with each joint that has to move aside, however few the zones are. Ten such
-joints took 8 seconds and 300 MB, and twenty had taken 14 GB when they were stopped after 30 seconds.
+These are the worst times for `plan` on seeds 0 to 29 of [test/mazes.py](test/mazes.py), whose arms
+have seven joints, and 100 random zones that each name two. Most plans took under half a second, and
+none on 270 more seeds took over 4 seconds.
+
+| To | Seconds | Seed |
+|-|-|-|
+| find a recovery | 3.7 | 25 |
+| say that a wall blocks it | 0.9 | 1 |
+| refuse a goal | 1.4 | 4 |
+| find a route | 0.2 | 14 |
+
+The search is exhaustive, so a dense maze of several hundred zones can take 20 seconds or far longer.
+Time and memory also multiply with each joint that has to move aside, however few the zones are. Ten
+such joints took 8 seconds and 300 MB, and twenty had taken 14 GB when stopped after 30 seconds.
 Weighing the risks takes more searches: about one for each joint that moves where there's room to
 spare, and several for each planned move where there isn't.
 
-Routes for seven joints and 100 random zones took under half a second, and typically 0.01 seconds.
 Finding the best route among twelve random zones took over a second on 2 of 60,000 such arms, and at
 most 4 seconds. That search doubles or worse with each moving joint that zones of three or more joints
 tie together: a detour around one zone of sixteen joints took 1.5 seconds and 500 MB.

@@ -4,6 +4,7 @@
 // misses nothing. It spreads from both ends, since either may be shut in a small pocket. As in
 // search.stet, it begins with no zones, and adds each one only when the way so far runs into it.
 import ./arm { Arm, Zone }
+import ./heeding
 import ./range { Range, exactly }
 import ./search { Leg }
 
@@ -168,17 +169,12 @@ pub fn Trip.find_way(self) -> Outcome {
   var zones = List<Size>()
   loop {
     legs = @way_among(zones) else return :closed(zones)
-    zones.push(@first_zone_on(legs) else return :found(@straightened(legs)))
+    hit = heeding.next_zone(zones, legs, @arm, exactly(@start))
+    zones.push(hit else return :found(@straightened(legs)))
   }
 }
 
 // Leaves out each zone that every way is closed without, so that the rest all matter.
 pub fn Trip.needed_zones(self, closing: [Size]) -> List<Size> {
-  var needed = copy closing
-  for zone in closing {
-    others = needed.filter(other => other != zone)
-    if @way_among(others) is none { needed = others }
-  }
-
-  needed.sorted()
+  heeding.needed_zones(@arm, closing, zones => @way_among(zones) is none).sorted()
 }

@@ -4,7 +4,9 @@
 // zones. A way around only ever has to turn where the box just clears a zone, so a search of those
 // stops misses nothing. There are exponentially many combinations of stops, so the search begins
 // with no zones, and adds each one only when the best way so far runs into it.
-import ./arm { Arm }
+import ./arm { Arm, Joint, Zone }
+import ./heeding
+import ./passage
 import ./range { Range }
 
 pub data Leg { joint: Size, offset: Int }
@@ -84,15 +86,19 @@ pub fn gaps(arm: Arm, range: Range, joint: Size, zones: [Size]) -> List<Range> {
 }
 
 // The offsets at which a joint may have to stop, in order. One that's only moving aside needs just
-// a stop in each gap.
+// a stop in each gap. So does the one that's to be shifted, unless its way has to be the best.
 fn Problem.stops(self, joint: Size, zones: [Size]) -> List<Int> {
   range = @ranges[joint]
   var stops: List<Int> = [0]
-  if joint == @joint {
-    stops += @goals.filter(goal => @arm.joints[joint].limits.covers(range.shifted(goal)))
-    stops += edges(@arm, range, joint, zones).map(edge => edge.offset)
-  } else {
+  if joint != @joint {
     stops += gaps(@arm, range, joint, zones).map(gap => gap.nearest_to(0))
+  } else {
+    stops += @goals.filter(goal => @arm.joints[joint].limits.covers(range.shifted(goal)))
+    stops += if zones.size > few_zones {
+      gaps(@arm, range, joint, zones).flat_map(gap => @goals.map(goal => gap.nearest_to(goal)))
+    } else {
+      edges(@arm, range, joint, zones).map(edge => edge.offset)
+    }
   }
 
   stops.sort()
@@ -100,57 +106,133 @@ fn Problem.stops(self, joint: Size, zones: [Size]) -> List<Int> {
   stops
 }
 
+// An arm whose positions are the offsets of the ranges, and whose zones are just those that are
+// heeded. So the box is a point in it.
+data Maze { arm: Arm, zones: List<Size>, stops: List<List<Int>> }
+
+fn Problem.maze(self, zones: [Size]) -> Maze {
+  joints = List.filled_by(@ranges.size, index => {
+    (joint, range) = (@arm.joints[index], @ranges[index])
+    limits = Range { low: joint.limits.low - range.low, high: joint.limits.high - range.high }
+    Joint { ..joint, limits }
+  })
+
+  grown = zones.map(zone => Zone {
+    name: "",
+    spans: List.filled_by(@ranges.size, joint => {
+      (span, range) = (@arm.zones[zone].spans[joint], @ranges[joint])
+      Range { low: span.low - range.high, high: span.high - range.low }
+    }),
+  })
+
+  Maze {
+    arm: Arm { joints, zones: grown },
+    zones: List.filled_by(zones.size, index => index),
+    stops: List.filled_by(@ranges.size, joint => @stops(joint, zones)),
+  }
+}
+
 // The legs from these offsets to the next stop of each joint, each way, that touch none of the
-// zones.
-fn Problem.open_legs(self, offsets: [Int], stops: [List<Int>], zones: [Size]) -> List<Leg> {
-  here = List.filled_by(offsets.size, joint => @ranges[joint].shifted(offsets[joint]))
+// zones. It widens `reach` by where the problem's joint can go from here.
+fn Problem.open_legs(self, maze: Maze, offsets: [Int], edit reach: Range) -> List<Leg> {
+  clear = passage.reaches(maze.arm, maze.zones, offsets)
+  reach = Range {
+    low: min(reach.low, clear[@joint].low),
+    high: max(reach.high, clear[@joint].high),
+  }
+
   var legs = List<Leg>()
   for joint, offset in offsets {
-    index = stops[joint].partition_point(stop => stop < offset)
+    index = maze.stops[joint].partition_point(stop => stop < offset)
     for neighbor in [index - 1, index + 1] {
-      stop = stops[joint].get(neighbor) else continue
-      leg = Leg { joint, offset: stop - offset }
-      swept = leg.swept(here)
-      if zones.all(zone => @arm.zones[zone].contact(swept) is none) { legs.push(leg) }
+      stop = maze.stops[joint].get(neighbor) else continue
+      if clear[joint].has(stop) { legs.push(Leg { joint, offset: stop - offset }) }
     }
   }
 
   legs
 }
 
-// A hasty search prefers what's nearest to a goal. Otherwise it's A*, and prefers the least travel
-// and then the fewest legs.
-fn Problem.node(self, take offsets: List<Int>, take legs: List<Leg>, is_hasty: Bool) -> Node {
-  to_go = @goals.map(goal => (goal - offsets[@joint]).abs()).min() else panic("there's no goal")
-  rank = if is_hasty { (to_go, length(legs)) } else { (length(legs) + to_go, Int(legs.size)) }
-  Node { offsets, legs, rank }
+fn Problem.to_go(self, offsets: [Int]) -> Int {
+  nearest = @goals.min_by(goal => (goal - offsets[@joint]).abs()) else panic("there's no goal")
+  (nearest - offsets[@joint]).abs()
+}
+
+fn Problem.node(self, take offsets: List<Int>, take legs: List<Leg>) -> Node {
+  Node { rank: (length(legs) + @to_go(offsets), Int(legs.size)), offsets, legs }
 }
 
 fn is_better(a: Node, b: Node) -> Bool { a.rank < b.rank }
 
-// A best-first search that heeds only these zones.
-fn Problem.solve_among(self, zones: [Size]) -> Outcome {
-  is_hasty = zones.size > few_zones
-  stops = List.filled_by(@ranges.size, joint => @stops(joint, zones))
-  var frontier = Heap<Node>(), visited = Set<(List<Int>, Size?)>(), reach = Range.at(0)
-  frontier.push(@node(List.filled(@ranges.size, 0), [], is_hasty), is_better)
-  while frontier.pop(is_better) is some(node) {
-    offset = node.offsets[@joint]
-    if @goals.has(offset) { return :found(node.legs) }
+// An A* search, which prefers the least travel and then the fewest legs.
+fn Problem.best_way(self, maze: Maze, edit reach: Range) -> List<Leg>? {
+  var frontier = Heap<Node>(), visited = Set<(List<Int>, Size?)>()
+  frontier.push(@node(List.filled(@ranges.size, 0), []), is_better)
+  loop {
+    node = try frontier.pop(is_better)
+    if @goals.has(node.offsets[@joint]) { return node.legs }
 
     // The joint that moved last matters to the count of legs, since carrying on with it adds none.
-    last_joint = if is_hasty { none } else { node.legs.last()?.joint }
-    if not visited.add((node.offsets, last_joint)) { continue }
-    reach = Range { low: min(reach.low, offset), high: max(reach.high, offset) }
+    if not visited.add((node.offsets, node.legs.last()?.joint)) { continue }
 
-    for leg in @open_legs(node.offsets, stops, zones) {
+    for leg in @open_legs(maze, node.offsets, edit reach) {
       var offsets = copy node.offsets
       offsets[leg.joint] += leg.offset
-      frontier.push(@node(offsets, extended(node.legs, leg), is_hasty), is_better)
+      frontier.push(@node(offsets, extended(node.legs, leg)), is_better)
     }
   }
+}
 
-  :enclosed(Enclosure { zones, reach })
+// A place that the hasty search has reached. It prefers what's nearest to a goal.
+data Place { to_go: Int, travel: Int, offsets: List<Int> }
+
+fn is_nearer(a: Place, b: Place) -> Bool { (a.to_go, a.travel) < (b.to_go, b.travel) }
+
+// It may have to visit every place, so it keeps only the first leg that leads to each.
+fn Problem.any_way(self, maze: Maze, edit reach: Range) -> List<Leg>? {
+  start = List.filled(@ranges.size, 0)
+  var frontier = Heap<Place>(), came_by = Map<List<Int>, Leg?>()
+  came_by[start] = none
+  frontier.push(Place { to_go: @to_go(start), travel: 0, offsets: start }, is_nearer)
+  loop {
+    Place { to_go, travel, offsets } = try frontier.pop(is_nearer)
+    if to_go == 0 { return way_to(offsets, came_by) }
+
+    var next = copy offsets
+    for leg in @open_legs(maze, offsets, edit reach) {
+      next[leg.joint] += leg.offset
+      if not came_by.has(next) {
+        came_by[next] = leg
+        place = Place { to_go: @to_go(next), travel: travel + leg.offset.abs(), offsets: next }
+        frontier.push(place, is_nearer)
+      }
+
+      next[leg.joint] -= leg.offset
+    }
+  }
+}
+
+fn way_to(take offsets: List<Int>, came_by: Map<List<Int>, Leg?>) -> List<Leg> {
+  var backward = List<Leg>()
+  while came_by.get(offsets) is some(some(leg)) {
+    backward = extended(backward, leg)
+    offsets[leg.joint] -= leg.offset
+  }
+
+  backward.reversed()
+}
+
+// A search that heeds only these zones.
+fn Problem.solve_among(self, zones: [Size]) -> Outcome {
+  maze = @maze(zones)
+  var reach = Range.at(0)
+  legs = if zones.size > few_zones {
+    @any_way(maze, edit reach)
+  } else {
+    @best_way(maze, edit reach)
+  }
+
+  :found(legs else return :enclosed(Enclosure { zones, reach }))
 }
 
 pub fn first_zone_on(legs: [Leg], arm: Arm, take ranges: List<Range>) -> Size? {
@@ -163,14 +245,16 @@ pub fn first_zone_on(legs: [Leg], arm: Arm, take ranges: List<Range>) -> Size? {
   none
 }
 
-fn Problem.first_zone_hit(self, legs: [Leg]) -> Size? { first_zone_on(legs, @arm, @ranges) }
+fn Problem.next_zone(self, heeded: [Size], legs: [Leg]) -> Size? {
+  heeding.next_zone(heeded, legs, @arm, @ranges)
+}
 
 pub fn Problem.solve(self) -> Outcome {
   var zones = List<Size>()
   loop {
     outcome = @solve_among(zones)
     :found(legs) = outcome else return outcome
-    zones.push(@first_zone_hit(legs) else return outcome)
+    zones.push(@next_zone(zones, legs) else return outcome)
   }
 }
 
@@ -190,7 +274,7 @@ pub fn solve_nearest(problems: [Problem]) -> (Size, List<Leg>)? {
   loop {
     best = attempts.remove(try attempts.find_min_by(attempt => length(attempt.legs)))
     problem = problems[best.problem]
-    hit = problem.first_zone_hit(best.legs) else return (problem.joint, best.legs)
+    hit = problem.next_zone(best.zones, best.legs) else return (problem.joint, best.legs)
     zones = best.zones + [hit]
     if problem.solve_among(zones) is :found(legs) {
       attempts.push(Attempt { problem: best.problem, zones, legs })
@@ -216,11 +300,5 @@ pub fn as_far_as_possible(arm: Arm, ranges: [Range], joint: Size, toward: Int) -
 
 // Leaves out each zone that the enclosure is closed without, so that the rest all matter.
 pub fn Problem.needed_zones(self, enclosure: Enclosure) -> List<Size> {
-  var needed = enclosure.zones
-  for zone in enclosure.zones {
-    others = needed.filter(other => other != zone)
-    if @solve_among(others) is :enclosed(_) { needed = others }
-  }
-
-  needed
+  heeding.needed_zones(@arm, enclosure.zones, zones => @solve_among(zones) is :enclosed(_))
 }
