@@ -1,5 +1,6 @@
 #!/usr/bin/env python3
 """Sends SIGKILL to real controllers and simulators, during moves, recoveries, routes and changes of zones."""
+import pathlib
 import random
 import time
 
@@ -73,6 +74,8 @@ assert kills_on_the_way >= 15
 
 # The drill is out of the rock, and has the same ranges and travel whenever a kill lands.
 status = run("status", "rig")
+journal = pathlib.Path("rig/controller/journal")
+without_rock = journal.read_bytes()
 for _ in range(100):
     for words in [("forbid", "rig", "rock", "drill=0..9"), ("allow", "rig", "rock")]:
         with start(*words) as controller:
@@ -81,6 +84,13 @@ for _ in range(100):
         assert run("status", "rig") == status
         with start("plan", "rig", "drill=9") as planner:
             has_rock = "risks rock" in planner.communicate()[1]
+
+        # A journal from before is refused exactly while the rock is there.
+        latest = journal.read_bytes()
+        journal.write_bytes(without_rock)
+        run("status", "rig", exit_code=1 if has_rock else 0)
+        journal.write_bytes(latest)
+
         is_done = has_rock == (words[0] == "forbid")
         assert controller.returncode == -9 or (controller.returncode == 0 and is_done)
         run(*words, exit_code=2 if is_done else 0)
