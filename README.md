@@ -107,6 +107,12 @@ The goal goes on waiting, and after `allow`, `resume` carries on.
 The rig also lists its added zones in simulator/zones. A journal that lacks one is refused with exit
 code 1, like any other old copy, and putting the latest journal back mends that.
 
+## Copy or restore a rig
+
+A copy of a rig, by `cp -a` or `cp -al`, is a rig of its own, and moves only once its own simulator has
+been started. To go back to a copy of a rig's files, stop its simulator first. While one runs whose arm
+has moved on, `status` and `plan` refuse those files with exit code 1, as `move` does.
+
 ## Options and exit codes
 
 | Option | Of | Sets |
@@ -155,7 +161,8 @@ changes of zones ([rehearsal.stet](src/rehearsal.stet)):
 - Joints start out exact. A finished move widens no range and adds exactly its steps to the travel,
   so a known joint stays exact. A kill widens the range, and overstates the travel, by no more than
   the move's unconfirmed steps.
-- The journal accepts every true report of a move, and the latest journal is never taken for an old one.
+- The journal accepts every true report of a move, and the latest journal always matches the arm's
+  moves. That it always has the zones of simulator/zones is only tested.
 - A goal counts as reached only when every joint is truly there.
 - If an earlier copy of the journal or of the arm's file is put back, it's either refused or keeps all
   of that true.
@@ -210,7 +217,8 @@ kill.
   compared with a model that tries every move, on arms of two to four joints. So are the zones that
   are said to close every way to a goal.
 - That routes are shortened and warned of as recoveries are, and that if `plan` exited with 0, `resume`
-  reaches the goal after kills with no warning. The real commands are killed on small random arms.
+  reaches the goal after kills with no warning, unless a zone that was added since is in the way. The
+  real commands are killed on small random arms.
 - That a zone's words are read with their meaning, and that `resume` reaches any waiting goal that
   the zones leave open. Random zones are put to the models on small random arms, where
   `recover` or `resume` then has to keep clear of them.
@@ -229,9 +237,9 @@ kill.
   in their ranges, and that they neither wait for a move nor slow it.
 - All else that's printed.
 
-**Checked at run time:** each file's checksum, the journal against the arm's moves and steps,
-each report against what the journal already knows, and each planned move, by the same proved test
-as any other move.
+**Checked at run time:** each file's checksum, the journal against the arm's moves and steps and the
+rig's added zones, each report against what the journal already knows, and each planned move, by the
+same proved test as any other move.
 
 **Where the guarantees stop:**
 - A journal that's edited and given a new checksum may be believed, or make a command panic.
