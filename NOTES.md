@@ -1,10 +1,5 @@
 # Notes
 
-## Open questions about the spec
-- **Should putting back both the journal and simulator/truth undo a later `forbid`?** Here it doesn't:
-  that journal lacks the zone, so it's refused. If the latest files are lost, removing simulator/zones
-  lets it in, and the obstacles then have to be added again.
-
 ## Rules that must always hold
 1. Each joint really is inside the range that's reported for it, after any kill, even one during
    recovery.
@@ -32,8 +27,8 @@
     change made whole or not at all.
 16. Neither `forbid` nor `allow` moves a joint, or changes a range or the travel.
 17. The description's own zones are never lost or altered.
-18. Whichever journal alone is put back, no move risks a zone that `forbid` added with exit 0, until
-    `allow` takes it away.
+18. No move risks a zone that `forbid` added with exit 0, until `allow` takes it away. A journal that
+    lacks that zone is refused, even when simulator/truth is put back with it.
 19. A command moves only the arm of the rig that it names, and no printed range leaves out where that
     arm is.
 

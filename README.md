@@ -151,6 +151,21 @@ Finding the best route among twelve random zones took over a second on 2 of 60,0
 most 4 seconds. That search doubles or worse with each moving joint that zones of three or more joints
 tie together: a detour around one zone of sixteen joints took 1.5 seconds and 500 MB.
 
+## Limits
+
+- A rig whose latest journal is lost or damaged can't be used again.
+- A rig can't be simulated by a relative path that has 89 bytes or more, or that starts with `@`. Its
+  absolute path works.
+- Among very many zones, the simulator can't keep the top speed, and the controller may lose contact
+  with it.
+- The default stride holds an arm to about 1,000 steps a second, so give a faster one a longer
+  `--stride`.
+- A frozen controller stalls the arm, which outruns its speed once the controller wakes.
+- A `go` that's waiting for the arm to stop hasn't saved its goal, so killing it then leaves the
+  earlier one.
+- While the waiting goal is shut off, plain `plan` only refuses that goal, and shows no recovery.
+- If `forbid` is given no name, it takes the first range for one.
+
 ## How sure it is
 
 **Proved** of the journal and the simulated arm, through any history of moves, goals, saves, kills and
