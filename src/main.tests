@@ -40,6 +40,21 @@ test "init replaces no rig, and makes none from a bad description" {
   })
 }
 
+test "init makes no rig whose arm would start in a zone" {
+  with_machine(() => {
+    write_file(
+      "arm.json",
+      [
+        `{"joints": [{"name": "wrist", "limits": [-10, 10], "switch": 0, "speed": 10}],`,
+        ` "forbidden": [{"name": "cradle", "when": {"wrist": [0, 2]}}]}`,
+      ].join(""),
+    )
+    expect run_command("init rig arm.json")
+      == refusal(2, `invalid description: the arm starts at its switches, which "cradle" forbids`)
+    expect run_command("status rig") == refusal(1, "rig/controller: no such file or folder")
+  })
+}
+
 test "a rig is made whole or not at all" {
   with_machine(() => check_all_or_nothing("init rig rover.json", reads: [
     "status rig", "truth rig",

@@ -2,7 +2,7 @@
 import random
 import tasks
 import server/scenarios { main_host, read_file_bytes, remove_file, run_command, write_file }
-import ./scenes { refusal, start_simulator, with_rig }
+import ./scenes { make_moves, refusal, start_simulator, with_rig }
 
 with scenarios
 
@@ -105,6 +105,43 @@ test "a damaged register is refused" {
     _ = start_simulator()
     for command in ["status rig", "plan rig", "move rig drill 1", "allow rig rock"] {
       expect run_command(command) == refusal(1, "rig/simulator/zones is damaged")
+    }
+  })
+}
+
+test "of a damaged register and an old journal, only a command that moves names the journal" {
+  with_rig(() => {
+    _ = start_simulator()
+    older = journal_file()
+    make_moves(["elbow 5"])
+    write_file("rig/simulator/zones", "\{\"zones\":[]}\n00000000\n")
+    damaged = refusal(1, "rig/simulator/zones is damaged")
+    expect run_command("status rig") == damaged
+
+    write_file(journal_path, older)
+    for command in ["status rig", "plan rig", "forbid rig rock drill=1..1", "allow rig rock"] {
+      expect run_command(command) == damaged
+    }
+
+    expect run_command("move rig drill 1")
+      == refusal(1, "the journal doesn't match the moves that the arm has made")
+  })
+}
+
+test "a journal from before a forbid is refused, even with the arm's file from then" {
+  with_rig(() => {
+    older = journal_file()
+    older_truth = read_file_bytes("rig/simulator/truth") else panic("there's a truth")
+    arm = start_simulator()
+    make_moves(["elbow 5"])
+    expect run_command("forbid rig rock drill=1..1").exit_code == 0
+    arm.signal(:kill)
+    write_file(journal_path, older)
+    write_file("rig/simulator/truth", older_truth)
+    _ = start_simulator()
+    for command in ["status rig", "move rig drill 1", "allow rig rock"] {
+      expect run_command(command)
+        == refusal(1, `the journal doesn't match the rig: it lacks the added zone "rock"`)
     }
   })
 }
