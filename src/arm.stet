@@ -61,6 +61,16 @@ pub fn Zone.contact(self, ranges: [Range]) -> List<Int>? {
   List.filled_by(ranges.size, joint => max(ranges[joint].low, @spans[joint].low))
 }
 
+// The joints that have a part in hitting a zone. It doesn't matter where the others are.
+pub fn Arm.joints_of(self, zone: Size) -> List<Size> {
+  var joints = List<Size>()
+  for joint, span in @zones[zone].spans {
+    if not span.covers(@joints[joint].limits) { joints.push(joint) }
+  }
+
+  joints
+}
+
 // Returns what the arm might hit, if each joint may be anywhere in its range.
 pub fn Arm.hazard(self, ranges: [Range]) -> Hazard? {
   require ranges.size == @joints.size

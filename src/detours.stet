@@ -2,7 +2,6 @@
 //
 // The zones between just two joints can force one of them around, however the other moves. Each
 // such detour counts only its own joint's moves, so they add up over the joints.
-import ./arm { Arm }
 import ./passage { Trip }
 
 // Travel, and then the number of moves.
@@ -10,16 +9,6 @@ pub type Cost = (Int, Int)
 
 // What the joint's own moves to the goal have to cost, from each stop of it and of its partner.
 pub data Detour { joint: Size, partner: Size, costs: Map<(Int, Int), Cost> }
-
-// The joints that have a part in hitting a zone.
-pub fn joints_of(arm: Arm, zone: Size) -> List<Size> {
-  var joints = List<Size>()
-  for joint, span in arm.zones[zone].spans {
-    if not span.covers(arm.joints[joint].limits) { joints.push(joint) }
-  }
-
-  joints
-}
 
 // Works back from the goal, cheapest first.
 fn detour(trip: Trip, joint: Size, partner: Size, zones: [Size], stops: [List<Int>]) -> Detour {
@@ -46,7 +35,7 @@ fn detour(trip: Trip, joint: Size, partner: Size, zones: [Size], stops: [List<In
 // The detours that these zones force on a search that keeps to these stops.
 pub fn forced_by(trip: Trip, zones: [Size], stops: [List<Int>]) -> List<Detour> {
   var found = List<Detour>()
-  for joints, between in zones.group_by(zone => joints_of(trip.arm, zone)) {
+  for joints, between in zones.group_by(zone => trip.arm.joints_of(zone)) {
     [first, second] = joints else continue
     found.push(detour(trip, first, second, between, stops))
     found.push(detour(trip, second, first, between, stops))

@@ -4,30 +4,15 @@
 // is closed, since it then has to visit every place that it can reach. So among more than a few
 // zones, both choices keep to as few joints as they can.
 import ./arm { Arm }
-import ./detours { joints_of }
 import ./range { Range }
-import ./search { Leg, few_zones }
-
-// The zones that a way from these ranges runs into, earliest leg first.
-fn zones_on(legs: [Leg], arm: Arm, take ranges: List<Range>) -> List<Size> {
-  var hit = Set<Size>()
-  for leg in legs {
-    swept = leg.swept(ranges)
-    for index, zone in arm.zones {
-      if zone.contact(swept) is not none { _ = hit.add(index) }
-    }
-
-    ranges[leg.joint] = ranges[leg.joint].shifted(leg.offset)
-  }
-
-  hit.keys()
-}
+import ./search { few_zones }
+import ./way { Leg, first_zone_on, zones_on }
 
 // Returns a zone that the way runs into, or none if it's safe. If that were always the first, a
 // plain wall would wait until every detour on the way to it had been worked out.
 pub fn next_zone(heeded: [Size], legs: [Leg], arm: Arm, ranges: [Range]) -> Size? {
-  if heeded.size < few_zones { return search.first_zone_on(legs, arm, copy ranges) }
-  zones_on(legs, arm, copy ranges).min_by(zone => joints_of(arm, zone).size)
+  if heeded.size < few_zones { return first_zone_on(legs, arm, copy ranges) }
+  zones_on(legs, arm, copy ranges).min_by(zone => arm.joints_of(zone).size)
 }
 
 // Leaves out each of these zones that every way is closed without, so that the rest all matter.
@@ -35,7 +20,7 @@ pub fn next_zone(heeded: [Size], legs: [Leg], arm: Arm, ranges: [Range]) -> Size
 pub fn needed_zones(arm: Arm, take zones: List<Size>, is_closed: fn([Size]) -> Bool) -> List<Size> {
   for joint in 0..arm.joints.size {
     if zones.size <= few_zones { break }
-    others = zones.filter(zone => not joints_of(arm, zone).has(joint))
+    others = zones.filter(zone => not arm.joints_of(zone).has(joint))
     if others.size < zones.size and is_closed(others) { zones = others }
   }
 

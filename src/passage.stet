@@ -6,7 +6,8 @@
 import ./arm { Arm, Zone }
 import ./heeding
 import ./range { Range, exactly }
-import ./search { Leg }
+import ./search
+import ./way { Leg }
 
 // Both poses have to be allowed.
 pub data Trip { arm: read Arm, start: [Int], goal: [Int] }
@@ -135,8 +136,8 @@ fn joined(arm: Arm, here: [Range], legs: [Leg]) -> List<Leg>? {
   next = 1 + try legs[1..].find_where(leg => leg.joint == joint)
   offset = legs[0].offset + legs[next].offset
   both: List<Leg> = if offset == 0 { [] } else { [Leg { joint, offset }] }
-  for way in [both + legs[1..next], legs[1..next] + both] {
-    if search.first_zone_on(way, arm, copy here) is none { return way + legs[next + 1..] }
+  for shorter in [both + legs[1..next], legs[1..next] + both] {
+    if way.first_zone_on(shorter, arm, copy here) is none { return shorter + legs[next + 1..] }
   }
 
   none
@@ -162,7 +163,7 @@ fn Trip.straightened(self, take legs: List<Leg>) -> List<Leg> {
 }
 
 pub fn Trip.first_zone_on(self, legs: [Leg]) -> Size? {
-  search.first_zone_on(legs, @arm, exactly(@start))
+  way.first_zone_on(legs, @arm, exactly(@start))
 }
 
 pub fn Trip.find_way(self) -> Outcome {

@@ -4,7 +4,7 @@ import ./trips { Sample, random_sample }
 test "a way has no more turns than its zones call for" {
   trip = Trip { arm: rover(), start: [0, 0, 0], goal: [1400, 400, 200] }
   :found(legs) = trip.find_way() else panic("there's a way")
-  expect legs.size == 4 and search.length(legs) == 2000
+  expect legs.size == 4 and way.length(legs) == 2000
 }
 
 test "a trip to where the arm already is has no legs" {

@@ -8,7 +8,8 @@
 import ./arm { Arm, Hazard }
 import ./motion { Motion, Move }
 import ./range { Range }
-import ./search { Leg, Problem }
+import ./search { Problem }
+import ./way { Leg }
 
 // The moves that look for one joint's switch. Later stages suppose that it was found if this one
 // `is_sure`, and otherwise that it wasn't.
@@ -73,8 +74,7 @@ fn sure_stage(joint: Size, switch: Int, approach: [Leg], edit ranges: List<Range
   shift = approach.filter(leg => leg.joint == joint).sum(leg => leg.offset)
   touching = ranges[joint].shifted(shift)
   far_end = if touching.low == switch { touching.high } else { touching.low }
-  moves =
-    follow(search.extended(copy approach, Leg { joint, offset: switch - far_end }), edit ranges)
+  moves = follow(way.extended(copy approach, Leg { joint, offset: switch - far_end }), edit ranges)
   ranges[joint] = Range.at(switch)
   Stage { joint, moves }
 }

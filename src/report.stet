@@ -34,16 +34,12 @@ pub fn obstacle_name(arm: Arm, obstacle: Obstacle) -> Text {
 
 // Names the obstacle, and the positions of just those joints that have a part in hitting it.
 pub fn hazard_text(arm: Arm, hazard: Hazard) -> Text {
-  var positions = List<Text>()
-  for index, joint in arm.joints {
-    has_part = match hazard.obstacle {
-      :hard_stop(stopped) => stopped == index
-      :zone(zone) => not arm.zones[zone].spans[index].covers(joint.limits)
-    }
-
-    if has_part { positions.push("{joint.name} at {hazard.pose[index]}") }
+  joints: List<Size> = match hazard.obstacle {
+    :hard_stop(joint) => [joint]
+    :zone(zone) => arm.joints_of(zone)
   }
 
+  positions = joints.map(joint => "{arm.joints[joint].name} at {hazard.pose[joint]}")
   "{obstacle_name(arm, hazard.obstacle)} ({positions.join(", ")})"
 }
 

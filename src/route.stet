@@ -9,7 +9,8 @@ import ./detours { Cost }
 import ./motion { Motion, Move }
 import ./passage { Trip }
 import ./range { Range }
-import ./search { Leg }
+import ./search
+import ./way { Leg }
 
 // Between two moves in the same place in two routes: the earlier joint, the longer, the upward.
 fn precedence(leg: Leg) -> (Int, Int, Int) { (leg.joint, -leg.offset.abs(), -leg.offset) }
@@ -73,7 +74,7 @@ fn best_among(trip: Trip, joints: [Size], zones: [Size]) -> List<Leg> {
         pose[joint] = to
         legs = node.legs + [Leg { joint, offset: to - from }]
         (travel, moves) = detours.least_cost(forced, pose, trip.goal)
-        cost = (search.length(legs) + travel, legs.size + moves)
+        cost = (way.length(legs) + travel, legs.size + moves)
         if costs.get(pose) is some(known) and known < cost { continue }
         costs[pose] = cost
         frontier.push(Node { pose, legs, cost }, is_better)
@@ -98,7 +99,7 @@ fn interleaved(groups: [Group]) -> List<Leg> {
 
 // Makes one group of all those that have a part in hitting this zone.
 fn heed(trip: Trip, edit groups: List<Group>, zone: Size) {
-  tied = detours.joints_of(trip.arm, zone)
+  tied = trip.arm.joints_of(zone)
   var joints = List<Size>(), zones: List<Size> = [zone]
   for group in replace(edit groups, []) {
     if group.joints.any(joint => tied.has(joint)) {

@@ -74,7 +74,7 @@ test "that holds on fixed trips, of which many need a detour, and some many turn
   for seed in 0..4000 {
     sample = random_sample(u64(seed), 12 - seed % 8)
     legs = check_sample(sample) else continue
-    if search.length(legs) > passage.distance(sample.start, sample.goal) { detours += 1 }
+    if way.length(legs) > passage.distance(sample.start, sample.goal) { detours += 1 }
     if legs.size > sample.start.size + 1 { winding += 1 }
   }
 

@@ -8,8 +8,7 @@ import ./arm { Arm, Joint, Zone }
 import ./heeding
 import ./passage
 import ./range { Range }
-
-pub data Leg { joint: Size, offset: Int }
+import ./way { Leg, extended, length }
 
 // Shift `joint` from its range by any one of the offsets in `goals`.
 pub data Problem { arm: read Arm, ranges: [Range], joint: Size, goals: List<Int> }
@@ -26,29 +25,6 @@ data Node { offsets: List<Int>, legs: List<Leg>, rank: (Int, Int) }
 // Among more zones than this, the search settles for any way, since the best takes too long to
 // find.
 pub const few_zones = 12
-
-pub fn length(legs: [Leg]) -> Int { legs.sum(leg => leg.offset.abs()) }
-
-// Everywhere that the joints may be during a leg.
-pub fn Leg.swept(self, ranges: [Range]) -> List<Range> {
-  start = ranges[@joint]
-  var swept = copy ranges
-  swept[@joint] = Range { low: start.low + min(@offset, 0), high: start.high + max(@offset, 0) }
-  swept
-}
-
-// Adds a leg to a way, as part of the last leg if it carries straight on.
-pub fn extended(take legs: List<Leg>, leg: Leg) -> List<Leg> {
-  if edit legs.last() is some(last)
-      and last.joint == leg.joint
-      and last.offset.sign() == leg.offset.sign() {
-    last.offset += leg.offset
-  } else {
-    legs.push(leg)
-  }
-
-  legs
-}
 
 // An end of a stretch of offsets in which a joint's range is clear of a zone's span or a hard stop.
 data Edge { offset: Int, is_upper_end: Bool }
@@ -233,16 +209,6 @@ fn Problem.solve_among(self, zones: [Size]) -> Outcome {
   }
 
   :found(legs else return :enclosed(Enclosure { zones, reach }))
-}
-
-pub fn first_zone_on(legs: [Leg], arm: Arm, take ranges: List<Range>) -> Size? {
-  for leg in legs {
-    swept = leg.swept(ranges)
-    if arm.zones.find_where(zone => zone.contact(swept) is not none) is some(zone) { return zone }
-    ranges[leg.joint] = ranges[leg.joint].shifted(leg.offset)
-  }
-
-  none
 }
 
 fn Problem.next_zone(self, heeded: [Size], legs: [Leg]) -> Size? {

@@ -54,7 +54,7 @@ test "among many zones, a way is still found exactly when there is one" {
   problem = Problem { arm: slalom(), ranges, joint: shoulder, goals: [-1700] }
   match problem.solve_among(List.filled_by(20, index => Size(index))) {
     :found(legs) => {
-      expect width == 78 and first_zone_on(legs, problem.arm, ranges) is none
+      expect width == 78 and way.first_zone_on(legs, problem.arm, ranges) is none
       expect legs.filter(each => each.joint == shoulder).sum(each => each.offset) == -1700
     }
     :enclosed(_) => expect width == 79

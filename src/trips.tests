@@ -3,7 +3,7 @@ import random
 import ./arm { Arm, Joint, Zone }
 import ./passage { Trip }
 import ./range { Range }
-import ./search { Leg }
+import ./way { Leg }
 
 pub data Sample { arm: Arm, start: List<Int>, goal: List<Int> }
 
