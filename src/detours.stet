@@ -2,6 +2,7 @@
 //
 // The zones between just two joints can force one of them around, however the other moves. Each
 // such detour counts only its own joint's moves, so they add up over the joints.
+import ./clearance
 import ./passage { Trip }
 
 // Travel, and then the number of moves.
@@ -17,7 +18,7 @@ fn detour(trip: Trip, joint: Size, partner: Size, zones: [Size], stops: [List<In
   while frontier.pop((a, b) => a < b) is some((cost, pose)) {
     if costs.has((pose[joint], pose[partner])) { continue }
     costs[(pose[joint], pose[partner])] = cost
-    reach = passage.reaches(trip.arm, zones, pose)
+    reach = clearance.reaches(trip.arm, zones, pose)
     for moved in [joint, partner] {
       for stop in stops[moved].filter(each => reach[moved].has(each)) {
         var next = copy pose

@@ -5,8 +5,11 @@
 // zones, both choices keep to as few joints as they can.
 import ./arm { Arm }
 import ./range { Range }
-import ./search { few_zones }
 import ./way { Leg, first_zone_on, zones_on }
+
+// Up to this many, the plainer choices are quick enough. This decides the speed and which of
+// several true answers is given, and no rule rests on it.
+const few_zones = 12
 
 // Returns a zone that the way runs into, or none if it's safe. If that were always the first, a
 // plain wall would wait until every detour on the way to it had been worked out.

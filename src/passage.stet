@@ -3,10 +3,10 @@
 // Each joint can slide into a gap between the zones' spans, so a search of one stop in each gap
 // misses nothing. It spreads from both ends, since either may be shut in a small pocket. As in
 // search.stet, it begins with no zones, and adds each one only when the way so far runs into it.
-import ./arm { Arm, Zone }
+import ./arm { Arm }
+import ./clearance { gaps, reaches }
 import ./heeding
 import ./range { Range, exactly }
-import ./search
 import ./way { Leg }
 
 // Both poses have to be allowed.
@@ -19,34 +19,6 @@ pub fn distance(from: [Int], to: [Int]) -> Int {
   for joint, position in from { total += (to[joint] - position).abs() }
 
   total
-}
-
-// The joint that keeps a pose out of this zone, if it's the only one that does.
-fn sole_escape(zone: Zone, pose: [Int]) -> Size? {
-  var escape: Size? = none
-  for joint, span in zone.spans {
-    if span.has(pose[joint]) { continue }
-    if escape is not none { return none }
-    escape = joint
-  }
-
-  escape
-}
-
-// Where each joint can go from a pose in one move, if only these zones count.
-pub fn reaches(arm: Arm, zones: [Size], pose: [Int]) -> List<Range> {
-  var reach = arm.joints.map(joint => joint.limits)
-  for zone in zones {
-    joint = sole_escape(arm.zones[zone], pose) else continue
-    span = arm.zones[zone].spans[joint]
-    reach[joint] = if span.high < pose[joint] {
-      Range { ..reach[joint], low: max(reach[joint].low, span.high + 1) }
-    } else {
-      Range { ..reach[joint], high: min(reach[joint].high, span.low - 1) }
-    }
-  }
-
-  reach
 }
 
 // The zones that a search heeds, and each joint's stops in order.
@@ -116,7 +88,7 @@ fn Flood.way_back(self, take pose: List<Int>) -> List<Leg> {
 
 fn Trip.way_among(self, zones: [Size]) -> List<Leg>? {
   stops = List.filled_by(@goal.size, joint => {
-    search.gaps(@arm, Range.at(0), joint, zones).map(gap => gap.nearest_to(@goal[joint]))
+    gaps(@arm, Range.at(0), joint, zones).map(gap => gap.nearest_to(@goal[joint]))
   })
 
   grid = Grid { arm: @arm, zones, stops }

@@ -5,12 +5,15 @@
 // heeded only once the route so far runs into it. Joints that no heeded zone ties together can't
 // get in each other's way, so each group of them is searched alone.
 import ./arm { Arm }
+import ./clearance
 import ./detours { Cost }
 import ./motion { Motion, Move }
 import ./passage { Trip }
 import ./range { Range }
-import ./search
 import ./way { Leg }
+
+// The route is promised to be the best on an arm that has no more zones than this.
+const max_zones_for_best_route = 12
 
 // Between two moves in the same place in two routes: the earlier joint, the longer, the upward.
 fn precedence(leg: Leg) -> (Int, Int, Int) { (leg.joint, -leg.offset.abs(), -leg.offset) }
@@ -62,7 +65,7 @@ fn best_among(trip: Trip, joints: [Size], zones: [Size]) -> List<Leg> {
     if joints.all(joint => node.pose[joint] == trip.goal[joint]) { return node.legs }
     if not visited.add(node.pose) { continue }
 
-    reach = passage.reaches(trip.arm, zones, node.pose)
+    reach = clearance.reaches(trip.arm, zones, node.pose)
     for joint in joints {
       if node.legs.last()?.joint == joint { continue }
       from = node.pose[joint]
@@ -115,7 +118,7 @@ fn heed(trip: Trip, edit groups: List<Group>, zone: Size) {
 
 // There has to be a way. Among many zones any will do, since the best takes too long to find.
 fn choose(trip: Trip) -> List<Leg> {
-  if trip.arm.zones.size > search.few_zones {
+  if trip.arm.zones.size > max_zones_for_best_route {
     :found(legs) = trip.find_way() else panic("there's no way to the goal")
     return legs
   }

@@ -5,8 +5,8 @@
 // stops misses nothing. There are exponentially many combinations of stops, so the search begins
 // with no zones, and adds each one only when the best way so far runs into it.
 import ./arm { Arm, Joint, Zone }
+import ./clearance { edges, gaps }
 import ./heeding
-import ./passage
 import ./range { Range }
 import ./way { Leg, extended, length }
 
@@ -22,44 +22,11 @@ pub type Outcome = found(List<Leg>) | enclosed(Enclosure)
 // A place that the search has reached, as each joint's offset, and the way that it came.
 data Node { offsets: List<Int>, legs: List<Leg>, rank: (Int, Int) }
 
-// Among more zones than this, the search settles for any way, since the best takes too long to
-// find.
-pub const few_zones = 12
+// A search that heeds more zones than this settles for any way, since the shortest takes too long
+// to find. This is for speed alone: no rule says that a recovery is the shortest.
+const max_zones_for_shortest = 12
 
-// An end of a stretch of offsets in which a joint's range is clear of a zone's span or a hard stop.
-data Edge { offset: Int, is_upper_end: Bool }
-
-fn edges(arm: Arm, range: Range, joint: Size, zones: [Size]) -> List<Edge> {
-  limits = arm.joints[joint].limits
-  var ends: List<Edge> = [
-    Edge { offset: limits.low - range.low, is_upper_end: false },
-    Edge { offset: limits.high - range.high, is_upper_end: true },
-  ]
-
-  for zone in zones {
-    span = arm.zones[zone].spans[joint]
-    ends.push(Edge { offset: span.low - 1 - range.high, is_upper_end: true })
-    ends.push(Edge { offset: span.high + 1 - range.low, is_upper_end: false })
-  }
-
-  ends.retain(edge => limits.covers(range.shifted(edge.offset)))
-  ends.sorted_by(edge => (edge.offset, edge.is_upper_end))
-}
-
-// The stretches of offsets between a lower end and the upper end that comes next, in order. From
-// anywhere else, a joint's range can slide into such a gap without entering any span.
-pub fn gaps(arm: Arm, range: Range, joint: Size, zones: [Size]) -> List<Range> {
-  ends = edges(arm, range, joint, zones)
-  var found = List<Range>()
-  for index in 1..ends.size {
-    (lower, upper) = (ends[index - 1], ends[index])
-    if not lower.is_upper_end and upper.is_upper_end {
-      found.push(Range { low: lower.offset, high: upper.offset })
-    }
-  }
-
-  found
-}
+fn is_hasty(zones: [Size]) -> Bool { zones.size > max_zones_for_shortest }
 
 // The offsets at which a joint may have to stop, in order. One that's only moving aside needs just
 // a stop in each gap. So does the one that's to be shifted, unless its way has to be the best.
@@ -70,7 +37,7 @@ fn Problem.stops(self, joint: Size, zones: [Size]) -> List<Int> {
     stops += gaps(@arm, range, joint, zones).map(gap => gap.nearest_to(0))
   } else {
     stops += @goals.filter(goal => @arm.joints[joint].limits.covers(range.shifted(goal)))
-    stops += if zones.size > few_zones {
+    stops += if is_hasty(zones) {
       gaps(@arm, range, joint, zones).flat_map(gap => @goals.map(goal => gap.nearest_to(goal)))
     } else {
       edges(@arm, range, joint, zones).map(edge => edge.offset)
@@ -111,7 +78,7 @@ fn Problem.maze(self, zones: [Size]) -> Maze {
 // The legs from these offsets to the next stop of each joint, each way, that touch none of the
 // zones. It widens `reach` by where the problem's joint can go from here.
 fn Problem.open_legs(self, maze: Maze, offsets: [Int], edit reach: Range) -> List<Leg> {
-  clear = passage.reaches(maze.arm, maze.zones, offsets)
+  clear = clearance.reaches(maze.arm, maze.zones, offsets)
   reach = Range {
     low: min(reach.low, clear[@joint].low),
     high: max(reach.high, clear[@joint].high),
@@ -202,11 +169,7 @@ fn way_to(take offsets: List<Int>, came_by: Map<List<Int>, Leg?>) -> List<Leg> {
 fn Problem.solve_among(self, zones: [Size]) -> Outcome {
   maze = @maze(zones)
   var reach = Range.at(0)
-  legs = if zones.size > few_zones {
-    @any_way(maze, edit reach)
-  } else {
-    @best_way(maze, edit reach)
-  }
+  legs = if is_hasty(zones) { @any_way(maze, edit reach) } else { @best_way(maze, edit reach) }
 
   :found(legs else return :enclosed(Enclosure { zones, reach }))
 }

@@ -104,7 +104,7 @@ test "in mazes that need the hasty search, a safe way is found exactly when sing
       goals: List<Int> = [journal.arm.joints[joint].switch - range.low]
       problem = Problem { arm: journal.arm, ranges, joint, goals }
       is_open = check_against_steps(problem)
-      if problem.zones_heeded() <= few_zones { continue }
+      if problem.zones_heeded() <= max_zones_for_shortest { continue }
       if is_open { hasty_ways += 1 } else { hasty_enclosures += 1 }
     }
   }
