@@ -4,7 +4,8 @@
 // misses nothing. It spreads from both ends, since either may be shut in a small pocket. As in
 // search.stet, it begins with no zones, and adds each one only when the way so far runs into it.
 import ./arm { Arm }
-import ./clearance { gaps, reaches }
+import ./clearance { gaps }
+import ./flood { Flood, Grid, Place, Rank }
 import ./heeding
 import ./range { Range, exactly }
 import ./way { Leg }
@@ -21,69 +22,12 @@ pub fn distance(from: [Int], to: [Int]) -> Int {
   total
 }
 
-// The zones that a search heeds, and each joint's stops in order.
-data Grid { arm: read Arm, zones: [Size], stops: List<List<Int>> }
-
-// The poses that have been reached from one end, each with the leg that led to it. Those that are
-// nearest to the other end spread first.
-data Flood {
-  other_end: List<Int>,
-  came_by: Map<List<Int>, Leg?> = Map(),
-  frontier: Heap<(Int, List<Int>)> = Heap(),
-}
-
-fn is_nearer(a: (Int, List<Int>), b: (Int, List<Int>)) -> Bool { a.0 < b.0 }
-
-fn Flood.visit(edit self, take pose: List<Int>, leg: Leg?) {
-  if @came_by.has(pose) { return }
-  @came_by[pose] = leg
-  @frontier.push((distance(pose, @other_end), pose), is_nearer)
-}
-
-// Begins by sliding each joint onto the grid.
-fn Flood.new(grid: Grid, take pose: List<Int>, other_end: [Int]) -> Flood {
-  var flood = Flood { other_end }, last: Leg? = none
-  for joint, stops in grid.stops {
-    reach = reaches(grid.arm, grid.zones, pose)[joint]
-    stop = stops.filter(each => reach.has(each)).min_by(each => (each - pose[joint]).abs())
-      else panic("a joint can always slide into a gap")
-    if stop == pose[joint] { continue }
-    flood.came_by[pose] = last
-    last = Leg { joint, offset: stop - pose[joint] }
-    pose[joint] = stop
-  }
-
-  flood.visit(pose, last)
-  flood
-}
-
-// Visits the neighbors of one more pose, and returns it. That's none once there are no more.
-fn Flood.spread(edit self, grid: Grid) -> List<Int>? {
-  (_, pose) = try @frontier.pop(is_nearer)
-  for joint, reach in reaches(grid.arm, grid.zones, pose) {
-    index = grid.stops[joint].partition_point(stop => stop < pose[joint])
-    for neighbor in [index - 1, index + 1] {
-      stop = grid.stops[joint].get(neighbor) else continue
-      if not reach.has(stop) { continue }
-      var next = copy pose
-      next[joint] = stop
-      @visit(next, Leg { joint, offset: stop - pose[joint] })
-    }
-  }
-
+// Spreads from one more pose, and returns it. That's none once there are no more.
+fn spread_toward(other_end: [Int], edit flood: Flood, grid: Grid) -> List<Int>? {
+  Place { pose, .. } = try flood.next_place()
+  legs = grid.open_legs(pose, grid.reaches(pose))
+  flood.spread(pose, legs, (next, _) => Rank { to_go: distance(next, other_end) })
   pose
-}
-
-fn undone(leg: Leg) -> Leg { Leg { ..leg, offset: -leg.offset } }
-
-fn Flood.way_back(self, take pose: List<Int>) -> List<Leg> {
-  var legs = List<Leg>()
-  while @came_by.get(pose) is some(some(leg)) {
-    legs.push(undone(leg))
-    pose[leg.joint] -= leg.offset
-  }
-
-  legs
 }
 
 fn Trip.way_among(self, zones: [Size]) -> List<Leg>? {
@@ -92,11 +36,14 @@ fn Trip.way_among(self, zones: [Size]) -> List<Leg>? {
   })
 
   grid = Grid { arm: @arm, zones, stops }
-  var outward = Flood.new(grid, @start, @goal), inward = Flood.new(grid, @goal, @start)
+  var outward = Flood.new(grid, @start, pose => distance(pose, @goal))
+  var inward = Flood.new(grid, @goal, pose => distance(pose, @start))
   loop {
-    for pose in [try outward.spread(grid), try inward.spread(grid)] {
-      if outward.came_by.has(pose) and inward.came_by.has(pose) {
-        return outward.way_back(pose).reversed().map(undone) + inward.way_back(pose)
+    from_start = try spread_toward(@goal, edit outward, grid)
+    from_goal = try spread_toward(@start, edit inward, grid)
+    for pose in [from_start, from_goal] {
+      if outward.has_reached(pose) and inward.has_reached(pose) {
+        return outward.way_to(pose) + way.undone(inward.way_to(pose))
       }
     }
   }

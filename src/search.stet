@@ -6,6 +6,7 @@
 // with no zones, and adds each one only when the best way so far runs into it.
 import ./arm { Arm, Joint, Zone }
 import ./clearance { edges, gaps }
+import ./flood { Flood, Grid, Place, Rank }
 import ./heeding
 import ./range { Range }
 import ./way { Leg, extended, length }
@@ -51,9 +52,7 @@ fn Problem.stops(self, joint: Size, zones: [Size]) -> List<Int> {
 
 // An arm whose positions are the offsets of the ranges, and whose zones are just those that are
 // heeded. So the box is a point in it.
-data Maze { arm: Arm, zones: List<Size>, stops: List<List<Int>> }
-
-fn Problem.maze(self, zones: [Size]) -> Maze {
+fn Problem.maze(self, zones: [Size]) -> Arm {
   joints = List.filled_by(@ranges.size, index => {
     (joint, range) = (@arm.joints[index], @ranges[index])
     limits = Range { low: joint.limits.low - range.low, high: joint.limits.high - range.high }
@@ -68,32 +67,19 @@ fn Problem.maze(self, zones: [Size]) -> Maze {
     }),
   })
 
-  Maze {
-    arm: Arm { joints, zones: grown },
-    zones: List.filled_by(zones.size, index => index),
-    stops: List.filled_by(@ranges.size, joint => @stops(joint, zones)),
-  }
+  Arm { joints, zones: grown }
 }
 
-// The legs from these offsets to the next stop of each joint, each way, that touch none of the
-// zones. It widens `reach` by where the problem's joint can go from here.
-fn Problem.open_legs(self, maze: Maze, offsets: [Int], edit reach: Range) -> List<Leg> {
-  clear = clearance.reaches(maze.arm, maze.zones, offsets)
+// The grid's open legs from these offsets. It widens `reach` by where the problem's joint can go
+// from here.
+fn Problem.explore(self, grid: Grid, offsets: [Int], edit reach: Range) -> List<Leg> {
+  reaches = grid.reaches(offsets)
   reach = Range {
-    low: min(reach.low, clear[@joint].low),
-    high: max(reach.high, clear[@joint].high),
+    low: min(reach.low, reaches[@joint].low),
+    high: max(reach.high, reaches[@joint].high),
   }
 
-  var legs = List<Leg>()
-  for joint, offset in offsets {
-    index = maze.stops[joint].partition_point(stop => stop < offset)
-    for neighbor in [index - 1, index + 1] {
-      stop = maze.stops[joint].get(neighbor) else continue
-      if clear[joint].has(stop) { legs.push(Leg { joint, offset: stop - offset }) }
-    }
-  }
-
-  legs
+  grid.open_legs(offsets, reaches)
 }
 
 fn Problem.to_go(self, offsets: [Int]) -> Int {
@@ -108,7 +94,7 @@ fn Problem.node(self, take offsets: List<Int>, take legs: List<Leg>) -> Node {
 fn is_better(a: Node, b: Node) -> Bool { a.rank < b.rank }
 
 // An A* search, which prefers the least travel and then the fewest legs.
-fn Problem.best_way(self, maze: Maze, edit reach: Range) -> List<Leg>? {
+fn Problem.best_way(self, grid: Grid, edit reach: Range) -> List<Leg>? {
   var frontier = Heap<Node>(), visited = Set<(List<Int>, Size?)>()
   frontier.push(@node(List.filled(@ranges.size, 0), []), is_better)
   loop {
@@ -118,7 +104,7 @@ fn Problem.best_way(self, maze: Maze, edit reach: Range) -> List<Leg>? {
     // The joint that moved last matters to the count of legs, since carrying on with it adds none.
     if not visited.add((node.offsets, node.legs.last()?.joint)) { continue }
 
-    for leg in @open_legs(maze, node.offsets, edit reach) {
+    for leg in @explore(grid, node.offsets, edit reach) {
       var offsets = copy node.offsets
       offsets[leg.joint] += leg.offset
       frontier.push(@node(offsets, extended(node.legs, leg)), is_better)
@@ -126,50 +112,25 @@ fn Problem.best_way(self, maze: Maze, edit reach: Range) -> List<Leg>? {
   }
 }
 
-// A place that the hasty search has reached. It prefers what's nearest to a goal.
-data Place { to_go: Int, travel: Int, offsets: List<Int> }
-
-fn is_nearer(a: Place, b: Place) -> Bool { (a.to_go, a.travel) < (b.to_go, b.travel) }
-
-// It may have to visit every place, so it keeps only the first leg that leads to each.
-fn Problem.any_way(self, maze: Maze, edit reach: Range) -> List<Leg>? {
-  start = List.filled(@ranges.size, 0)
-  var frontier = Heap<Place>(), came_by = Map<List<Int>, Leg?>()
-  came_by[start] = none
-  frontier.push(Place { to_go: @to_go(start), travel: 0, offsets: start }, is_nearer)
+// The hasty search, which prefers what's nearest to a goal, and then the least travel.
+fn Problem.any_way(self, grid: Grid, edit reach: Range) -> List<Leg>? {
+  var flood = Flood.new(grid, List.filled(@ranges.size, 0), start => @to_go(start))
   loop {
-    Place { to_go, travel, offsets } = try frontier.pop(is_nearer)
-    if to_go == 0 { return way_to(offsets, came_by) }
-
-    var next = copy offsets
-    for leg in @open_legs(maze, offsets, edit reach) {
-      next[leg.joint] += leg.offset
-      if not came_by.has(next) {
-        came_by[next] = leg
-        place = Place { to_go: @to_go(next), travel: travel + leg.offset.abs(), offsets: next }
-        frontier.push(place, is_nearer)
-      }
-
-      next[leg.joint] -= leg.offset
-    }
+    Place { pose, rank } = try flood.next_place()
+    if rank.to_go == 0 { return way.merged(flood.way_to(pose)) }
+    flood.spread(pose, @explore(grid, pose, edit reach), (next, leg) => {
+      Rank { to_go: @to_go(next), cost: rank.cost + leg.offset.abs() }
+    })
   }
-}
-
-fn way_to(take offsets: List<Int>, came_by: Map<List<Int>, Leg?>) -> List<Leg> {
-  var backward = List<Leg>()
-  while came_by.get(offsets) is some(some(leg)) {
-    backward = extended(backward, leg)
-    offsets[leg.joint] -= leg.offset
-  }
-
-  backward.reversed()
 }
 
 // A search that heeds only these zones.
 fn Problem.solve_among(self, zones: [Size]) -> Outcome {
-  maze = @maze(zones)
+  (maze, heeded) = (@maze(zones), List.filled_by(zones.size, index => Size(index)))
+  stops = List.filled_by(@ranges.size, joint => @stops(joint, zones))
+  grid = Grid { arm: maze, zones: heeded, stops }
   var reach = Range.at(0)
-  legs = if is_hasty(zones) { @any_way(maze, edit reach) } else { @best_way(maze, edit reach) }
+  legs = if is_hasty(zones) { @any_way(grid, edit reach) } else { @best_way(grid, edit reach) }
 
   :found(legs else return :enclosed(Enclosure { zones, reach }))
 }

@@ -27,6 +27,19 @@ pub fn extended(take legs: List<Leg>, leg: Leg) -> List<Leg> {
   legs
 }
 
+// The same way, with one leg for each run of them that carries straight on.
+pub fn merged(legs: [Leg]) -> List<Leg> {
+  var runs = List<Leg>()
+  for leg in legs { runs = extended(runs, leg) }
+
+  runs
+}
+
+// The way back from a way's end to its start.
+pub fn undone(legs: [Leg]) -> List<Leg> {
+  legs.reversed().map(leg => Leg { ..leg, offset: -leg.offset })
+}
+
 // The zones that a way from these ranges runs into, earliest leg first. It stops looking once it
 // has found `at_most` of them.
 pub fn zones_on(
