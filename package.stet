@@ -10,3 +10,4 @@ limits src/main.stet
 
   // The controller can't look at the true positions.
   only src/main may use src/rig.read_truth
+  only src/rig, src/store, src/register, src/notice may use src/sealed.stet

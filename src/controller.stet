@@ -3,13 +3,16 @@
 // It handles no signals and cleans nothing up. However it ends, the saved journal is already right.
 import net
 import tasks
+import ./home
 import ./journal { Journal }
 import ./link { Link, OutOfTurn, Stranger }
 import ./motion { Move }
 import ./register { Register }
-import ./rig { Store }
+import ./rig
+import ./store { Store }
 import ./tally { new_id }
 import ./track { Contradiction }
+import ./vetting
 
 pub data NoSimulator { reason: Text }
 pub data Collided {}
@@ -30,12 +33,13 @@ fn connect(folder: Path) -> Link {
   }
 
   // Another rig's simulator would be refused at its greeting, but may be too busy to give one.
-  home = rig.running_home(folder) else fail NoSimulator { reason: "none is running for this rig" }
-  Link.new(connection, home)
+  running = home.of_running_simulator(folder)
+    else fail NoSimulator { reason: "none is running for this rig" }
+  Link.new(connection, running)
 }
 
 pub fn Controller.open(folder: Path, save_every: Duration) -> Controller {
-  store = rig.lock(folder, :controller)
+  store = Store.lock(folder, :controller)
   var journal = store.load<Journal>()
 
   // A kill in the middle of a save can leave a journal that a power cut would still take back.
@@ -49,7 +53,8 @@ pub fn Controller.open(folder: Path, save_every: Duration) -> Controller {
 
   :ready(tally, last_taken) = greeting else fail OutOfTurn {}
   journal.resume(tally, last_taken)
-  rig.read_lasting_register(folder).check(edit journal)
+  register.sync(store)
+  Register.load(folder).check(edit journal)
 
   Controller { journal, store, link, save_every }
 }
@@ -106,25 +111,26 @@ pub fn Controller.perform(edit self, wanted: Move) {
 pub fn amend<E>(folder: Path, change: fn(edit Journal) fails E) {
   claim Link.send_move never called
   claim Store.save<Journal>.calls.size <= 1
-  claim before Store.save<Journal>(_, _) { rig.read_checked_journal returned _ }
+  claim before Store.save<Journal>(_, _) { vetting.read_checked_journal returned _ }
   claim if succeeds {
     last Store.save<Journal>(_, saved) returned _
-      and last rig.save_register(_, listed) returned _
-      and listed.zones == saved.added()
+      and last Register.save(registered, _) returned _
+      and registered.zones == saved.added()
   }
 
-  store = rig.lock(folder, :controller)
+  store = Store.lock(folder, :controller)
   var journal = store.load<Journal>()
   store.sync()
 
   // Only a copy is checked. A move that's in doubt has to stay so, since a simulator may have
   // received it and not yet saved that.
-  _ = rig.read_checked_journal(folder)
-  register = rig.read_lasting_register(folder)
-  register.check(edit journal)
+  _ = vetting.read_checked_journal(folder)
+  register.sync(store)
+  listed = Register.load(folder)
+  listed.check(edit journal)
   before = copy journal
   change(edit journal)
-  rig.save_register(folder, register.during(before, journal))
+  listed.during(before, journal).save(store)
   store.save(journal)
-  rig.save_register(folder, Register.of(journal))
+  Register.of(journal).save(store)
 }

@@ -13,7 +13,7 @@ with scenarios
 fn run_against(command: Str, replies: [Text]) -> CommandResult {
   process = main_host().run_function(() => {
     {
-      _running = rig.lock("rig", :simulator)
+      _running = Store.lock("rig", :simulator)
       listener = net.listen_at(rig.socket("rig"))
       started = start_command(command)
       :ok(connection) = listener.next_client() else panic("the controller connects")
@@ -35,7 +35,7 @@ fn run_against(command: Str, replies: [Text]) -> CommandResult {
 
 fn lines(reports: [Report], turn: Int = 1) -> Text {
   home = main_host().run_function(() => {
-    rig.lock("rig", :simulator).home() catch e { panic("{e}") }
+    Store.lock("rig", :simulator).home() catch e { panic("{e}") }
   })
 
   reports

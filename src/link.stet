@@ -4,7 +4,7 @@ import json { Json }
 import net
 import streams
 import ./motion { Move, Steps }
-import ./rig { Home }
+import ./home { Home }
 import ./tally { Tally }
 
 // A report never has a position in it, since the joints don't know theirs.

@@ -10,6 +10,7 @@ import ./journal { Journal, Occupied, changes_only_added_zones }
 import ./link { Link }
 import ./mechanism { Mechanism }
 import ./motion { Motion, Move }
+import ./notice
 import ./planner { Blockage }
 import ./recovery
 import ./register { Register }
@@ -17,13 +18,16 @@ import ./report
 import ./rig
 import ./risk
 import ./route
+import ./sealed
 import ./simulator
+import ./store { Store }
 import ./track
+import ./vetting
 
 // A move is sent only after the journal has accepted it as safe, and has been saved with it.
 claim before Link.send_move(_, sent) inside Controller.perform {
   Journal.begin(_, sent) returned _
-    and last rig.Store.save<Journal>(_, saved) returned _
+    and last Store.save<Journal>(_, saved) returned _
     and saved.intends(sent)
 }
 
@@ -64,7 +68,7 @@ claim before route.plan(_, _, _) { last Register.check(_, _) returned _ }
 claim before Journal.aim(_, goal) { goals.check(_, _, goal) returned _ }
 
 // The simulator says nothing before its first save has returned.
-claim before Link.send_report(_, _) { rig.Store.save<Mechanism>(_, _) returned _ }
+claim before Link.send_report(_, _) { Store.save<Mechanism>(_, _) returned _ }
 
 // A motion journal for a simulated rover arm.
 type Command =
@@ -153,7 +157,7 @@ fn accepted_goal(journal: Journal, words: [Text]) -> List<Int>? {
 fn print_plan(folder: Path, words: [Text]) {
   claim never uses files except [files.read, io.Folder.lock, io.File.lock]
 
-  saved = rig.read_checked_journal(folder)
+  saved = vetting.read_checked_journal(folder)
   goal = accepted_goal(saved, words)
   plan = planner.plan(saved.arm, saved.ranges())
   io.write_stdout(report.plan_text(saved.arm, plan))
@@ -192,7 +196,7 @@ fn go(folder: Path, words: [Text], options: RecoverOptions) {
 
   var control = Controller.open(folder, options.save_every) catch controller.NoSimulator(e) {
     // Starting a simulator wouldn't help a goal that's refused, so that's said first.
-    _ = required_goal(rig.read_checked_journal(folder), words)
+    _ = required_goal(vetting.read_checked_journal(folder), words)
     fail e
   }
 
@@ -247,7 +251,7 @@ fn run(command: Command) {
     :init(folder, file) => rig.create(folder.path(), description.parse(io.read(file.path())))
     :simulate(folder, options) => simulator.run(folder.path(), options.on_loss)
     :move(folder, joint, offset, options) => move_joint(folder.path(), joint, offset, options)
-    :status(folder) => io.write_stdout(report.status(rig.read_checked_journal(folder.path())))
+    :status(folder) => io.write_stdout(report.status(vetting.read_checked_journal(folder.path())))
     :plan(folder, words) => print_plan(folder.path(), words)
     :recover(folder, options) => recover(folder.path(), options)
     :go(folder, words, options) => go(folder.path(), words, options)
@@ -267,12 +271,12 @@ pub fn main() -> u8 {
       Refusal(e) => (e.exit_code, e.message)
       description.Invalid(e) => (bad_input, "invalid description: {e.reason}")
       goals.Invalid(e) => (bad_input, e.reason)
-      rig.Damaged(e) => (failed, "{e.file} is damaged")
+      sealed.Damaged(e) => (failed, "{e.file} is damaged")
       journal.Mismatch(_) => (failed, "the journal doesn't match the moves that the arm has made")
       register.LostZone(e) =>
         (failed, "the journal doesn't match the rig: it lacks the added zone \"{e.name}\"")
-      rig.InUse(e) => (failed, "another {e.side.name} is using this rig")
-      rig.NoNotice(_) => (failed, "can't check the journal against the simulator: restart that")
+      store.InUse(e) => (failed, "another {e.side.name} is using this rig")
+      notice.NoNotice(_) => (failed, "can't check the journal against the simulator: restart that")
       controller.NoSimulator(e) => (failed, "can't reach the simulator: {e.reason}")
       controller.Collided(_) => (failed, "the arm hit something that the journal didn't foresee")
       track.Contradiction(_) => (failed, "the simulator's report contradicts the journal")

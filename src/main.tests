@@ -6,6 +6,7 @@ import server/scenarios {
   CommandResult, HostProcess, becomes_true, check_all_or_nothing, main_host, read_file_bytes,
   run_command, start_command, wait, write_file,
 }
+import ./home
 import ./link { Report }
 import ./samples { drill, elbow, move_by, rover_json, shoulder }
 import ./scenes {
@@ -76,7 +77,8 @@ fn send_unchecked(move: Move, max_reports: Int) -> List<Report> {
   var reports = List<Report>()
   main_host().run_function(() => {
     {
-      var link = Link.new(net.connect_at(rig.socket("rig")), rig.running_home("rig") else return)
+      var link =
+        Link.new(net.connect_at(rig.socket("rig")), home.of_running_simulator("rig") else return)
       expect link.receive_report() is :ready(_, _)
       link.send_move(move)
       while reports.size < max_reports and reports.last() is none | some(:progress(_)) {

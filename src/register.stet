@@ -4,9 +4,12 @@
 // `Register.during`, then the journal, and then `Register.of`. The zone counts only while the
 // register lists it, so one save of the register makes the whole change: the last of a `forbid`, or
 // the first of an `allow`.
+import io
 import json { Json }
 import ./arm { Zone }
 import ./journal { Journal, changes_only_added_zones }
+import ./sealed { seal }
+import ./store { Store }
 
 pub data Register {
   zones: List<Zone> = [],     // A journal has to have these.
@@ -48,4 +51,22 @@ pub fn Register.check(self, edit journal: Journal) {
   for zone in @zones {
     if not journal.added().has(zone) { fail LostZone { name: zone.name } }
   }
+}
+
+// The register is on the simulator's side, so that it isn't put back along with the journal's
+// folder. It's the controller's Store that gives the right to change it.
+const file_name = "zones"
+
+pub fn Register.load(rig: Path) -> Register {
+  folder = io.Folder.open_to_read("{rig}/simulator")
+  sealed.load<Register>(folder, file_name) catch io.Error { reason: :missing, .. } { Register {} }
+}
+
+// A controller builds on what it reads, so a power cut mustn't take back a save that was killed.
+pub fn sync(store: Store) { io.sync("{store.rig}/simulator") }
+
+pub fn Register.save(self, store: Store) {
+  require store.side is :controller
+
+  io.Folder.open_to_edit("{store.rig}/simulator").save(file_name, seal(self))
 }

@@ -8,6 +8,7 @@ import ./main as program
 import ./mechanism { Mechanism }
 import ./rig
 import ./samples { bulkhead_json, rover_json }
+import ./store { Store }
 import ./worlds { World }
 
 pub const kill_warning = "warning: a kill during this recovery may leave a joint with no safe way\n"
@@ -38,8 +39,8 @@ pub fn install(world: World) {
     {
       io.remove_tree("rig")
       rig.create("rig", world.journal.arm)
-      rig.lock("rig", :controller).save(world.journal)
-      rig.lock("rig", :simulator).save(world.mechanism)
+      Store.lock("rig", :controller).save(world.journal)
+      Store.lock("rig", :simulator).save(world.mechanism)
     } catch e {
       panic("{e}")
     }

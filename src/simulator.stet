@@ -5,8 +5,10 @@ import tasks
 import ./link { Link, Lost, Report }
 import ./mechanism { Mechanism }
 import ./motion { Move, Steps }
+import ./notice
 import ./report
-import ./rig { Store }
+import ./rig
+import ./store { Store }
 
 // What a motor does when its controller dies in the middle of a move.
 pub type OnLoss = stop | finish
@@ -70,21 +72,21 @@ fn Simulator.obey(edit self, take connection: net.Conn) {
     move = link.receive_move()
     if move.joint >= @mechanism.motors.size { fail Lost {} }
     @mechanism.receive(move)
-    @notice = @store.post(@mechanism.tally, last_taken: move.motion.steps)
+    @notice = notice.post(@store, @mechanism.tally, last_taken: move.motion.steps)
     @drive(link, move)
   }
 }
 
 // Runs until it's killed, or until it can't save.
 pub fn run(folder: Path, on_loss: OnLoss) {
-  store = rig.lock(folder, :simulator)
+  store = Store.lock(folder, :simulator)
   mechanism = store.load<Mechanism>()
-  notice = store.post(mechanism.tally, mechanism.last_taken)
+  posted = notice.post(store, mechanism.tally, mechanism.last_taken)
 
   // A kill in the middle of a save can leave a tally that a power cut would still take back.
   store.save(mechanism)
 
-  var simulator = Simulator { store, mechanism, on_loss, notice }
+  var simulator = Simulator { store, mechanism, on_loss, notice: posted }
 
   // No other simulator has this rig, but a socket that was linked here may be another rig's.
   io.remove(rig.socket(folder), durable: false)

@@ -2,6 +2,7 @@
 import server/scenarios {
   read_file_bytes, remove_file, run_command, start_command, wait, write_file,
 }
+import ./rig { Side }
 import ./scenes { kill_after, make_moves, refusal, start_simulator, with_rig }
 
 with scenarios
