@@ -40,10 +40,10 @@ fn connect(folder: Path) -> Link {
 
 pub fn Controller.open(folder: Path, save_every: Duration) -> Controller {
   store = Store.lock(folder, :controller)
-  var journal = store.load<Journal>()
+  saved = store.load<Journal>()
 
   // A kill in the middle of a save can leave a journal that a power cut would still take back.
-  store.save(journal)
+  store.save(saved)
 
   // There's no time limit, since the arm may be finishing a long move of an earlier controller's.
   var link = connect(folder)
@@ -52,10 +52,7 @@ pub fn Controller.open(folder: Path, save_every: Duration) -> Controller {
   }
 
   :ready(tally, last_taken) = greeting else fail OutOfTurn {}
-  journal.resume(tally, last_taken)
-  register.sync(store)
-  Register.load(folder).check(edit journal)
-
+  journal = vetting.for_moving(store, saved, tally, last_taken)
   Controller { journal, store, link, save_every }
 }
 
@@ -111,7 +108,10 @@ pub fn Controller.perform(edit self, wanted: Move) {
 pub fn amend<E>(folder: Path, change: fn(edit Journal) fails E) {
   claim Link.send_move never called
   claim Store.save<Journal>.calls.size <= 1
-  claim before Store.save<Journal>(_, _) { vetting.read_checked_journal returned _ }
+  claim before Store.save<Journal>(_, _) {
+    last Journal.check_moves(_, _, _) returned _ and last Register.check_zones(_, _) returned _
+  }
+
   claim if succeeds {
     last Store.save<Journal>(_, saved) returned _
       and last Register.save(registered, _) returned _
@@ -119,16 +119,8 @@ pub fn amend<E>(folder: Path, change: fn(edit Journal) fails E) {
   }
 
   store = Store.lock(folder, :controller)
-  var journal = store.load<Journal>()
-  store.sync()
-
-  // Only a copy is checked. A move that's in doubt has to stay so, since a simulator may have
-  // received it and not yet saved that.
-  _ = vetting.read_checked_journal(folder)
-  register.sync(store)
-  listed = Register.load(folder)
-  listed.check(edit journal)
-  before = copy journal
+  (before, listed) = vetting.for_amending(store)
+  var journal = copy before
   change(edit journal)
   listed.during(before, journal).save(store)
   store.save(journal)

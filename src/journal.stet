@@ -60,24 +60,27 @@ pub spec fn Journal.recognizes(self, tally: Tally, last_taken: Steps) -> Bool {
       and (tally.rig_id, tally.count, tally.last) == (@tally.rig_id, @tally.count + 1, @in_doubt))
 }
 
-// Checks the arm's own tally and how far its last move got, which also settles whether the move in
-// doubt reached it.
-pub fn Journal.resume(edit self, tally: Tally, last_taken: Steps) {
-  claim succeeds == (old self).recognizes(tally, last_taken)
-  claim if fails { self == old self }
-  claim @goal == old @goal and @added_zones == old @added_zones
-
-  // The arm's steps would give its position away, so nothing is kept of them.
-  claim @arm == old @arm and @tracks == old @tracks
-  claim @counted_on == if @tally == old @tally { old @counted_on } else { 0 }
+// Refuses the journal unless it agrees with the arm's own tally, and with how far its last move
+// got.
+pub fn Journal.check_moves(self, tally: Tally, last_taken: Steps) {
+  claim succeeds == @recognizes(tally, last_taken)
 
   if tally == @tally {
     if last_taken < @counted_on { fail Mismatch {} }
-    @in_doubt = none
-  } else {
-    if tally != @tally_if_received() { fail Mismatch {} }
-    @note_receipt(taken: 0)
+  } else if tally != @tally_if_received() {
+    fail Mismatch {}
   }
+}
+
+// Records whether the move in doubt reached the arm, by a tally that has passed `check_moves`. It
+// isn't told the arm's steps, which would give a position away.
+pub fn Journal.settle_doubt(edit self, tally: Tally) {
+  require tally == @tally or @in_doubt is not none
+  claim @goal == old @goal and @added_zones == old @added_zones
+  claim @arm == old @arm and @tracks == old @tracks
+  claim @counted_on == if @tally == old @tally { old @counted_on } else { 0 }
+
+  if tally == @tally { @in_doubt = none } else { @note_receipt(taken: 0) }
 }
 
 fn Journal.tally_if_received(self) -> Tally { @tally.after(@in_doubt else return @tally) }

@@ -46,23 +46,33 @@ claim before Journal.finish(_, joint, taken, is_on_switch) inside Controller.per
     and heard == :stopped(taken, is_on_switch)
 }
 
-// No move is begun until the journal has been checked against the arm's greeting.
+// No move is begun until the journal has been checked against the arm's greeting, and settled by
+// it.
 claim before Controller.perform(_, _) {
   any Link.receive_report(_) returned greeting {
-    greeting is :ready(tally, last_taken) and Journal.resume(_, tally, last_taken) returned _
+    greeting is :ready(tally, last_taken)
+      and Journal.check_moves(_, tally, last_taken) returned _
+      and Journal.settle_doubt(_, tally) returned _
   }
 }
 
 // Nor is a range reported, or a plan made, until a journal has passed that check.
-claim before report.status(_) { last Journal.resume(_, _, _) returned _ }
-claim before planner.plan(_, _) { last Journal.resume(_, _, _) returned _ }
-claim before route.plan(_, _, _) { last Journal.resume(_, _, _) returned _ }
+claim before report.status(_) { last Journal.check_moves(_, _, _) returned _ }
+claim before planner.plan(_, _) { last Journal.check_moves(_, _, _) returned _ }
+claim before route.plan(_, _, _) { last Journal.check_moves(_, _, _) returned _ }
 
 // Nor is a move begun, a range reported or a plan made from a journal that lacks an added zone.
-claim before Controller.perform(_, _) { last Register.check(_, _) returned _ }
-claim before report.status(_) { last Register.check(_, _) returned _ }
-claim before planner.plan(_, _) { last Register.check(_, _) returned _ }
-claim before route.plan(_, _, _) { last Register.check(_, _) returned _ }
+claim before Controller.perform(_, _) { last Register.check_zones(_, _) returned _ }
+claim before report.status(_) { last Register.check_zones(_, _) returned _ }
+claim before planner.plan(_, _) { last Register.check_zones(_, _) returned _ }
+claim before route.plan(_, _, _) { last Register.check_zones(_, _) returned _ }
+
+// What's checked for those zones is the journal without the withheld ones.
+claim before Register.check_zones(listed, checked) {
+  last Register.without_withheld(withholding, _) returned counted
+    and withholding == listed
+    and counted == checked
+}
 
 // No goal replaces another until it has passed the check for one that can't be reached.
 claim before Journal.aim(_, goal) { goals.check(_, _, goal) returned _ }
@@ -157,7 +167,7 @@ fn accepted_goal(journal: Journal, words: [Text]) -> List<Int>? {
 fn print_plan(folder: Path, words: [Text]) {
   claim never uses files except [files.read, io.Folder.lock, io.File.lock]
 
-  saved = vetting.read_checked_journal(folder)
+  saved = vetting.for_watching(folder)
   goal = accepted_goal(saved, words)
   plan = planner.plan(saved.arm, saved.ranges())
   io.write_stdout(report.plan_text(saved.arm, plan))
@@ -196,7 +206,7 @@ fn go(folder: Path, words: [Text], options: RecoverOptions) {
 
   var control = Controller.open(folder, options.save_every) catch controller.NoSimulator(e) {
     // Starting a simulator wouldn't help a goal that's refused, so that's said first.
-    _ = required_goal(vetting.read_checked_journal(folder), words)
+    _ = required_goal(vetting.for_watching(folder), words)
     fail e
   }
 
@@ -251,7 +261,7 @@ fn run(command: Command) {
     :init(folder, file) => rig.create(folder.path(), description.parse(io.read(file.path())))
     :simulate(folder, options) => simulator.run(folder.path(), options.on_loss)
     :move(folder, joint, offset, options) => move_joint(folder.path(), joint, offset, options)
-    :status(folder) => io.write_stdout(report.status(vetting.read_checked_journal(folder.path())))
+    :status(folder) => io.write_stdout(report.status(vetting.for_watching(folder.path())))
     :plan(folder, words) => print_plan(folder.path(), words)
     :recover(folder, options) => recover(folder.path(), options)
     :go(folder, words, options) => go(folder.path(), words, options)

@@ -41,13 +41,19 @@ pub fn Register.during(self, before: Journal, after: Journal) -> Register {
   Register { zones, withheld }
 }
 
-// Takes the withheld zones out of a journal, and refuses it unless it has all those that are
-// listed.
-pub fn Register.check(self, edit journal: Journal) {
-  claim changes_only_added_zones(old journal, journal)
-  claim succeeds == every zone in @zones { journal.added().has(zone) }
+// The journal as it counts, which is without the zones that a killed change has left in it.
+pub fn Register.without_withheld(self, take journal: Journal) -> Journal {
+  claim changes_only_added_zones(old journal, result)
 
   for name in @withheld { _ = journal.allow(name) }
+
+  journal
+}
+
+// Refuses a journal unless it has all the zones that are listed.
+pub fn Register.check_zones(self, journal: Journal) {
+  claim succeeds == every zone in @zones { journal.added().has(zone) }
+
   for zone in @zones {
     if not journal.added().has(zone) { fail LostZone { name: zone.name } }
   }

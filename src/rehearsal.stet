@@ -178,16 +178,19 @@ fn Rehearsal.restart(edit self) {
   claim succeeds
 
   @run = none
-  @journal.resume(@mechanism.tally, @mechanism.last_taken)
+  @journal.check_moves(@mechanism.tally, @mechanism.last_taken)
+  @journal.settle_doubt(@mechanism.tally)
 }
 
 // A copy that's refused moves nothing, so the history goes on only if another takes its place.
 fn Rehearsal.put_back(edit self, index: Size) {
   var kept = @copies.get(index) else return
   @run = none
-  kept.resume(@mechanism.tally, @mechanism.last_taken) catch Mismatch(_) { return }
-  @register.check(edit kept) catch LostZone(_) { return }
-  @journal = kept
+  kept.check_moves(@mechanism.tally, @mechanism.last_taken) catch Mismatch(_) { return }
+  kept.settle_doubt(@mechanism.tally)
+  counted = @register.without_withheld(kept)
+  @register.check_zones(counted) catch LostZone(_) { return }
+  @journal = counted
 }
 
 // The other copies may be from a way that the arm now won't go. Only the random ids of moves tell
@@ -195,7 +198,8 @@ fn Rehearsal.put_back(edit self, index: Size) {
 fn Rehearsal.put_back_arm(edit self, index: Size) {
   earlier = @arms.get(index) else return
   var journal = copy @journal
-  journal.resume(earlier.tally, earlier.last_taken) catch Mismatch(_) { return }
+  journal.check_moves(earlier.tally, earlier.last_taken) catch Mismatch(_) { return }
+  journal.settle_doubt(earlier.tally)
   self = Rehearsal {
     journal,
     mechanism: copy earlier,

@@ -37,10 +37,11 @@ pub data World { journal: Journal, mechanism: Mechanism }
 
 // Runs a move for at most this many steps, and returns how many it took.
 fn World.drive(edit self, move: Move, max_steps: Int) -> Int {
-  @journal.resume(@mechanism.tally, @mechanism.last_taken) catch _ {
+  @journal.check_moves(@mechanism.tally, @mechanism.last_taken) catch _ {
     panic("this journal is the latest")
   }
 
+  @journal.settle_doubt(@mechanism.tally)
   @journal.begin(move)
   @mechanism.receive(move)
   var taken = 0
