@@ -1,4 +1,4 @@
-// Carries out moves, and keeps the saved journal ahead of the arm.
+// Carries out moves and changes of zones, and keeps the saved journal ahead of the arm.
 //
 // It handles no signals and cleans nothing up. However it ends, the saved journal is already right.
 import net

@@ -1,7 +1,7 @@
 // Runs the real `plan` with a goal, and `go` with the goals that it refuses.
 import server/scenarios { CommandResult, read_file_bytes, run_command, wait }
 import ./scenes {
-  kill_after, kill_warning, lose_shoulder, make_moves, refusal, route_warning, saved_journal,
+  kill_after, recovery_warning, lose_shoulder, make_moves, refusal, route_warning, saved_journal,
   saved_truth, start_simulator, with_bulkhead, with_rig, with_simulator,
 }
 
@@ -59,7 +59,7 @@ test "a recovery's warning comes before the route, and a blocked recovery has no
   with_simulator(() => {
     lose_shoulder(width)
     today = run_command("plan rig")
-    expect today.stdout.ends_with(kill_warning) or today.exit_code == 3
+    expect today.stdout.ends_with(recovery_warning) or today.exit_code == 3
     expect run_command("plan rig shoulder=0 drill=0")
       == CommandResult { ..today, stdout: today.stdout + route }
   })

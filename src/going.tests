@@ -2,7 +2,7 @@
 import tasks
 import server/scenarios { CommandResult, main_host, run_command, start_command, wait }
 import ./scenes {
-  check_rules, kill_after, kill_warning, lose_shoulder, make_moves, refusal, route_warning,
+  check_rules, kill_after, recovery_warning, lose_shoulder, make_moves, refusal, route_warning,
   saved_journal, saved_truth, start_simulator, true_pose, with_bulkhead, with_rig, with_simulator,
 }
 
@@ -109,7 +109,7 @@ test "a recovery's warning doesn't stand in for the route's" {
     kill_after(30ms, "move rig slide 3 --save-every 1h")
     expect not check_rules()
     printed = run_command("go rig slide=7").stdout
-    expect printed.starts_with(kill_warning) and printed.count(route_warning) == 1
+    expect printed.starts_with(recovery_warning) and printed.count(route_warning) == 1
     expect true_pose() == [7, 8]
   })
 }

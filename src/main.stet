@@ -12,7 +12,7 @@ import ./mechanism { Mechanism }
 import ./motion { Motion, Move }
 import ./notice
 import ./planner { Blockage }
-import ./recovery
+import ./pilot
 import ./register { Register }
 import ./report
 import ./rig
@@ -89,10 +89,10 @@ type Command =
   | status(rig: cli.File)  // print where each joint might be
   // print how recover would go about it, and the route to a goal of JOINT=POSITION...
   | plan(rig: cli.File, goal: List<Text>)
-  | recover(rig: cli.File, RecoverOptions)  // bring each uncertain joint to its switch
+  | recover(rig: cli.File, StrideOptions)  // bring each uncertain joint to its switch
   // bring the arm to a goal of JOINT=POSITION..., recovering first if it has to
-  | go(rig: cli.File, goal: Targets, RecoverOptions)
-  | resume(rig: cli.File, RecoverOptions)  // carry on to the goal that's waiting
+  | go(rig: cli.File, goal: Targets, StrideOptions)
+  | resume(rig: cli.File, StrideOptions)  // carry on to the goal that's waiting
   // add a zone, in which each JOINT=LOW..HIGH... is in its range
   | forbid(rig: cli.File, name: cli.AnyText, ranges: List<Text>)
   | allow(rig: cli.File, name: cli.AnyText)  // take away a zone that forbid added
@@ -106,7 +106,7 @@ data MoveOptions {
   save_every: Interval = 250ms,  // how often to save progress
 }
 
-data RecoverOptions {
+data StrideOptions {
   stride: risk.Stride = 25,      // the most steps in one move
   save_every: Interval = 250ms,  // how often to save progress
 }
@@ -146,12 +146,14 @@ fn refuse_if_blocked(blockages: [Blockage]) {
   }
 }
 
-// Returns the goal that these words give, or with no words the waiting one, unless it's refused.
-fn accepted_goal(journal: Journal, words: [Text]) -> List<Int>? {
-  goal = if words.is_empty() {
-    try journal.goal
-  } else {
-    goals.read(journal.arm, journal.ranges(), words)
+// The goal that a command is about: one that's given as JOINT=POSITION..., or the one that's saved.
+type GoalSource = given(words: List<Text>) | waiting
+
+// Returns the goal unless it's refused. That's none if it's to be the waiting one, and none waits.
+fn accepted_goal(journal: Journal, source: GoalSource) -> List<Int>? {
+  goal = match source {
+    :given(words) => goals.read(journal.arm, journal.ranges(), words)
+    :waiting => try journal.goal
   }
 
   goals.check(journal.arm, journal.ranges(), goal) catch goals.Unreachable(why) {
@@ -164,14 +166,17 @@ fn accepted_goal(journal: Journal, words: [Text]) -> List<Int>? {
   goal
 }
 
-fn print_plan(folder: Path, words: [Text]) {
+fn print_plan(folder: Path, source: GoalSource) {
   claim never uses files except [files.read, io.Folder.lock, io.File.lock]
 
   saved = vetting.for_watching(folder)
-  goal = accepted_goal(saved, words)
+  goal = accepted_goal(saved, source)
   plan = planner.plan(saved.arm, saved.ranges())
   io.write_stdout(report.plan_text(saved.arm, plan))
-  if risk.has_risky_step(saved.arm, saved.ranges(), plan) { io.write_stdout(report.kill_warning) }
+  if risk.has_risky_step(saved.arm, saved.ranges(), plan) {
+    io.write_stdout(report.recovery_warning)
+  }
+
   refuse_if_blocked(plan.blockages)
 
   moves = route.plan(saved.arm, plan.ending, goal else return)
@@ -186,19 +191,19 @@ fn conclude(journal: Journal, blockages: [Blockage]) {
   refuse_if_blocked(blockages)
 }
 
-fn recover(folder: Path, options: RecoverOptions) {
+fn recover(folder: Path, options: StrideOptions) {
   var control = Controller.open(folder, options.save_every)
-  blockages = recovery.recover(edit control, options.stride)
+  blockages = pilot.recover(edit control, options.stride)
   conclude(control.journal, blockages)
 }
 
-fn required_goal(journal: Journal, words: [Text]) -> List<Int> {
-  accepted_goal(journal, words)
+fn required_goal(journal: Journal, source: GoalSource) -> List<Int> {
+  accepted_goal(journal, source)
     else fail Refusal { exit_code: failed, message: "no goal is waiting" }
 }
 
-// With no words, this resumes.
-fn go(folder: Path, words: [Text], options: RecoverOptions) {
+// Carries out both `go` and `resume`.
+fn go(folder: Path, source: GoalSource, options: StrideOptions) {
   // Nothing moves or is printed until the goal has been accepted and saved.
   claim before Controller.perform(_, _) { Controller.aim returned _ }
   claim before io.write_stdout(_) { Controller.aim returned _ }
@@ -206,15 +211,15 @@ fn go(folder: Path, words: [Text], options: RecoverOptions) {
 
   var control = Controller.open(folder, options.save_every) catch controller.NoSimulator(e) {
     // Starting a simulator wouldn't help a goal that's refused, so that's said first.
-    _ = required_goal(vetting.for_watching(folder), words)
+    _ = required_goal(vetting.for_watching(folder), source)
     fail e
   }
 
-  goal = required_goal(control.journal, words)
+  goal = required_goal(control.journal, source)
   control.aim(goal)
-  blockages = recovery.recover(edit control, options.stride)
+  blockages = pilot.recover(edit control, options.stride)
   if blockages.is_empty() {
-    recovery.travel(edit control, goal, options.stride)
+    pilot.travel(edit control, goal, options.stride)
     control.arrive()
   }
 
@@ -262,10 +267,11 @@ fn run(command: Command) {
     :simulate(folder, options) => simulator.run(folder.path(), options.on_loss)
     :move(folder, joint, offset, options) => move_joint(folder.path(), joint, offset, options)
     :status(folder) => io.write_stdout(report.status(vetting.for_watching(folder.path())))
-    :plan(folder, words) => print_plan(folder.path(), words)
+    :plan(folder, words) =>
+      print_plan(folder.path(), if words.is_empty() { :waiting } else { :given(words) })
     :recover(folder, options) => recover(folder.path(), options)
-    :go(folder, words, options) => go(folder.path(), words, options)
-    :resume(folder, options) => go(folder.path(), [], options)
+    :go(folder, words, options) => go(folder.path(), :given(words), options)
+    :resume(folder, options) => go(folder.path(), :waiting, options)
     :forbid(folder, name, words) =>
       controller.amend(folder.path(), (edit saved) => forbid(edit saved, name.text(), words))
     :allow(folder, name) =>

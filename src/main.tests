@@ -10,7 +10,7 @@ import ./home
 import ./link { Report }
 import ./samples { drill, elbow, move_by, rover_json, shoulder }
 import ./scenes {
-  check_rules, kill_after, kill_warning, make_moves, refusal, start_simulator, true_position,
+  check_rules, kill_after, recovery_warning, make_moves, refusal, start_simulator, true_position,
   with_machine, with_rig, with_simulator,
 }
 
@@ -270,7 +270,7 @@ test "a recovery with eight steps to spare can be killed, and a second one finis
 }
 
 test "plan warns only if the shoulder has no step to spare between the wheel and the mast" {
-  (width, warning) = each((390, ""), (397, ""), (398, kill_warning))
+  (width, warning) = each((390, ""), (397, ""), (398, recovery_warning))
   with_simulator(() => {
     make_moves(["shoulder 600", "elbow 400", "shoulder 500"])
     kill_after(200ms, "move rig shoulder {width} --save-every 1h")
@@ -305,7 +305,7 @@ const gate_json = """
 
 test "a known joint that moves aside is risky too, if a kill could leave it with no way" {
   floor = `, {"name": "floor", "when": {"slide": [5, 10], "lift": [0, 2]}}`
-  (extra_zone, warning) = each(("", ""), (floor, kill_warning))
+  (extra_zone, warning) = each(("", ""), (floor, recovery_warning))
   with_machine(() => {
     write_file("gate.json", gate_json.replace("EXTRA", extra_zone))
     expect run_command("init rig gate.json").exit_code == 0

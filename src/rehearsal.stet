@@ -8,9 +8,10 @@ import ./range { Range }
 import ./register { LostZone, Register }
 import ./track { Track }
 
-// A kill isn't an event. It's the absence of the events that would have come next, so any list of
-// these is a history: a motor may stop anywhere, and any of the saves after a `begin` may be lost.
-// An event that couldn't come at its place in the list is passed over.
+// Any list of these is a history. A kill during a move needs no event, since it's the absence of
+// the events that would have come next: a motor may stop anywhere, and any of the saves after a
+// `begin` may be lost. A change of zones is one event with several saves, so a killed one has an
+// event of its own. An event that couldn't come at its place in the list is passed over.
 pub type Event =
   | begin(Move)           // The journal is asked for a move, and saves it unless it's unsafe.
   | send                  // That move reaches the arm.
@@ -26,9 +27,10 @@ pub type Event =
   | arrive                // The goal is cleared, if the journal says that it's reached.
   | forbid(Zone)          // A zone is added, unless it's refused. The arm may still be moving.
   | allow(Text)           // An added zone is taken away.
-  // A `forbid` saves its journal, which is one more copy, and gets no further.
+  // A `forbid` is killed once it has saved its journal, which is then one more copy.
   | killed_forbid(Zone)
-  | killed_allow(Text)  // An `allow` saves the register once.
+  // An `allow` is killed once it has made its first save of the register.
+  | killed_allow(Text)
 
 // A move that the arm has received, and the steps that it has taken of it.
 data Run { move: Move, taken: Steps }

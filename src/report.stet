@@ -8,7 +8,9 @@ import ./motion { Motion, Move }
 import ./planner { Blockage, Plan }
 import ./range { Range }
 
-pub const kill_warning = "warning: a kill during this recovery may leave a joint with no safe way\n"
+pub const recovery_warning =
+  "warning: a kill during this recovery may leave a joint with no safe way\n"
+
 pub const route_warning = "warning: a kill on this route may leave a joint with no safe way\n"
 
 fn range_text(range: Range) -> Text {

@@ -11,7 +11,9 @@ import ./samples { bulkhead_json, rover_json }
 import ./store { Store }
 import ./worlds { World }
 
-pub const kill_warning = "warning: a kill during this recovery may leave a joint with no safe way\n"
+pub const recovery_warning =
+  "warning: a kill during this recovery may leave a joint with no safe way\n"
+
 pub const route_warning = "warning: a kill on this route may leave a joint with no safe way\n"
 
 pub fn with_machine(scene: fn()) {

@@ -6,7 +6,7 @@ import ./explanations { check_explanations }
 import ./planner
 import ./poses
 import ./scenes {
-  check_rules, install, kill_warning, saved_journal, saved_truth, start_simulator, with_machine,
+  check_rules, install, recovery_warning, saved_journal, saved_truth, start_simulator, with_machine,
 }
 import ./worlds { World, random_maze, random_world }
 
@@ -115,7 +115,7 @@ fn interrupt_recovery(command: Str, stride: Int, delay: Duration) {
   wait(1s)
   _ = check_rules()
   for joint, width in saved_widths() { expect width <= before[joint] + stride }
-  expect saved_sure_joints().has_all(were_sure) or process.stdout().contains(kill_warning)
+  expect saved_sure_joints().has_all(were_sure) or process.stdout().contains(recovery_warning)
 }
 
 // Runs the real `recover`, in strides, and half of the time kills a first try. Returns the number

@@ -7,8 +7,8 @@ import ./motion { Motion, Move }
 import ./poses
 import ./range { Range }
 import ./scenes {
-  check_rules, install, kill_warning, route_warning, saved_journal, saved_truth, start_simulator,
-  with_machine,
+  check_rules, install, recovery_warning, route_warning, saved_journal, saved_truth,
+  start_simulator, with_machine,
 }
 import ./trips { goal_words, random_pose }
 import ./worlds { World, random_maze, random_world }
@@ -70,7 +70,7 @@ fn check_warning(command: Str, warning: Str) -> Bool {
 
 fn check_plan(world: World) -> Bool {
   install(world)
-  check_warning("plan rig", kill_warning)
+  check_warning("plan rig", recovery_warning)
 }
 
 // A move that a command has saved, the ranges that it starts from, and what had been printed by
@@ -133,7 +133,7 @@ fn check_strides(command: Str, stride: Int, warning: Str) -> Caution {
 
 fn check_recovery(world: World, stride: Int) -> Caution {
   install(world)
-  check_strides("recover rig", stride, kill_warning)
+  check_strides("recover rig", stride, recovery_warning)
 }
 
 fn drawn_world(seed: u64) -> World {

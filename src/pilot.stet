@@ -57,7 +57,7 @@ fn follow(
 
 // Returns an explanation for each joint that's still uncertain.
 pub fn recover(edit control: Controller, stride: Stride) -> List<Blockage> {
-  var warning: Text? = report.kill_warning
+  var warning: Text? = report.recovery_warning
   loop {
     plan = planner.plan(control.journal.arm, control.journal.ranges())
     moves = plan.stages.flat_map(stage => stage.moves)
