@@ -1,9 +1,9 @@
 // Runs the real `forbid` and `allow` on the example arm.
 import tasks
 import server/scenarios {
-  CommandResult, check_all_or_nothing, main_host, read_file_bytes, run_command, start_command, wait,
-  write_file,
+  CommandResult, check_all_or_nothing, main_host, run_command, start_command, wait, write_file,
 }
+import ./rig_files { Backup, copy_of, journal_path, truth_path }
 import ./scenes {
   check_rules, kill_after, lose_shoulder, make_moves, refusal, saved_journal, saved_truth,
   start_simulator, true_pose, with_rig, with_simulator,
@@ -22,9 +22,9 @@ fn check_done(command: Str) {
 }
 
 fn check_refused(command: Str, exit_code: Int, message: Str) {
-  before = read_file_bytes("rig/controller/journal")
+  before = copy_of(journal_path)
   expect run_command(command) == refusal(exit_code, message)
-  expect read_file_bytes("rig/controller/journal") == before
+  expect copy_of(journal_path) == before
 }
 
 fn check_route(moves: [Str]) {
@@ -71,8 +71,7 @@ const older_truth = [
 
 test "an older rig's route goes over a rock until that's taken away, all with no simulator" {
   with_rig(() => {
-    write_file("rig/controller/journal", older_journal)
-    write_file("rig/simulator/truth", older_truth)
+    Backup { journal: copy older_journal.bytes, truth: copy older_truth.bytes }.restore()
     check_done(forbid_rock)
     check_refused(
       `forbid rig "forearm against the rock" drill=300..400`,
@@ -93,7 +92,7 @@ test "an older rig's route goes over a rock until that's taken away, all with no
     check_route(["shoulder +899", "elbow +451", "shoulder +501", "elbow -51", "drill +200"])
     check_done(allow_rock)
     check_route(["shoulder +899", "elbow +400", "shoulder +501", "drill +200"])
-    expect read_file_bytes("rig/simulator/truth") == older_truth.bytes
+    expect copy_of(truth_path) == older_truth.bytes
   })
 }
 
@@ -245,15 +244,15 @@ test "a goal whose recovery is blocked already stops no zone, and goes on waitin
 test "a move that the simulator has received, but not yet saved, stays in doubt" {
   with_rig(() => {
     arm = start_simulator()
-    unsaved = read_file_bytes("rig/simulator/truth") else panic("there's a truth")
+    unsaved = copy_of(truth_path)
     kill_after(100ms, "move rig elbow 100 --save-every 1h")
     arm.signal(:kill)
-    saved = read_file_bytes("rig/simulator/truth") else panic("there's a truth")
+    saved = copy_of(truth_path)
 
     // The arm's file catches up only after the zone has been added.
-    write_file("rig/simulator/truth", unsaved)
+    write_file(truth_path, unsaved)
     check_done(forbid_rock)
-    write_file("rig/simulator/truth", saved)
+    write_file(truth_path, saved)
     _ = start_simulator()
     expect saved_truth().tally.count == 1
     expect run_command("recover rig").exit_code == 0 and check_rules()
@@ -311,22 +310,16 @@ test "a zone that's said to be there already survives a power cut, even if its f
   })
 }
 
-fn journal_file() -> List<u8> {
-  read_file_bytes("rig/controller/journal") else panic("there's a journal")
-}
-
-fn put_back(journal: [u8]) { write_file("rig/controller/journal", journal) }
-
 const lacks_rock = `the journal doesn't match the rig: it lacks the added zone "rock"`
 
 test "a journal from before a forbid is refused, until the latest is back or the zone has gone" {
   has_simulator = each(true, false)
   with_rig(() => {
     if has_simulator { _ = start_simulator() }
-    older = journal_file()
+    older = copy_of(journal_path)
     check_done("forbid rig rock shoulder=100..150")
-    latest = journal_file()
-    put_back(older)
+    latest = copy_of(journal_path)
+    write_file(journal_path, older)
     for command in ["status rig", "plan rig", "resume rig"] {
       check_refused(command, 1, lacks_rock)
     }
@@ -342,10 +335,10 @@ test "a journal from before a forbid is refused, until the latest is back or the
       check_refused(command, 1, lacks_rock)
     }
 
-    put_back(latest)
+    write_file(journal_path, latest)
     check_refused("move rig shoulder 200", 3, "refused: that move risks rock (shoulder at 100)")
     check_done("allow rig rock")
-    put_back(older)
+    write_file(journal_path, older)
     make_moves(["shoulder 200"])
     expect check_rules()
   })

@@ -1,8 +1,9 @@
 // Runs the real `plan` with a goal, and `go` with the goals that it refuses.
-import server/scenarios { CommandResult, read_file_bytes, run_command, wait }
+import server/scenarios { CommandResult, run_command, wait }
+import ./rig_files { copy_of, journal_path }
 import ./scenes {
-  kill_after, recovery_warning, lose_shoulder, make_moves, refusal, route_warning, saved_journal,
-  saved_truth, start_simulator, with_bulkhead, with_rig, with_simulator,
+  kill_after, recovery_warning, lose_shoulder, refusal, route_warning, saved_journal, saved_truth,
+  start_simulator, with_bulkhead, with_rig, with_simulator,
 }
 
 with scenarios
@@ -39,9 +40,9 @@ test "plan prints the route to a goal, with no simulator, and saves nothing" {
   )
 
   with_rig(() => {
-    saved = read_file_bytes("rig/controller/journal")
+    saved = copy_of(journal_path)
     expect run_command("plan rig {goal}") == CommandResult { stdout: all_known + route }
-    expect read_file_bytes("rig/controller/journal") == saved
+    expect copy_of(journal_path) == saved
   })
 }
 

@@ -3,11 +3,11 @@ import net
 import sim
 import tasks
 import server/scenarios {
-  CommandResult, HostProcess, becomes_true, check_all_or_nothing, main_host, read_file_bytes,
-  run_command, start_command, wait, write_file,
+  CommandResult, check_all_or_nothing, main_host, run_command, start_command, wait, write_file,
 }
 import ./home
 import ./link { Report }
+import ./rig_files { copy_of, journal_path }
 import ./samples { drill, elbow, move_by, rover_json, shoulder }
 import ./scenes {
   check_rules, kill_after, recovery_warning, make_moves, refusal, start_simulator, true_position,
@@ -64,10 +64,10 @@ test "a rig is made whole or not at all" {
 
 test "a journal with a flipped bit or a lost end is refused" (place: u16, bit: u8?) {
   with_rig(() => {
-    var saved = read_file_bytes("rig/controller/journal") else panic("init saves a journal")
+    var saved = copy_of(journal_path)
     index = Int(place) % saved.size
     if bit is some(number) { saved[index] ^= u8(1) << (number % 8) } else { saved.truncate(index) }
-    write_file("rig/controller/journal", saved)
+    write_file(journal_path, saved)
     expect run_command("status rig") == refusal(1, "rig/controller/journal is damaged")
   })
 }

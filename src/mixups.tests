@@ -1,30 +1,14 @@
 // Holds random rehearsals, and gives a rig a journal or an arm from any point in them.
 import random
-import server/scenarios {
-  HostProcess, read_file_bytes, run_command, start_command, wait, write_file,
-}
+import server/scenarios { HostProcess, run_command, start_command, wait, write_file }
+import ./rig_files { Backup }
 import ./samples { rover_json }
 import ./scenes {
-  check_rules, kill_after, make_moves, refusal, saved_journal, saved_truth, start_simulator,
+  check_rules, kill_after, make_moves, mismatch, saved_journal, saved_truth, start_simulator,
   with_rig,
 }
 
 with scenarios
-
-// A copy of both of a rig's files.
-data Backup { journal: List<u8>, truth: List<u8> }
-
-fn Backup.of(folder: Str) -> Backup {
-  Backup {
-    journal: read_file_bytes("{folder}/controller/journal") else panic("there's a journal"),
-    truth: read_file_bytes("{folder}/simulator/truth") else panic("there's a truth"),
-  }
-}
-
-fn Backup.restore(self) {
-  write_file("rig/controller/journal", @journal)
-  write_file("rig/simulator/truth", @truth)
-}
 
 fn new_rig(folder: Str, mast: Str) -> Backup {
   write_file("arm.json", rover_json.replace("[300, 500]", mast))
@@ -76,8 +60,7 @@ fn check_refused_or_true(mixed: Backup) -> Bool {
     expect saved_journal().arm == saved_truth().arm
     _ = check_rules()
   } else {
-    mismatch = refusal(1, "the journal doesn't match the moves that the arm has made")
-    expect moved == mismatch and looks.all(look => look == mismatch)
+    expect moved == mismatch() and looks.all(look => look == mismatch())
     expect Backup.of("rig") == mixed
   }
 
@@ -198,8 +181,7 @@ fn check_running_restore(seed: u64) -> Bool {
     expect looks[1].exit_code is 0 | 3
     for joint, range in saved_journal().ranges() { expect range.has(truth.motors[joint].position) }
   } else {
-    mismatch = refusal(1, "the journal doesn't match the moves that the arm has made")
-    expect looks.all(look => look == mismatch)
+    expect looks.all(look => look == mismatch())
   }
 
   if business is :idle {

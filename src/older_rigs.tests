@@ -1,5 +1,6 @@
 // Opens rigs byte for byte as earlier builds saved them.
-import server/scenarios { CommandResult, run_command, write_file }
+import server/scenarios { CommandResult, run_command }
+import ./rig_files { Backup }
 import ./scenes { refusal, with_rig }
 
 with scenarios
@@ -26,8 +27,7 @@ const killed_truth = [
 
 test "a rig that was saved with a move in doubt still opens, and plan looks for its switch" {
   with_rig(() => {
-    write_file("rig/controller/journal", killed_journal)
-    write_file("rig/simulator/truth", killed_truth)
+    Backup { journal: copy killed_journal.bytes, truth: copy killed_truth.bytes }.restore()
     stdout = """
       to look for the switch of wrist, which may be out of reach:
         wrist -4 or until its switch
@@ -65,8 +65,7 @@ const unused_truth = [
 
 test "a rig that was saved before its first move still opens, and plan goes around its post" {
   with_rig(() => {
-    write_file("rig/controller/journal", unused_journal)
-    write_file("rig/simulator/truth", unused_truth)
+    Backup { journal: copy unused_journal.bytes, truth: copy unused_truth.bytes }.restore()
     stdout = "every joint is known exactly\nto reach the goal:\n  lift +3\n  slide +10\n  lift -3\n"
     expect run_command("plan rig slide=10") == CommandResult { stdout }
   })

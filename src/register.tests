@@ -1,16 +1,11 @@
 // Adds and takes away zones, cuts that short, and puts back journals from any point on the way.
 import random
 import tasks
-import server/scenarios { main_host, read_file_bytes, remove_file, run_command, write_file }
-import ./scenes { make_moves, refusal, start_simulator, with_rig }
+import server/scenarios { main_host, remove_file, run_command, write_file }
+import ./rig_files { Backup, copy_of, journal_path, register_path }
+import ./scenes { make_moves, mismatch, refusal, start_simulator, with_rig }
 
 with scenarios
-
-const journal_path = "rig/controller/journal"
-
-fn journal_file() -> List<u8> {
-  read_file_bytes(journal_path) else panic("there's a journal")
-}
 
 // The drill's positions that are forbidden, out of those that these tests use.
 fn forbidden_positions() -> List<Int> {
@@ -24,7 +19,7 @@ fn forbidden_positions() -> List<Int> {
 // Returns how many journals were put back and believed, and how many were refused.
 fn check_history(seed: u64) -> (Int, Int) {
   var rng = random.new(seed), obstacles = Map<Text, Int>(), believed = 0, refused = 0
-  var copies: List<List<u8>> = [journal_file()]
+  var copies: List<List<u8>> = [copy_of(journal_path)]
   for _ in 0..20 {
     (name, position) = (["a", "b"][rng.below(2)], 1 + rng.below(3))
     match rng.below(3) {
@@ -33,7 +28,7 @@ fn check_history(seed: u64) -> (Int, Int) {
       }
       1 => if run_command("allow rig {name}").exit_code == 0 { _ = obstacles.swap_remove(name) }
       else => {
-        latest = journal_file()
+        latest = copy_of(journal_path)
         write_file(journal_path, copies[rng.below(copies.size)])
         if run_command("status rig").exit_code == 1 {
           write_file(journal_path, latest)
@@ -46,7 +41,7 @@ fn check_history(seed: u64) -> (Int, Int) {
 
     forbidden = forbidden_positions()
     expect obstacles.values().all(each => forbidden.has(each))
-    copies.push(journal_file())
+    copies.push(copy_of(journal_path))
   }
 
   for name in ["a", "b"] { _ = run_command("allow rig {name}") }
@@ -69,7 +64,7 @@ fn check_whole(without_rock: [u8]) -> Bool {
   // Even if there's no crane this syncs the rig, or a late power cut could change it between the
   // two looks.
   expect run_command("allow rig crane").exit_code is 0 | 2
-  (has_rock, latest) = (forbidden_positions().has(1), journal_file())
+  (has_rock, latest) = (forbidden_positions().has(1), copy_of(journal_path))
   write_file(journal_path, without_rock)
   expect run_command("status rig").exit_code == if has_rock { 1 } else { 0 }
   write_file(journal_path, latest)
@@ -79,7 +74,7 @@ fn check_whole(without_rock: [u8]) -> Bool {
 test "whatever cuts a change short, the rock is either held to or gone, and it stays so" {
   is_added = each(true, false)
   with_rig(() => {
-    without_rock = journal_file()
+    without_rock = copy_of(journal_path)
     var command = "forbid rig rock drill=1..1"
     if not is_added {
       expect run_command(command).exit_code == 0
@@ -100,8 +95,8 @@ test "whatever cuts a change short, the rock is either held to or gone, and it s
 test "a damaged register is refused" {
   with_rig(() => {
     expect run_command("forbid rig rock drill=1..1").exit_code == 0
-    saved = read_file_bytes("rig/simulator/zones") else panic("forbid saves the register")
-    write_file("rig/simulator/zones", saved.replace("rock", "sock"))
+    saved = copy_of(register_path)
+    write_file(register_path, saved.replace("rock", "sock"))
     _ = start_simulator()
     for command in ["status rig", "plan rig", "move rig drill 1", "allow rig rock"] {
       expect run_command(command) == refusal(1, "rig/simulator/zones is damaged")
@@ -112,9 +107,9 @@ test "a damaged register is refused" {
 test "of a damaged register and an old journal, only a command that moves names the journal" {
   with_rig(() => {
     _ = start_simulator()
-    older = journal_file()
+    older = copy_of(journal_path)
     make_moves(["elbow 5"])
-    write_file("rig/simulator/zones", "\{\"zones\":[]}\n00000000\n")
+    write_file(register_path, "\{\"zones\":[]}\n00000000\n")
     damaged = refusal(1, "rig/simulator/zones is damaged")
     expect run_command("status rig") == damaged
 
@@ -123,21 +118,18 @@ test "of a damaged register and an old journal, only a command that moves names 
       expect run_command(command) == damaged
     }
 
-    expect run_command("move rig drill 1")
-      == refusal(1, "the journal doesn't match the moves that the arm has made")
+    expect run_command("move rig drill 1") == mismatch()
   })
 }
 
 test "a journal from before a forbid is refused, even with the arm's file from then" {
   with_rig(() => {
-    older = journal_file()
-    older_truth = read_file_bytes("rig/simulator/truth") else panic("there's a truth")
+    older = Backup.of("rig")
     arm = start_simulator()
     make_moves(["elbow 5"])
     expect run_command("forbid rig rock drill=1..1").exit_code == 0
     arm.signal(:kill)
-    write_file(journal_path, older)
-    write_file("rig/simulator/truth", older_truth)
+    older.restore()
     _ = start_simulator()
     for command in ["status rig", "move rig drill 1", "allow rig rock"] {
       expect run_command(command)
@@ -148,9 +140,9 @@ test "a journal from before a forbid is refused, even with the arm's file from t
 
 test "a rig with no register keeps its added zones, and is held to them from the next change" {
   with_rig(() => {
-    without_rock = journal_file()
+    without_rock = copy_of(journal_path)
     expect run_command("forbid rig rock drill=1..1").exit_code == 0
-    remove_file("rig/simulator/zones")
+    remove_file(register_path)
     expect forbidden_positions() == [1]
     expect run_command("forbid rig crane drill=2..2").exit_code == 0
     expect check_whole(without_rock)

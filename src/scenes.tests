@@ -66,6 +66,11 @@ pub fn refusal(exit_code: Int, message: Str) -> CommandResult {
   CommandResult { exit_code, stderr: "arm: {message}\n" }
 }
 
+// What a command says of a journal and an arm that aren't from the same moment of the same rig.
+pub fn mismatch() -> CommandResult {
+  refusal(1, "the journal doesn't match the moves that the arm has made")
+}
+
 pub fn make_moves(moves: [Str]) {
   for move in moves { expect run_command("move rig {move}").exit_code == 0 }
 }

@@ -3,13 +3,12 @@ import server/scenarios {
   read_file_bytes, remove_file, run_command, start_command, wait, write_file,
 }
 import ./rig { Side }
-import ./scenes { kill_after, make_moves, refusal, start_simulator, with_rig }
+import ./rig_files { copy_of, journal_path, truth_path }
+import ./scenes { kill_after, make_moves, mismatch, refusal, start_simulator, with_rig }
 
 with scenarios
 
 fn Side.path(self) -> Text { "rig/{@name}/{@file}" }
-
-fn Side.contents(self) -> List<u8> { read_file_bytes(@path()) else panic("the file is there") }
 
 fn Side.other(self) -> Side {
   if self is :controller { :simulator } else { :controller }
@@ -56,10 +55,10 @@ fn with_used_rig(victim: Side, scene: fn()) {
 // Every command that reads the file refuses it, and neither file changes.
 fn check_refused(victim: Side, contents: [u8]) {
   write_file(victim.path(), contents)
-  spared = victim.other().contents()
+  spared = copy_of(victim.other().path())
   for command in victim.readers() {
     expect run_command(command) == refusal(1, "{victim.path()} is damaged")
-    expect victim.contents() == contents and victim.other().contents() == spared
+    expect copy_of(victim.path()) == contents and copy_of(victim.other().path()) == spared
   }
 }
 
@@ -68,7 +67,7 @@ type Damage = flip_bit(u8) | lose_end | lose_start | lose_byte | add_byte(u8) | 
 test "a damaged file is refused by every command that reads it" (damage: Damage, place: u16) {
   victim = each(Side.all)
   with_used_rig(victim, () => {
-    var saved = victim.contents()
+    var saved = copy_of(victim.path())
     index = Int(place) % saved.size
     match damage {
       :flip_bit(bit) => saved[index] ^= u8(1) << (bit % 8)
@@ -86,7 +85,7 @@ test "a damaged file is refused by every command that reads it" (damage: Damage,
 test "a changed number is refused, and so is a lost checksum or anything after it" {
   victim = each(Side.all)
   with_used_rig(victim, () => {
-    saved = victim.contents()
+    saved = copy_of(victim.path())
     (body, _) = saved.cut('\n')
     check_refused(victim, saved.replace(`travel":10`, `travel":11`))
     for ending in ["", "\n"] { check_refused(victim, concat([body, ending])) }
@@ -97,9 +96,9 @@ test "a changed number is refused, and so is a lost checksum or anything after i
 test "a good checksum doesn't excuse what no save could have written" {
   victim = each(Side.all)
   with_used_rig(victim, () => {
-    saved = victim.contents()
+    saved = copy_of(victim.path())
     (body, _) = saved.cut('\n')
-    check_refused(victim, victim.other().contents())
+    check_refused(victim, copy_of(victim.other().path()))
     for (part, wrong) in [
       (`"low":0,"high":1800`, `"low":1800,"high":0`),
       (`"spans":[`, `"spans":[{"low":0,"high":0},`),
@@ -113,7 +112,7 @@ test "a good checksum doesn't excuse what no save could have written" {
 
 test "a journal with no goal is as an older build saved it, and a goal has to fit the arm" {
   with_used_rig(:controller, () => {
-    saved = Side.controller.contents()
+    saved = copy_of(journal_path)
     (body, _) = saved.cut('\n')
     expect not body.contains("goal")
     edited = body.replace(`"counted_on"`, `"goal":[1,2],"counted_on"`)
@@ -123,7 +122,7 @@ test "a journal with no goal is as an older build saved it, and a goal has to fi
 
 test "a journal counts added zones only if it has some, and no more than there are" {
   with_used_rig(:controller, () => {
-    saved = Side.controller.contents()
+    saved = copy_of(journal_path)
     (body, _) = saved.cut('\n')
     expect not body.contains("added_zones")
     edited = body.replace(`"counted_on"`, `"added_zones":4,"counted_on"`)
@@ -146,7 +145,7 @@ test "a rig that was saved before the arm counted its steps still opens, and is 
   with_used_rig(:simulator, () => {
     status = run_command("status rig")
     for (side, field) in [(Side.controller, "counted_on"), (Side.simulator, "last_taken")] {
-      saved = side.contents()
+      saved = copy_of(side.path())
       (body, some(_)) = saved.cut_bytes(",\"{field}\"") else panic("that's the file's last field")
       older = concat([body, "}"])
       write_file(side.path(), concat([older, "\n", checksum_line(older)]))
@@ -156,11 +155,10 @@ test "a rig that was saved before the arm counted its steps still opens, and is 
     arm = start_simulator()
     moving = start_command("move rig shoulder 100")
     wait(100ms)
-    midway = Side.simulator.contents()
+    midway = copy_of(truth_path)
     expect moving.wait_for_exit(1s) == 0
     arm.signal(:kill)
-    write_file(Side.simulator.path(), midway)
-    expect run_command("status rig")
-      == refusal(1, "the journal doesn't match the moves that the arm has made")
+    write_file(truth_path, midway)
+    expect run_command("status rig") == mismatch()
   })
 }

@@ -2,21 +2,16 @@
 import io
 import sim
 import server/scenarios {
-  CommandResult, becomes_true, main_host, read_file_bytes, remove_file, run_command, start_command,
-  wait, write_file,
+  becomes_true, main_host, remove_file, run_command, start_command, wait, write_file,
 }
+import ./rig_files { Backup, copy_of, journal_path, truth_path }
 import ./samples { rover_json, shoulder }
 import ./scenes {
-  check_rules, kill_after, make_moves, refusal, saved_journal, saved_truth, start_simulator,
-  true_position, with_rig, with_simulator,
+  check_rules, kill_after, make_moves, mismatch, refusal, saved_journal, saved_truth,
+  start_simulator, true_position, with_rig, with_simulator,
 }
 
 with scenarios
-
-const journal_path = "rig/controller/journal"
-const truth_path = "rig/simulator/truth"
-
-fn copy_of(path: Str) -> List<u8> { read_file_bytes(path) else panic("the file is there") }
 
 fn check_nothing_moves() {
   before = (saved_journal(), saved_truth())
@@ -26,8 +21,7 @@ fn check_nothing_moves() {
     "forbid rig rock drill=9..9",
     "allow rig rock",
   ] {
-    expect run_command(command)
-      == refusal(1, "the journal doesn't match the moves that the arm has made")
+    expect run_command(command) == mismatch()
   }
 
   expect (saved_journal(), saved_truth()) == before
@@ -111,10 +105,9 @@ test "a simulator that's put back to before a reported move is refused" {
 
 test "both files are refused if they're put back under a simulator that has moved on" {
   with_simulator(() => {
-    (older_journal, older_truth) = (copy_of(journal_path), copy_of(truth_path))
+    older = Backup.of("rig")
     make_moves(["elbow 400"])
-    write_file(journal_path, older_journal)
-    write_file(truth_path, older_truth)
+    older.restore()
     check_nothing_moves()
   })
 }
@@ -122,16 +115,12 @@ test "both files are refused if they're put back under a simulator that has move
 test "status and plan refuse them too, until that simulator has stopped" {
   with_rig(() => {
     arm = start_simulator()
-    (older_journal, older_truth) = (copy_of(journal_path), copy_of(truth_path))
+    older = Backup.of("rig")
     commands = ["status rig", "plan rig", "plan rig elbow=5"]
     before = commands.map(command => run_command(command))
     make_moves(["shoulder 200"])
-    write_file(journal_path, older_journal)
-    write_file(truth_path, older_truth)
-    for command in commands {
-      expect run_command(command)
-        == refusal(1, "the journal doesn't match the moves that the arm has made")
-    }
+    older.restore()
+    for command in commands { expect run_command(command) == mismatch() }
 
     arm.signal(:kill)
     expect commands.map(command => run_command(command)) == before
@@ -154,8 +143,7 @@ test "an arm from the middle of a finished move can't put the drill into the dec
     write_file(truth_path, midway)
     stale_arm = start_simulator()
     for command in ["status rig", "plan rig", "move rig drill 200"] {
-      expect run_command(command)
-        == refusal(1, "the journal doesn't match the moves that the arm has made")
+      expect run_command(command) == mismatch()
     }
 
     check_nothing_moves()
@@ -185,12 +173,7 @@ test "an arm has to be at or beyond the saved progress, and narrows no range by 
     expect positions.has(saved - 8) and positions.has(saved) and positions.has(saved + 8)
     for (position, truth) in copies {
       write_file(truth_path, truth)
-      expect run_command("status rig")
-        == if position >= saved {
-          status
-        } else {
-          refusal(1, "the journal doesn't match the moves that the arm has made")
-        }
+      expect run_command("status rig") == if position >= saved { status } else { mismatch() }
     }
   })
 }
@@ -231,15 +214,14 @@ test "a new rig's journal isn't taken for that of another, whose mast is somewhe
 
 test "a journal from another rehearsal is refused, though it ended with the same move" {
   with_rig(() => {
-    (first_journal, first_truth) = (copy_of(journal_path), copy_of(truth_path))
+    first = Backup.of("rig")
     arm = start_simulator()
     make_moves(["elbow 100", "drill 5"])
     other = copy_of(journal_path)
     arm.signal(:kill)
 
     // The whole rig is put back, and rehearsed again with the elbow higher.
-    write_file(journal_path, first_journal)
-    write_file(truth_path, first_truth)
+    first.restore()
     _ = start_simulator()
     make_moves(["elbow 400", "drill 5"])
     write_file(journal_path, other)
@@ -254,8 +236,7 @@ test "status and plan don't say that the elbow is home when it has moved since t
     make_moves(["elbow 400"])
     if each(true, false) { arm.signal(:kill) }
     write_file(journal_path, older)
-    expect run_command(each("status rig", "plan rig"))
-      == refusal(1, "the journal doesn't match the moves that the arm has made")
+    expect run_command(each("status rig", "plan rig")) == mismatch()
   })
 }
 
@@ -315,14 +296,8 @@ test "putting back every file doesn't fool status, even if the newer ones are re
     }
 
     for (path, contents) in older { write_file(path, contents) }
-    expect run_command("status rig") == refusal(
-      1,
-      if is_pruned {
-        "can't check the journal against the simulator: restart that"
-      } else {
-        "the journal doesn't match the moves that the arm has made"
-      },
-    )
+    no_notice = refusal(1, "can't check the journal against the simulator: restart that")
+    expect run_command("status rig") == if is_pruned { no_notice } else { mismatch() }
   })
 }
 
@@ -338,8 +313,7 @@ test "status refuses the latest files under a simulator that was started from an
     write_file(truth_path, midway)
     _ = start_simulator()
     write_file(truth_path, latest)
-    expect run_command("status rig")
-      == refusal(1, "the journal doesn't match the moves that the arm has made")
+    expect run_command("status rig") == mismatch()
   })
 }
 
