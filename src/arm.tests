@@ -1,4 +1,4 @@
-fn span(low: Int, high: Int) -> Range { Range { low, high } }
+import ./samples { span }
 
 fn drilling_arm() -> Arm {
   Arm {

@@ -4,6 +4,7 @@ import server/scenarios {
   CommandResult, check_all_or_nothing, main_host, run_command, start_command, wait, write_file,
 }
 import ./rig_files { Backup, copy_of, journal_path, truth_path }
+import ./samples { drilling_goal }
 import ./scenes {
   check_rules, kill_after, lose_shoulder, make_moves, refusal, saved_journal, saved_truth,
   start_simulator, true_pose, with_rig, with_simulator,
@@ -13,7 +14,6 @@ with scenarios
 
 const forbid_rock = `forbid rig "forearm against the rock" shoulder=1200..1300 elbow=-600..450`
 const allow_rock = `allow rig "forearm against the rock"`
-const drilling = "shoulder=1400 elbow=400 drill=200"
 
 fn check_done(command: Str) {
   before = (saved_journal().tracks, saved_journal().goal)
@@ -21,7 +21,7 @@ fn check_done(command: Str) {
   expect (saved_journal().tracks, saved_journal().goal) == before
 }
 
-fn check_refused(command: Str, exit_code: Int, message: Str) {
+fn check_refusal_keeps_journal(command: Str, exit_code: Int, message: Str) {
   before = copy_of(journal_path)
   expect run_command(command) == refusal(exit_code, message)
   expect copy_of(journal_path) == before
@@ -29,7 +29,7 @@ fn check_refused(command: Str, exit_code: Int, message: Str) {
 
 fn check_route(moves: [Str]) {
   stdout = "every joint is known exactly\nto reach the goal:\n  {moves.join("\n  ")}\n"
-  expect run_command("plan rig {drilling}") == CommandResult { stdout }
+  expect run_command("plan rig {drilling_goal}") == CommandResult { stdout }
 }
 
 // A new rig's files, as a build that couldn't add zones saved them.
@@ -73,18 +73,22 @@ test "an older rig's route goes over a rock until that's taken away, all with no
   with_rig(() => {
     Backup { journal: copy older_journal.bytes, truth: copy older_truth.bytes }.restore()
     check_done(forbid_rock)
-    check_refused(
+    check_refusal_keeps_journal(
       `forbid rig "forearm against the rock" drill=300..400`,
       2,
       `there's already a zone named "forearm against the rock"`,
     )
-    check_refused("forbid rig crane elbow=901..1000", 2, `"crane" is outside the limits of elbow`)
-    check_refused(
+    check_refusal_keeps_journal(
+      "forbid rig crane elbow=901..1000",
+      2,
+      `"crane" is outside the limits of elbow`,
+    )
+    check_refusal_keeps_journal(
       "forbid rig cradle shoulder=0..100 elbow=-50..0",
       3,
       `refused: the arm may be in "cradle", at shoulder 0, elbow 0, drill 0`,
     )
-    check_refused(
+    check_refusal_keeps_journal(
       `allow rig "forearm against the wheel"`,
       2,
       `no added zone is named "forearm against the wheel"`,
@@ -106,16 +110,20 @@ test "a name is any that a description could have, and is free again once its zo
     }
 
     expect saved_journal() == before
-    check_refused("allow rig rock", 2, `no added zone is named "rock"`)
-    check_refused("forbid rig rock", 2, `"rock" names no joint`)
-    check_refused("forbid rig '' drill=5..9", 2, `the name "" must be one line that isn't blank`)
+    check_refusal_keeps_journal("allow rig rock", 2, `no added zone is named "rock"`)
+    check_refusal_keeps_journal("forbid rig rock", 2, `"rock" names no joint`)
+    check_refusal_keeps_journal(
+      "forbid rig '' drill=5..9",
+      2,
+      `the name "" must be one line that isn't blank`,
+    )
   })
 }
 
 test "moves keep clear of a zone from then on, and the simulator needs no restart" {
   with_simulator(() => {
     check_done(forbid_rock)
-    expect run_command("go rig {drilling}").stdout.contains("elbow +451\n")
+    expect run_command("go rig {drilling_goal}").stdout.contains("elbow +451\n")
     hit = "forearm against the rock (shoulder at 1200, elbow at 400)"
     expect run_command("move rig shoulder -200") == refusal(3, "refused: that move risks {hit}")
     expect run_command("go rig shoulder=1200") == refusal(3, "refused: that goal risks {hit}")
@@ -141,7 +149,7 @@ test "a joint that's still running on is anywhere in its range, and isn't waited
     kill_after(100ms, "move rig shoulder 800")
     check_done("forbid rig crane shoulder=801..850")
     expect true_pose()[0] < 800
-    check_refused(
+    check_refusal_keeps_journal(
       "forbid rig rock shoulder=800..850",
       3,
       `refused: the arm may be in "rock", at shoulder 800, elbow 0, drill 0`,
@@ -189,7 +197,10 @@ test "a zone may shut off a waiting goal, which goes on waiting until the zone i
     interrupt_swing()
     before = true_pose()
     check_done("forbid rig rock {ranges}")
-    for command in ["resume rig", "plan rig"] { check_refused(command, 3, "refused: {why}") }
+    for command in ["resume rig", "plan rig"] {
+      check_refusal_keeps_journal(command, 3, "refused: {why}")
+    }
+
     expect run_command("status rig") == CommandResult { stdout: swing_status }
     expect true_pose() == before
 
@@ -221,7 +232,7 @@ test "a zone may block the recovery that a waiting goal needs, until it's taken 
 
 test "resume goes around a zone that leaves a way to its goal" {
   with_simulator(() => {
-    kill_after(300ms, "go rig {drilling}")
+    kill_after(300ms, "go rig {drilling_goal}")
     expect run_command("recover rig").exit_code == 0
     make_moves(["shoulder 100"])
     kill_after(100ms, "move rig shoulder 50 --save-every 1h")
@@ -237,7 +248,7 @@ test "a goal whose recovery is blocked already stops no zone, and goes on waitin
     lose_shoulder(700)
     expect run_command("go rig shoulder=0 elbow=0 drill=0").exit_code == 3
     check_done("forbid rig cradle shoulder=0..10")
-    check_refused("resume rig", 3, "refused: that goal risks cradle (shoulder at 0)")
+    check_refusal_keeps_journal("resume rig", 3, "refused: that goal risks cradle (shoulder at 0)")
   })
 }
 
@@ -262,7 +273,7 @@ test "a move that the simulator has received, but not yet saved, stays in doubt"
 test "no zone changes while another controller is using the rig" {
   with_simulator(() => {
     check_done(forbid_rock)
-    going = start_command("go rig {drilling}")
+    going = start_command("go rig {drilling_goal}")
     wait(100ms)
     for command in ["forbid rig crane drill=300..400", allow_rock] {
       expect run_command(command) == refusal(1, "another controller is using this rig")
@@ -295,7 +306,7 @@ test "a zone is added or taken away whole or not at all" {
     check_done("forbid rig crane drill=200..400")
     check_all_or_nothing(command, reads: [
       "status rig",
-      "plan rig {drilling}",
+      "plan rig {drilling_goal}",
       "plan rig shoulder=1400",
     ])
   })
@@ -321,7 +332,7 @@ test "a journal from before a forbid is refused, until the latest is back or the
     latest = copy_of(journal_path)
     write_file(journal_path, older)
     for command in ["status rig", "plan rig", "resume rig"] {
-      check_refused(command, 1, lacks_rock)
+      check_refusal_keeps_journal(command, 1, lacks_rock)
     }
 
     if not has_simulator { _ = start_simulator() }
@@ -332,11 +343,15 @@ test "a journal from before a forbid is refused, until the latest is back or the
       "forbid rig crane drill=9..9",
       "allow rig rock",
     ] {
-      check_refused(command, 1, lacks_rock)
+      check_refusal_keeps_journal(command, 1, lacks_rock)
     }
 
     write_file(journal_path, latest)
-    check_refused("move rig shoulder 200", 3, "refused: that move risks rock (shoulder at 100)")
+    check_refusal_keeps_journal(
+      "move rig shoulder 200",
+      3,
+      "refused: that move risks rock (shoulder at 100)",
+    )
     check_done("allow rig rock")
     write_file(journal_path, older)
     make_moves(["shoulder 200"])

@@ -67,7 +67,7 @@ test "a recovery's warning comes before the route, and a blocked recovery has no
 }
 
 // The goal is refused by both commands, and neither file changes.
-fn check_refused(goal: Str, refused: CommandResult) {
+fn check_goal_refused(goal: Str, refused: CommandResult) {
   before = (saved_journal(), saved_truth())
   for command in ["plan", "go"] { expect run_command("{command} rig {goal}") == refused }
   expect (saved_journal(), saved_truth()) == before
@@ -97,7 +97,7 @@ test "a goal with a mistake in it, or that's forbidden, is refused" {
     lose_shoulder(width)
     if width == 700 { expect run_command("go rig shoulder=1400").exit_code == 3 }
     wait(1s)
-    check_refused(goal, refusal(exit_code, message))
+    check_goal_refused(goal, refusal(exit_code, message))
   })
 }
 
@@ -114,12 +114,12 @@ test "a route with a risky step ends with a warning" {
 test "a goal that no moves reach is refused, with the zones that close every way" {
   with_bulkhead(() => {
     closed = refusal(3, "refused: every way to that goal risks floor or bulkhead")
-    check_refused("slide=10 lift=5", closed)
+    check_goal_refused("slide=10 lift=5", closed)
 
     _ = start_simulator()
     kill_after(70ms, "move rig lift 10")
     wait(1s)
     expect run_command("plan rig slide=10").exit_code == 2
-    check_refused("slide=10 lift=5", closed)
+    check_goal_refused("slide=10 lift=5", closed)
   })
 }

@@ -1,6 +1,7 @@
 // Runs the real `go` and `resume` on the example arms.
 import tasks
 import server/scenarios { CommandResult, main_host, run_command, start_command, wait }
+import ./samples { drilling_goal }
 import ./scenes {
   check_rules, kill_after, recovery_warning, lose_shoulder, make_moves, refusal, route_warning,
   saved_journal, saved_truth, start_simulator, true_pose, with_bulkhead, with_rig, with_simulator,
@@ -8,7 +9,6 @@ import ./scenes {
 
 with scenarios
 
-const drilling = "shoulder=1400 elbow=400 drill=200"
 const waiting = "goal: shoulder 1400, elbow 400, drill 200\n"
 
 test "go prints each move of its route, makes it in strides, and ends with the status" {
@@ -25,7 +25,7 @@ test "go prints each move of its route, makes it in strides, and ends with the s
       drill          200     200
 
       """
-    expect run_command("go rig {drilling} {options}") == CommandResult { stdout: printed }
+    expect run_command("go rig {drilling_goal} {options}") == CommandResult { stdout: printed }
     expect check_rules() and true_pose() == [1400, 400, 200] and saved_journal().goal is none
     expect saved_truth().tally.count == pieces
   })
@@ -86,7 +86,7 @@ test "a goal outlasts a kill, a recovery and even a move onto it, and plan shows
 test "another go replaces the goal, and takes nothing from it" {
   (goal, pose) = each(("shoulder=0", [0, 0, 0]), ("elbow=5", [0, 5, 0]))
   with_simulator(() => {
-    kill_after(300ms, "go rig {drilling}")
+    kill_after(300ms, "go rig {drilling_goal}")
     expect run_command("recover rig").stdout.ends_with(waiting)
     expect run_command("go rig {goal}").exit_code == 0 and true_pose() == pose
     expect not run_command("status rig").stdout.contains("goal")
@@ -143,7 +143,7 @@ test "resume reaches the goal of a killed go, with an unnamed joint where it was
 
 test "a second controller can't replace the goal of one that's on its way" {
   with_simulator(() => {
-    first = start_command("go rig {drilling}")
+    first = start_command("go rig {drilling_goal}")
     wait(100ms)
     for command in ["go rig elbow=5", "resume rig"] {
       expect run_command(command) == refusal(1, "another controller is using this rig")

@@ -24,7 +24,8 @@ fn interrupt(command: Str, goal: [Int], edit rng: random.Rng) -> Bool {
   process.stdout().contains("warning: ")
 }
 
-fn check_refused(sample: Sample, words: Str) {
+// Both commands refuse the goal, and name zones that close every way to it.
+fn check_goal_closed_off(sample: Sample, words: Str) {
   (before, planned) = (saved_journal(), run_command("plan rig {words}"))
   expect planned.exit_code == 3 and planned.stdout == ""
   expect run_command("go rig {words}") == planned and saved_journal() == before
@@ -37,7 +38,7 @@ fn check_refused(sample: Sample, words: Str) {
 fn check_journey(sample: Sample, edit rng: random.Rng) -> Ending {
   words = goal_words(sample.arm, sample.goal)
   if not sample.has_way() {
-    check_refused(sample, words)
+    check_goal_closed_off(sample, words)
     return :refused
   }
 

@@ -8,10 +8,10 @@ import server/scenarios {
 import ./home
 import ./link { Report }
 import ./rig_files { copy_of, journal_path }
-import ./samples { drill, elbow, move_by, rover_json, shoulder }
+import ./samples { drill, elbow, floor_json, gate_json, move_by, rover_json, shoulder }
 import ./scenes {
-  check_rules, kill_after, recovery_warning, make_moves, refusal, start_simulator, true_position,
-  with_machine, with_rig, with_simulator,
+  check_rules, kill_after, lose_shoulder, make_moves, recovery_warning, refusal, start_simulator,
+  true_position, with_machine, with_rig, with_simulator,
 }
 
 with scenarios
@@ -191,11 +191,6 @@ test "a move whose simulator dies is left unfinished" {
   })
 }
 
-// Swings the shoulder past the mast and over the wheel to 1100, and puts out the drill.
-fn reach_the_ground() {
-  make_moves(["shoulder 600", "elbow 400", "shoulder 500", "drill 200"])
-}
-
 test "there's nothing to recover while every joint is known" {
   with_simulator(() => {
     expect run_command("plan rig") == CommandResult { stdout: "every joint is known exactly\n" }
@@ -205,8 +200,7 @@ test "there's nothing to recover while every joint is known" {
 
 test "recovery pulls in the drill, and lowers the elbow between the wheel and the mast" {
   with_simulator(() => {
-    reach_the_ground()
-    kill_after(200ms, "move rig shoulder 300")
+    lose_shoulder(300)
     steps = """
       to find the switch of shoulder:
         drill -51
@@ -240,8 +234,7 @@ test "a known joint that moves aside onto its switch isn't announced as found" {
 test "a range that's too wide for that is explained, and nothing moves" {
   width = each(399, 700)
   with_simulator(() => {
-    reach_the_ground()
-    kill_after(200ms, "move rig shoulder {width}")
+    lose_shoulder(width)
     why = """
       shoulder has no safe way from 1100..{1100 + width} to its switch at 0:
         moving -1100 risks drill against the deck (shoulder at 0, drill at 200)
@@ -289,25 +282,13 @@ test "plan warns only if the shoulder has no step to spare between the wheel and
   })
 }
 
-// The slide gets through only with the lift at exactly 5.
-const gate_json = """
-  \{
-    "joints": [
-      \{"name": "slide", "limits": [0, 10], "switch": 0, "speed": 1},
-      \{"name": "lift", "limits": [0, 10], "switch": 0, "speed": 1}
-    ],
-    "forbidden": [
-      \{"name": "sill", "when": \{"slide": [3, 4], "lift": [0, 4]}},
-      \{"name": "lintel", "when": \{"slide": [3, 4], "lift": [6, 10]}}EXTRA
-    ]
-  }
-  """
-
 test "a known joint that moves aside is risky too, if a kill could leave it with no way" {
-  floor = `, {"name": "floor", "when": {"slide": [5, 10], "lift": [0, 2]}}`
-  (extra_zone, warning) = each(("", ""), (floor, recovery_warning))
+  (has_floor, warning) = each((false, ""), (true, recovery_warning))
   with_machine(() => {
-    write_file("gate.json", gate_json.replace("EXTRA", extra_zone))
+    write_file(
+      "gate.json",
+      gate_json(speed: 1, more_zones: if has_floor { [floor_json] } else { [] }),
+    )
     expect run_command("init rig gate.json").exit_code == 0
     _ = start_simulator()
     make_moves(["lift 5", "slide 7", "lift 3"])

@@ -1,11 +1,6 @@
 import ./arm { Arm, Joint, Zone }
-import ./range { Range }
-import ./samples { drill, elbow, rover, shoulder }
+import ./samples { drill, elbow, leg, rover, shoulder, span }
 import ./trips { Sample, random_sample }
-
-fn leg(joint: Size, offset: Int) -> Leg { Leg { joint, offset } }
-
-fn span(low: Int, high: Int) -> Range { Range { low, high } }
 
 fn plain_joints(count: Size) -> List<Joint> {
   List.filled_by(count, index => Joint {

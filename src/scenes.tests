@@ -7,7 +7,7 @@ import ./journal { Journal }
 import ./main as program
 import ./mechanism { Mechanism }
 import ./rig
-import ./samples { bulkhead_json, rover_json }
+import ./samples { bulkhead_json, floor_json, gate_json, rover_json }
 import ./store { Store }
 import ./worlds { World }
 
@@ -29,7 +29,7 @@ pub fn with_rig(scene: fn()) {
 
 pub fn with_bulkhead(scene: fn()) {
   with_machine(() => {
-    write_file("bulkhead.json", bulkhead_json)
+    write_file("bulkhead.json", gate_json(speed: 100, more_zones: [floor_json, bulkhead_json]))
     expect run_command("init rig bulkhead.json") == CommandResult {}
     scene()
   })
@@ -49,8 +49,8 @@ pub fn install(world: World) {
   })
 }
 
-pub fn start_simulator(options: Str = "") -> HostProcess {
-  process = start_command("simulate rig {options}")
+pub fn start_simulator(options: Str = "", folder: Str = "rig") -> HostProcess {
+  process = start_command("simulate {folder} {options}")
   expect becomes_true(5s, () => process.stdout() == "the simulator is ready\n")
   process
 }

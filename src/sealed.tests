@@ -53,7 +53,7 @@ fn with_used_rig(victim: Side, scene: fn()) {
 }
 
 // Every command that reads the file refuses it, and neither file changes.
-fn check_refused(victim: Side, contents: [u8]) {
+fn check_damage_refused(victim: Side, contents: [u8]) {
   write_file(victim.path(), contents)
   spared = copy_of(victim.other().path())
   for command in victim.readers() {
@@ -78,7 +78,7 @@ test "a damaged file is refused by every command that reads it" (damage: Damage,
       :zero_end => for edit byte in saved[index..] { byte = 0 }
     }
 
-    check_refused(victim, saved)
+    check_damage_refused(victim, saved)
   })
 }
 
@@ -87,9 +87,9 @@ test "a changed number is refused, and so is a lost checksum or anything after i
   with_used_rig(victim, () => {
     saved = copy_of(victim.path())
     (body, _) = saved.cut('\n')
-    check_refused(victim, saved.replace(`travel":10`, `travel":11`))
-    for ending in ["", "\n"] { check_refused(victim, concat([body, ending])) }
-    check_refused(victim, saved + saved)
+    check_damage_refused(victim, saved.replace(`travel":10`, `travel":11`))
+    for ending in ["", "\n"] { check_damage_refused(victim, concat([body, ending])) }
+    check_damage_refused(victim, saved + saved)
   })
 }
 
@@ -98,14 +98,14 @@ test "a good checksum doesn't excuse what no save could have written" {
   with_used_rig(victim, () => {
     saved = copy_of(victim.path())
     (body, _) = saved.cut('\n')
-    check_refused(victim, copy_of(victim.other().path()))
+    check_damage_refused(victim, copy_of(victim.other().path()))
     for (part, wrong) in [
       (`"low":0,"high":1800`, `"low":1800,"high":0`),
       (`"spans":[`, `"spans":[{"low":0,"high":0},`),
       (`"zones":`, `"lost":`),
     ] {
       edited = body.replace(part, wrong)
-      check_refused(victim, concat([edited, "\n", checksum_line(edited)]))
+      check_damage_refused(victim, concat([edited, "\n", checksum_line(edited)]))
     }
   })
 }
@@ -116,7 +116,7 @@ test "a journal with no goal is as an older build saved it, and a goal has to fi
     (body, _) = saved.cut('\n')
     expect not body.contains("goal")
     edited = body.replace(`"counted_on"`, `"goal":[1,2],"counted_on"`)
-    check_refused(:controller, concat([edited, "\n", checksum_line(edited)]))
+    check_damage_refused(:controller, concat([edited, "\n", checksum_line(edited)]))
   })
 }
 
@@ -126,7 +126,7 @@ test "a journal counts added zones only if it has some, and no more than there a
     (body, _) = saved.cut('\n')
     expect not body.contains("added_zones")
     edited = body.replace(`"counted_on"`, `"added_zones":4,"counted_on"`)
-    check_refused(:controller, concat([edited, "\n", checksum_line(edited)]))
+    check_damage_refused(:controller, concat([edited, "\n", checksum_line(edited)]))
   })
 }
 

@@ -1,8 +1,6 @@
-import ./samples { drill, elbow, rover, shoulder }
+import ./samples { drill, elbow, leg, rover, shoulder }
 import ./poses
 import ./worlds { random_maze }
-
-fn leg(joint: Size, offset: Int) -> Leg { Leg { joint, offset } }
 
 // The shoulder is out beyond the wheel, with the elbow up and the drill out.
 fn drilling(width: Int) -> List<Range> {

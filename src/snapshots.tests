@@ -2,9 +2,11 @@
 import file_details
 import io
 import random
-import server/scenarios { HostProcess, becomes_true, main_host, run_command, start_command, wait }
+import server/scenarios { HostProcess, main_host, run_command, start_command, wait }
 import ./samples { elbow, shoulder }
-import ./scenes { refusal, saved_journal, saved_truth, with_machine, with_simulator }
+import ./scenes {
+  refusal, saved_journal, saved_truth, start_simulator, with_machine, with_simulator,
+}
 
 with scenarios
 
@@ -31,12 +33,6 @@ fn link_socket(from: Str, to: Str) {
   })
 }
 
-fn simulate_rig(folder: Str) -> HostProcess {
-  process = start_command("simulate {folder}")
-  expect becomes_true(5s, () => process.stdout() == "the simulator is ready\n")
-  process
-}
-
 fn check_at(folder: Str, joint: Size, position: Int) {
   expect run_command("status {folder}").exit_code == 0
   range = saved_journal(folder).ranges()[joint]
@@ -53,7 +49,7 @@ test "a snapshot moves only with a simulator of its own, which can run beside th
     expect run_command("forbid copy rock shoulder=300..310").exit_code == 0
     check_at("copy", shoulder, 0)
 
-    _ = simulate_rig("copy")
+    _ = start_simulator(folder: "copy")
     expect run_command("move copy shoulder 200").exit_code == 0
     expect run_command("move rig shoulder 300").exit_code == 0
     check_at("copy", shoulder, 200)
@@ -90,7 +86,7 @@ fn check_family(seed: u64) -> Int {
       }
       1 | 2 => {
         if models[chosen].simulator is some(process) { process.signal(:kill) }
-        models[chosen].simulator = simulate_rig(names[chosen])
+        models[chosen].simulator = start_simulator(folder: names[chosen])
         models[chosen].is_reachable = true
       }
       3 if other != chosen and models[other].is_reachable and rng.below(2) == 0 => {

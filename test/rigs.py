@@ -69,3 +69,30 @@ def check_rules(rig):
         low, high, recorded = joints[name]
         assert low <= int(position) <= high and int(travel) <= recorded, (row, joints)
     return all(low == high for low, high, _ in joints.values())
+
+
+def is_hit(zone, ranges):
+    """Whether some pose within each joint's (low, high) is in the zone."""
+    return all(low <= ranges[name][1] and ranges[name][0] <= high for name, (low, high) in zone["when"].items())
+
+
+def exactly(pose):
+    return {name: (position, position) for name, position in pose.items()}
+
+
+def check_way(printed, ranges, joints, zones):
+    """Slides the ranges along a plan's printed moves, which have to be clear. Returns where they end."""
+    ranges, joints = dict(ranges), {joint["name"]: joint for joint in joints}
+    for line in printed.splitlines():
+        if not line.startswith("  "):
+            continue
+        name, offset, *ending = line.split()
+        (low, high), offset, joint = ranges[name], int(offset), joints[name]
+        assert " ".join(ending) == ("or until its switch" if low < high else ""), line
+        lowest, highest = low + min(offset, 0), high + max(offset, 0)
+        if ending and low >= joint["switch"]:
+            lowest = max(lowest, joint["switch"])
+        assert joint["limits"][0] <= lowest and highest <= joint["limits"][1], line
+        assert not any(is_hit(zone, ranges | {name: (lowest, highest)}) for zone in zones), line
+        ranges[name] = (low + offset, high + offset)
+    return ranges

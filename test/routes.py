@@ -3,24 +3,9 @@
 import random
 import time
 
-from rigs import init, start
+from rigs import check_way, exactly, init, is_hit, start
 
 NAMES = [f"joint{index}" for index in range(7)]
-
-
-def is_hit(zone, lows, highs):
-    return all(low <= highs[name] and lows[name] <= high for name, (low, high) in zone["when"].items())
-
-
-def check_route(lines, pose, goal, zones):
-    for line in lines:
-        name, offset = line.split()
-        ends = sorted([pose[name], pose[name] + int(offset)])
-        assert 0 <= ends[0] and ends[1] <= 1000
-        assert not any(is_hit(zone, pose | {name: ends[0]}, pose | {name: ends[1]}) for zone in zones)
-        pose[name] += int(offset)
-    assert pose == goal
-
 
 rng = random.Random(1)
 quick, found = 0, 0
@@ -30,11 +15,12 @@ for trial in range(40):
     while len(zones) < 100:
         names = rng.sample(NAMES, 2 + trial % 2)
         zone = {"name": f"zone {len(zones)}", "when": {name: sorted(rng.sample(range(1001), 2)) for name in names}}
-        if not is_hit(zone, pose, pose) and not is_hit(zone, goal, goal):
+        if not is_hit(zone, exactly(pose)) and not is_hit(zone, exactly(goal)):
             zones.append(zone)
 
     rig = f"rig{trial}"
-    init(rig, [{"name": name, "limits": [0, 1000], "switch": pose[name], "speed": 1000} for name in NAMES], zones)
+    joints = [{"name": name, "limits": [0, 1000], "switch": pose[name], "speed": 1000} for name in NAMES]
+    init(rig, joints, zones)
     started = time.monotonic()
     with start("plan", rig, *(f"{name}={position}" for name, position in goal.items())) as planner:
         printed, errors = planner.communicate()
@@ -42,7 +28,7 @@ for trial in range(40):
 
     if planner.returncode == 0:
         found += 1
-        check_route([line for line in printed.splitlines() if line.startswith("  ")], pose, goal, zones)
+        assert check_way(printed, exactly(pose), joints, zones) == exactly(goal)
     else:
         assert planner.returncode == 3 and "every way to that goal risks" in errors and printed == ""
 
