@@ -1,4 +1,4 @@
-import ./samples { span }
+import ./helpers/samples { span }
 
 fn drilling_arm() -> Arm {
   Arm {

@@ -2,9 +2,9 @@
 import json
 import streams
 import server/scenarios { CommandResult, main_host, run_command, start_command }
+import ./helpers/samples { elbow }
+import ./helpers/scenes { refusal, saved_journal, with_rig }
 import ./link { Reply, Report }
-import ./samples { elbow }
-import ./scenes { refusal, saved_journal, with_rig }
 
 with scenarios
 

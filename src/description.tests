@@ -1,4 +1,4 @@
-import ./samples { rover, rover_json }
+import ./helpers/samples { rover, rover_json }
 
 // Returns why the example is refused once a part of it has been replaced.
 fn refusal(part: Str, replacement: Str) -> Text {

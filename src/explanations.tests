@@ -1,12 +1,12 @@
 // Reads explanations back as an engineer would, and checks each thing that they say against a
 // model.
 import ./arm { Arm, Zone }
+import ./helpers/random_worlds { World, random_maze, random_world }
 import ./journal { Journal }
+import ./models/shifts
 import ./planner { Plan }
-import ./poses
 import ./range { Range }
 import ./report
-import ./worlds { World, random_maze, random_world }
 
 fn number(text: Str) -> Int { text.to_int() else panic("{text} is a number") }
 
@@ -44,7 +44,7 @@ fn check_risk(arm: Arm, swept: [Range], risk: Str) {
 // count.
 fn has_way(arm: Arm, ranges: [Range], joint: Size, zones: [Str]) -> Bool {
   fewer = Arm { ..arm, zones: zones.map(name => arm.zone_named(name)) }
-  reachable = poses.reachable_offsets(fewer, ranges, joint)
+  reachable = shifts.reachable_offsets(fewer, ranges, joint)
   [ranges[joint].low, ranges[joint].high].any(end => reachable.has(arm.joints[joint].switch - end))
 }
 

@@ -3,9 +3,9 @@ import tasks
 import server/scenarios {
   CommandResult, check_all_or_nothing, main_host, run_command, start_command, wait, write_file,
 }
-import ./rig_files { Backup, copy_of, journal_path, truth_path }
-import ./samples { drilling_goal }
-import ./scenes {
+import ./helpers/rig_files { Backup, copy_of, journal_path, truth_path }
+import ./helpers/samples { drilling_goal }
+import ./helpers/scenes {
   check_rules, kill_after, lose_shoulder, make_moves, refusal, saved_journal, saved_truth,
   start_simulator, true_pose, with_rig, with_simulator,
 }

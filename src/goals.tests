@@ -1,7 +1,7 @@
 // Runs the real `plan` with a goal, and `go` with the goals that it refuses.
 import server/scenarios { CommandResult, run_command, wait }
-import ./rig_files { copy_of, journal_path }
-import ./scenes {
+import ./helpers/rig_files { copy_of, journal_path }
+import ./helpers/scenes {
   kill_after, recovery_warning, lose_shoulder, refusal, route_warning, saved_journal, saved_truth,
   start_simulator, with_bulkhead, with_rig, with_simulator,
 }

@@ -1,8 +1,8 @@
 // Runs the real `go` and `resume` on the example arms.
 import tasks
 import server/scenarios { CommandResult, main_host, run_command, start_command, wait }
-import ./samples { drilling_goal }
-import ./scenes {
+import ./helpers/samples { drilling_goal }
+import ./helpers/scenes {
   check_rules, kill_after, recovery_warning, lose_shoulder, make_moves, refusal, route_warning,
   saved_journal, saved_truth, start_simulator, true_pose, with_bulkhead, with_rig, with_simulator,
 }

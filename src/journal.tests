@@ -1,5 +1,5 @@
+import ./helpers/samples { drill, elbow, move_by, rover, shoulder }
 import ./motion { Motion }
-import ./samples { drill, elbow, move_by, rover, shoulder }
 
 // The shoulder was on its way to 800, and had got at least this far.
 fn interrupted_after(steps: Steps) -> Journal {

@@ -1,11 +1,12 @@
 // Kills the real `go` and `resume` on small random arms, which may start out uncertain.
 import random
 import server/scenarios { run_command, start_command, wait }
-import ./scenes {
+import ./helpers/random_trips { goal_words, random_pose }
+import ./helpers/random_worlds { random_maze, random_world }
+import ./helpers/scenes {
   check_rules, install, saved_journal, saved_truth, start_simulator, true_pose, with_machine,
 }
-import ./trips { Sample, goal_words, random_pose }
-import ./worlds { random_maze, random_world }
+import ./models/routes { Sample }
 
 with scenarios
 

@@ -5,14 +5,14 @@ import tasks
 import server/scenarios {
   CommandResult, check_all_or_nothing, main_host, run_command, start_command, wait, write_file,
 }
-import ./home
-import ./link { Report }
-import ./rig_files { copy_of, journal_path }
-import ./samples { drill, elbow, floor_json, gate_json, move_by, rover_json, shoulder }
-import ./scenes {
+import ./helpers/rig_files { copy_of, journal_path }
+import ./helpers/samples { drill, elbow, floor_json, gate_json, move_by, rover_json, shoulder }
+import ./helpers/scenes {
   check_rules, kill_after, lose_shoulder, make_moves, recovery_warning, refusal, start_simulator,
   true_position, with_machine, with_rig, with_simulator,
 }
+import ./home
+import ./link { Report }
 
 with scenarios
 

@@ -1,4 +1,4 @@
-import ./samples { drill, elbow, move_by, rover, shoulder }
+import ./helpers/samples { drill, elbow, move_by, rover, shoulder }
 
 // Runs a move to its end, or until it hits something.
 fn Mechanism.run(edit self, move: Move) -> Obstacle? {

@@ -1,9 +1,9 @@
 // Holds random rehearsals, and gives a rig a journal or an arm from any point in them.
 import random
 import server/scenarios { HostProcess, run_command, start_command, wait, write_file }
-import ./rig_files { Backup }
-import ./samples { rover_json }
-import ./scenes {
+import ./helpers/rig_files { Backup }
+import ./helpers/samples { rover_json }
+import ./helpers/scenes {
   check_rules, kill_after, make_moves, mismatch, saved_journal, saved_truth, start_simulator,
   with_rig,
 }

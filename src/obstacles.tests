@@ -3,14 +3,15 @@ import random
 import server/scenarios { run_command }
 import ./arm { Arm, Zone }
 import ./explanations { check_explanations }
-import ./mechanism { Mechanism }
-import ./poses
-import ./range { Range }
-import ./scenes {
+import ./helpers/random_trips { random_pose }
+import ./helpers/random_worlds { World, random_maze, random_world }
+import ./helpers/scenes {
   check_rules, install, saved_journal, saved_truth, start_simulator, true_pose, with_machine,
 }
-import ./trips { Sample, random_pose }
-import ./worlds { World, random_maze, random_world }
+import ./mechanism { Mechanism }
+import ./models/routes { Sample }
+import ./models/shifts
+import ./range { Range }
 
 with scenarios
 
@@ -32,7 +33,7 @@ fn random_zone(arm: Arm, name: Str, edit rng: random.Rng) -> (Zone, Text) {
 
 fn is_sure_of_goal(arm: Arm, world: World) -> Bool {
   goal = world.journal.goal else return false
-  poses.sure_joints(arm, world.journal.ranges()).size == arm.joints.size
+  shifts.sure_joints(arm, world.journal.ranges()).size == arm.joints.size
     and Sample { arm, start: true_pose(), goal }.has_way()
 }
 
@@ -41,7 +42,7 @@ fn check_forbid(edit arm: Arm, world: World, name: Str, edit rng: random.Rng) ->
   wider = Arm { ..arm, zones: arm.zones + [zone] }
   (verdict, exit_code) = if arm.zones.any(each => each.name == name) {
     (Verdict.name_in_use, 2)
-  } else if not poses.is_clear(wider, world.journal.ranges(), arm.joints.map(_ => 0)) {
+  } else if not shifts.is_clear(wider, world.journal.ranges(), arm.joints.map(_ => 0)) {
     (Verdict.occupied, 3)
   } else if is_sure_of_goal(arm, world) and not is_sure_of_goal(wider, world) {
     (Verdict.stops_goal, 0)
@@ -77,7 +78,7 @@ fn check_carrying_on(arm: Arm, world: World) {
     recovered = run_command("recover rig")
     expect recovered.exit_code == if check_rules() { 0 } else { 3 }
     ranges = saved_journal().ranges()
-    expect poses.sure_joints(arm, world.journal.ranges()).all(joint => ranges[joint].is_exact())
+    expect shifts.sure_joints(arm, world.journal.ranges()).all(joint => ranges[joint].is_exact())
     _ = check_explanations(arm, ranges, recovered.stdout)
     expect saved_journal().goal == world.journal.goal
   }

@@ -1,7 +1,7 @@
 // Opens rigs byte for byte as earlier builds saved them.
 import server/scenarios { CommandResult, run_command }
-import ./rig_files { Backup }
-import ./scenes { refusal, with_rig }
+import ./helpers/rig_files { Backup }
+import ./helpers/scenes { refusal, with_rig }
 
 with scenarios
 

@@ -1,5 +1,6 @@
-import ./samples { rover }
-import ./trips { Sample, random_sample }
+import ./helpers/random_trips { random_sample }
+import ./helpers/samples { rover }
+import ./models/routes { Sample }
 
 test "a way has no more turns than its zones call for" {
   trip = Trip { arm: rover(), start: [0, 0, 0], goal: [1400, 400, 200] }

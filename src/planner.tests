@@ -1,4 +1,4 @@
-import ./samples { drill, elbow, move_by, rover, shoulder, span }
+import ./helpers/samples { drill, elbow, move_by, rover, shoulder, span }
 
 fn seek(joint: Size, offset: Int) -> Move {
   Move { joint, motion: Motion.by(offset, stops_at_switch: true) }

@@ -2,11 +2,11 @@
 // This covers what the proof leaves out: the JSON, the saved files, and which ones are accepted.
 import random
 import server/scenarios { run_command, write_file }
+import ./helpers/scenes { saved_journal, saved_truth, with_machine }
 import ./journal { Journal }
 import ./mechanism { Mechanism }
 import ./motion { Motion, Move }
 import ./range { Range }
-import ./scenes { saved_journal, saved_truth, with_machine }
 
 data Span { joint: Text, low: Int, high: Int }
 data Axis { limits: Span, switch: Int }

@@ -2,8 +2,8 @@
 import random
 import tasks
 import server/scenarios { main_host, remove_file, run_command, write_file }
-import ./rig_files { Backup, copy_of, journal_path, register_path }
-import ./scenes { make_moves, mismatch, refusal, start_simulator, with_rig }
+import ./helpers/rig_files { Backup, copy_of, journal_path, register_path }
+import ./helpers/scenes { make_moves, mismatch, refusal, start_simulator, with_rig }
 
 with scenarios
 

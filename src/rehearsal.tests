@@ -1,6 +1,6 @@
 // Shows that the events do happen, since a rehearsal in which nothing moved would keep every rule.
+import ./helpers/samples { drill, move_by, rover, shoulder }
 import ./motion { Motion }
-import ./samples { drill, move_by, rover, shoulder }
 
 // A move that reaches the arm, and gets this far.
 fn started(move: Move, steps: Size) -> List<Event> {

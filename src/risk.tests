@@ -1,4 +1,4 @@
-import ./samples { drill, elbow, move_by, rover, shoulder }
+import ./helpers/samples { drill, elbow, move_by, rover, shoulder }
 
 test "a width that was harmless isn't taken for granted once the arm has been through a gap" {
   arm = rover()

@@ -1,6 +1,7 @@
 import ./arm { Arm, Joint, Zone }
-import ./samples { drill, elbow, leg, rover, shoulder, span }
-import ./trips { Sample, random_sample }
+import ./helpers/random_trips { random_sample }
+import ./helpers/samples { drill, elbow, leg, rover, shoulder, span }
+import ./models/routes { Sample }
 
 fn plain_joints(count: Size) -> List<Joint> {
   List.filled_by(count, index => Joint {

@@ -2,9 +2,9 @@
 import server/scenarios {
   read_file_bytes, remove_file, run_command, start_command, wait, write_file,
 }
+import ./helpers/rig_files { copy_of, journal_path, truth_path }
+import ./helpers/scenes { kill_after, make_moves, mismatch, refusal, start_simulator, with_rig }
 import ./rig { Side }
-import ./rig_files { copy_of, journal_path, truth_path }
-import ./scenes { kill_after, make_moves, mismatch, refusal, start_simulator, with_rig }
 
 with scenarios
 

@@ -1,6 +1,6 @@
-import ./samples { drill, elbow, leg, rover, shoulder }
-import ./poses
-import ./worlds { random_maze }
+import ./helpers/random_worlds { random_maze }
+import ./helpers/samples { drill, elbow, leg, rover, shoulder }
+import ./models/shifts
 
 // The shoulder is out beyond the wheel, with the elbow up and the drill out.
 fn drilling(width: Int) -> List<Range> {
@@ -71,14 +71,14 @@ fn Problem.zones_heeded(self) -> Int {
 
 // Returns whether there's a way.
 fn check_against_steps(problem: Problem) -> Bool {
-  reachable = poses.reachable_offsets(problem.arm, problem.ranges, problem.joint)
+  reachable = shifts.reachable_offsets(problem.arm, problem.ranges, problem.joint)
   match problem.solve() {
     :found(legs) => {
       var offsets = List.filled(problem.ranges.size, 0)
       for each in legs {
         for _ in 0..each.offset.abs() {
           offsets[each.joint] += each.offset.sign()
-          expect poses.is_clear(problem.arm, problem.ranges, offsets)
+          expect shifts.is_clear(problem.arm, problem.ranges, offsets)
         }
       }
 

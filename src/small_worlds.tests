@@ -1,66 +1,14 @@
 // Compares recovery with a model that tries every sequence of single steps, on small random arms.
 import random
 import server/scenarios { run_command, start_command, wait }
-import ./arm { Arm }
 import ./explanations { check_explanations }
-import ./planner
-import ./poses
-import ./scenes {
+import ./helpers/random_worlds { World, random_maze, random_world }
+import ./helpers/scenes {
   check_rules, install, recovery_warning, saved_journal, saved_truth, start_simulator, with_machine,
 }
-import ./worlds { World, random_maze, random_world }
-
-// One joint in the model: where it really is, and where it might be.
-data Belief { truth: Int, low: Int, high: Int }
-
-fn is_clear(arm: Arm, beliefs: [Belief]) -> Bool {
-  for index, joint in arm.joints {
-    if beliefs[index].low < joint.limits.low or beliefs[index].high > joint.limits.high {
-      return false
-    }
-  }
-
-  every zone in arm.zones {
-    any index, span in zone.spans {
-      beliefs[index].high < span.low or beliefs[index].low > span.high
-    }
-  }
-}
-
-fn Belief.after_reading(self, switch: Int) -> Belief {
-  if @truth == switch { return Belief { truth: switch, low: switch, high: switch } }
-  Belief {
-    truth: @truth,
-    low: if @low == switch { @low + 1 } else { @low },
-    high: if @high == switch { @high - 1 } else { @high },
-  }
-}
-
-// The most joints that any safe sequence of steps makes certain.
-fn most_certain(arm: Arm, start: [Belief]) -> Int {
-  var seen = Set<List<Belief>>(), waiting: List<List<Belief>> = [copy start], most = 0
-  while waiting.pop() is some(unread) {
-    beliefs =
-      List.filled_by(unread.size, joint => unread[joint].after_reading(arm.joints[joint].switch))
-    if not is_clear(arm, unread) or not seen.add(beliefs) { continue }
-    most = max(most, beliefs.count(belief => belief.low == belief.high))
-    if most == beliefs.size { break }
-    for joint, belief in beliefs {
-      for step in [-1, 1] {
-        var next = copy beliefs
-        next[joint] = Belief {
-          truth: belief.truth + step,
-          low: belief.low + step,
-          high: belief.high + step,
-        }
-
-        waiting.push(next)
-      }
-    }
-  }
-
-  most
-}
+import ./models/recoveries { Belief, most_certain }
+import ./models/shifts
+import ./planner
 
 fn beliefs_in(world: World) -> List<Belief> {
   List.filled_by(world.journal.tracks.size, joint => {
@@ -104,7 +52,7 @@ fn saved_widths() -> List<Int> {
 
 fn saved_sure_joints() -> Set<Int> {
   journal = saved_journal()
-  poses.sure_joints(journal.arm, journal.ranges())
+  shifts.sure_joints(journal.arm, journal.ranges())
 }
 
 fn interrupt_recovery(command: Str, stride: Int, delay: Duration) {

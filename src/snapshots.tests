@@ -3,8 +3,8 @@ import file_details
 import io
 import random
 import server/scenarios { HostProcess, main_host, run_command, start_command, wait }
-import ./samples { elbow, shoulder }
-import ./scenes {
+import ./helpers/samples { elbow, shoulder }
+import ./helpers/scenes {
   refusal, saved_journal, saved_truth, start_simulator, with_machine, with_simulator,
 }
 

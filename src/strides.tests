@@ -3,40 +3,17 @@
 import random
 import server/scenarios { run_command, start_command, wait }
 import ./arm { Arm }
-import ./motion { Motion, Move }
-import ./poses
-import ./range { Range }
-import ./scenes {
+import ./helpers/random_trips { goal_words, random_pose }
+import ./helpers/random_worlds { World, random_maze, random_world }
+import ./helpers/scenes {
   check_rules, install, recovery_warning, route_warning, saved_journal, saved_truth,
   start_simulator, with_machine,
 }
-import ./trips { goal_words, random_pose }
-import ./worlds { World, random_maze, random_world }
+import ./models/kills { after_step, costs_a_way }
+import ./motion { Motion, Move }
+import ./range { Range }
 
 with scenarios
-
-// Where a joint may be after one more step, or none if its switch has surely stopped it.
-fn after_step(range: Range, motion: Motion, switch: Int) -> Range? {
-  step = if motion.direction is :up { 1 } else { -1 }
-  low = if motion.stops_at_switch and range.low == switch { range.low + 1 } else { range.low }
-  high = if motion.stops_at_switch and range.high == switch { range.high - 1 } else { range.high }
-  if low <= high { Range { low: low + step, high: high + step } } else { none }
-}
-
-// Whether a kill during this many steps of the move could leave a joint neither exact nor sure.
-fn costs_a_way(arm: Arm, ranges: [Range], move: Move, steps: Int) -> Bool {
-  var killed = copy ranges, moving = ranges[move.joint]
-  for _ in 0..steps {
-    moving = after_step(moving, move.motion, arm.joints[move.joint].switch) else break
-    so_far = killed[move.joint]
-    killed[move.joint] = Range {
-      low: min(so_far.low, moving.low),
-      high: max(so_far.high, moving.high),
-    }
-  }
-
-  not poses.sure_joints(arm, killed).has_all(poses.sure_joints(arm, ranges))
-}
 
 // Reads a line such as "j1 -5 or until its switch".
 fn printed_move(arm: Arm, line: Str) -> Move? {

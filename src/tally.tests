@@ -4,9 +4,9 @@ import sim
 import server/scenarios {
   becomes_true, main_host, remove_file, run_command, start_command, wait, write_file,
 }
-import ./rig_files { Backup, copy_of, journal_path, truth_path }
-import ./samples { rover_json, shoulder }
-import ./scenes {
+import ./helpers/rig_files { Backup, copy_of, journal_path, truth_path }
+import ./helpers/samples { rover_json, shoulder }
+import ./helpers/scenes {
   check_rules, kill_after, make_moves, mismatch, refusal, saved_journal, saved_truth,
   start_simulator, true_position, with_rig, with_simulator,
 }

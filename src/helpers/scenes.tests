@@ -3,13 +3,13 @@ import io
 import server/scenarios {
   CommandResult, HostProcess, becomes_true, main_host, run_command, start_command, wait, write_file,
 }
-import ./journal { Journal }
-import ./main as program
-import ./mechanism { Mechanism }
-import ./rig
+import ../journal { Journal }
+import ../main as program
+import ../mechanism { Mechanism }
+import ../rig
+import ../store { Store }
+import ./random_worlds { World }
 import ./samples { bulkhead_json, floor_json, gate_json, rover_json }
-import ./store { Store }
-import ./worlds { World }
 
 pub const recovery_warning =
   "warning: a kill during this recovery may leave a joint with no safe way\n"

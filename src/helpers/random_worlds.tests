@@ -1,10 +1,10 @@
 // Small random arms, in states that real moves and kills lead to.
 import random
-import ./arm { Arm, Joint, Zone }
-import ./journal { Journal, Unsafe }
-import ./mechanism { Mechanism }
-import ./motion { Motion, Move }
-import ./range { Range }
+import ../arm { Arm, Joint, Zone }
+import ../journal { Journal, Unsafe }
+import ../mechanism { Mechanism }
+import ../motion { Motion, Move }
+import ../range { Range }
 
 const travel = Range { low: 0, high: 8 }
 

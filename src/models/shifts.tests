@@ -1,6 +1,6 @@
 // A slow model of where uncertain joints can safely go, which shares no code with the search.
-import ./arm { Arm }
-import ./range { Range }
+import ../arm { Arm }
+import ../range { Range }
 
 // Whether the ranges, each shifted by its offset, are within the limits and touch no zone.
 pub fn is_clear(arm: Arm, ranges: [Range], offsets: [Int]) -> Bool {

@@ -1,11 +1,11 @@
 // Arms and moves that the tests of several modules share.
-import ./arm { Arm }
-import ./description
-import ./motion { Motion, Move }
-import ./range { Range }
-import ./way { Leg }
+import ../arm { Arm }
+import ../description
+import ../motion { Motion, Move }
+import ../range { Range }
+import ../way { Leg }
 
-pub const rover_json: [u8] = embed "../examples/rover.json"
+pub const rover_json: [u8] = embed "../../examples/rover.json"
 
 // An arm whose slide gets past the sill only with the lift at exactly 5.
 pub fn gate_json(speed: Int, more_zones: [Str]) -> Text {
