@@ -3,29 +3,18 @@ import tasks
 import server/scenarios {
   CommandResult, check_all_or_nothing, main_host, run_command, start_command, wait, write_file,
 }
-import ./helpers/rig_files { Backup, copy_of, journal_path, truth_path }
+import ./helpers/rig_files { Backup, copy_of, truth_path }
 import ./helpers/samples { drilling_goal }
 import ./helpers/scenes {
-  check_rules, kill_after, lose_shoulder, make_moves, refusal, saved_journal, saved_truth,
-  start_simulator, true_pose, with_rig, with_simulator,
+  check_refusal_keeps_journal, check_rules, check_zones_change, kill_after, lose_shoulder,
+  make_moves, refusal, saved_journal, saved_truth, start_simulator, true_pose, with_rig,
+  with_simulator,
 }
 
 with scenarios
 
 const forbid_rock = `forbid rig "forearm against the rock" shoulder=1200..1300 elbow=-600..450`
 const allow_rock = `allow rig "forearm against the rock"`
-
-fn check_done(command: Str) {
-  before = (saved_journal().tracks, saved_journal().goal)
-  expect run_command(command) == CommandResult {}
-  expect (saved_journal().tracks, saved_journal().goal) == before
-}
-
-fn check_refusal_keeps_journal(command: Str, exit_code: Int, message: Str) {
-  before = copy_of(journal_path)
-  expect run_command(command) == refusal(exit_code, message)
-  expect copy_of(journal_path) == before
-}
 
 fn check_route(moves: [Str]) {
   stdout = "every joint is known exactly\nto reach the goal:\n  {moves.join("\n  ")}\n"
@@ -72,7 +61,7 @@ const older_truth = [
 test "an older rig's route goes over a rock until that's taken away, all with no simulator" {
   with_rig(() => {
     Backup { journal: copy older_journal.bytes, truth: copy older_truth.bytes }.restore()
-    check_done(forbid_rock)
+    check_zones_change(forbid_rock)
     check_refusal_keeps_journal(
       `forbid rig "forearm against the rock" drill=300..400`,
       2,
@@ -94,7 +83,7 @@ test "an older rig's route goes over a rock until that's taken away, all with no
       `no added zone is named "forearm against the wheel"`,
     )
     check_route(["shoulder +899", "elbow +451", "shoulder +501", "elbow -51", "drill +200"])
-    check_done(allow_rock)
+    check_zones_change(allow_rock)
     check_route(["shoulder +899", "elbow +400", "shoulder +501", "drill +200"])
     expect copy_of(truth_path) == older_truth.bytes
   })
@@ -105,8 +94,8 @@ test "a name is any that a description could have, and is free again once its zo
   with_rig(() => {
     before = saved_journal()
     for _ in 0..2 {
-      check_done("forbid rig {name} drill=5..9")
-      check_done("allow rig {name}")
+      check_zones_change("forbid rig {name} drill=5..9")
+      check_zones_change("allow rig {name}")
     }
 
     expect saved_journal() == before
@@ -122,12 +111,12 @@ test "a name is any that a description could have, and is free again once its zo
 
 test "moves keep clear of a zone from then on, and the simulator needs no restart" {
   with_simulator(() => {
-    check_done(forbid_rock)
+    check_zones_change(forbid_rock)
     expect run_command("go rig {drilling_goal}").stdout.contains("elbow +451\n")
     hit = "forearm against the rock (shoulder at 1200, elbow at 400)"
     expect run_command("move rig shoulder -200") == refusal(3, "refused: that move risks {hit}")
     expect run_command("go rig shoulder=1200") == refusal(3, "refused: that goal risks {hit}")
-    check_done(allow_rock)
+    check_zones_change(allow_rock)
     make_moves(["shoulder -200"])
     expect check_rules() and true_pose() == [1200, 400, 200]
   })
@@ -135,9 +124,9 @@ test "moves keep clear of a zone from then on, and the simulator needs no restar
 
 test "a zone comes after those that the rig has" {
   with_rig(() => {
-    for name in ["a", "b"] { check_done("forbid rig {name} drill=100..400") }
-    check_done("allow rig a")
-    check_done("forbid rig a drill=100..400")
+    for name in ["a", "b"] { check_zones_change("forbid rig {name} drill=100..400") }
+    check_zones_change("allow rig a")
+    check_zones_change("forbid rig a drill=100..400")
     expect run_command("plan rig drill=100").stderr.contains("risks b (")
     expect run_command("plan rig drill=150").stderr.contains("risks drill against the deck (")
   })
@@ -147,7 +136,7 @@ test "a joint that's still running on is anywhere in its range, and isn't waited
   with_rig(() => {
     _ = start_simulator("--on-loss finish")
     kill_after(100ms, "move rig shoulder 800")
-    check_done("forbid rig crane shoulder=801..850")
+    check_zones_change("forbid rig crane shoulder=801..850")
     expect true_pose()[0] < 800
     check_refusal_keeps_journal(
       "forbid rig rock shoulder=800..850",
@@ -162,10 +151,10 @@ test "a zone may close a joint's way to its switch, until it's taken away" {
   with_simulator(() => {
     make_moves(["shoulder 100"])
     kill_after(100ms, "move rig shoulder 100")
-    check_done("forbid rig cradle shoulder=0..10")
+    check_zones_change("forbid rig cradle shoulder=0..10")
     blocked = run_command("recover rig")
     expect blocked.exit_code == 3 and blocked.stdout.ends_with("hard stops risks cradle\n")
-    check_done("allow rig cradle")
+    check_zones_change("allow rig cradle")
     expect run_command("recover rig").exit_code == 0 and check_rules()
   })
 }
@@ -196,7 +185,7 @@ test "a zone may shut off a waiting goal, which goes on waiting until the zone i
   with_simulator(() => {
     interrupt_swing()
     before = true_pose()
-    check_done("forbid rig rock {ranges}")
+    check_zones_change("forbid rig rock {ranges}")
     for command in ["resume rig", "plan rig"] {
       check_refusal_keeps_journal(command, 3, "refused: {why}")
     }
@@ -204,7 +193,7 @@ test "a zone may shut off a waiting goal, which goes on waiting until the zone i
     expect run_command("status rig") == CommandResult { stdout: swing_status }
     expect true_pose() == before
 
-    check_done("allow rig rock")
+    check_zones_change("allow rig rock")
     expect run_command("resume rig").exit_code == 0 and check_rules()
     expect true_pose() == [800, 0, 0]
   })
@@ -220,11 +209,11 @@ test "a zone may block the recovery that a waiting goal needs, until it's taken 
   blocked = refusal(3, "no safe recovery for 1 joint")
   with_simulator(() => {
     interrupt_swing()
-    check_done("forbid rig rock shoulder=100..150")
+    check_zones_change("forbid rig rock shoulder=100..150")
     expect run_command("plan rig") == CommandResult { ..blocked, stdout: why }
     expect run_command("resume rig") == CommandResult { ..blocked, stdout: swing_status + why }
 
-    check_done("allow rig rock")
+    check_zones_change("allow rig rock")
     expect run_command("resume rig").exit_code == 0 and check_rules()
     expect true_pose() == [800, 0, 0]
   })
@@ -236,10 +225,10 @@ test "resume goes around a zone that leaves a way to its goal" {
     expect run_command("recover rig").exit_code == 0
     make_moves(["shoulder 100"])
     kill_after(100ms, "move rig shoulder 50 --save-every 1h")
-    check_done(forbid_rock)
+    check_zones_change(forbid_rock)
     expect run_command("resume rig").stdout.contains("elbow +451\n")
     expect check_rules() and true_pose() == [1400, 400, 200]
-    check_done("forbid rig wall shoulder=1100..1100")
+    check_zones_change("forbid rig wall shoulder=1100..1100")
   })
 }
 
@@ -247,7 +236,7 @@ test "a goal whose recovery is blocked already stops no zone, and goes on waitin
   with_simulator(() => {
     lose_shoulder(700)
     expect run_command("go rig shoulder=0 elbow=0 drill=0").exit_code == 3
-    check_done("forbid rig cradle shoulder=0..10")
+    check_zones_change("forbid rig cradle shoulder=0..10")
     check_refusal_keeps_journal("resume rig", 3, "refused: that goal risks cradle (shoulder at 0)")
   })
 }
@@ -262,7 +251,7 @@ test "a move that the simulator has received, but not yet saved, stays in doubt"
 
     // The arm's file catches up only after the zone has been added.
     write_file(truth_path, unsaved)
-    check_done(forbid_rock)
+    check_zones_change(forbid_rock)
     write_file(truth_path, saved)
     _ = start_simulator()
     expect saved_truth().tally.count == 1
@@ -272,7 +261,7 @@ test "a move that the simulator has received, but not yet saved, stays in doubt"
 
 test "no zone changes while another controller is using the rig" {
   with_simulator(() => {
-    check_done(forbid_rock)
+    check_zones_change(forbid_rock)
     going = start_command("go rig {drilling_goal}")
     wait(100ms)
     for command in ["forbid rig crane drill=300..400", allow_rock] {
@@ -291,7 +280,7 @@ test "of commands that start together, each takes effect or is refused, and none
     "move rig elbow 20",
   ]
   with_simulator(() => {
-    check_done("forbid rig c drill=5..5")
+    check_zones_change("forbid rig c drill=5..5")
     done = simulate(only: [], () => tasks.map_index(4, index => run_command(commands[index])))
       .map(result => result.exit_code == 0)
     names = saved_journal().arm.zones.map(zone => zone.name)
@@ -303,7 +292,7 @@ test "of commands that start together, each takes effect or is refused, and none
 test "a zone is added or taken away whole or not at all" {
   command = each(forbid_rock, "allow rig crane")
   with_rig(() => {
-    check_done("forbid rig crane drill=200..400")
+    check_zones_change("forbid rig crane drill=200..400")
     check_all_or_nothing(command, reads: [
       "status rig",
       "plan rig {drilling_goal}",
@@ -318,43 +307,5 @@ test "a zone that's said to be there already survives a power cut, even if its f
     expect run_command(forbid_rock).exit_code is 0 | 2
     main_host().power_loss()
     expect saved_journal().added_zones == 1
-  })
-}
-
-const lacks_rock = `the journal doesn't match the rig: it lacks the added zone "rock"`
-
-test "a journal from before a forbid is refused, until the latest is back or the zone has gone" {
-  has_simulator = each(true, false)
-  with_rig(() => {
-    if has_simulator { _ = start_simulator() }
-    older = copy_of(journal_path)
-    check_done("forbid rig rock shoulder=100..150")
-    latest = copy_of(journal_path)
-    write_file(journal_path, older)
-    for command in ["status rig", "plan rig", "resume rig"] {
-      check_refusal_keeps_journal(command, 1, lacks_rock)
-    }
-
-    if not has_simulator { _ = start_simulator() }
-    for command in [
-      "move rig shoulder 200",
-      "recover rig",
-      "go rig shoulder=200",
-      "forbid rig crane drill=9..9",
-      "allow rig rock",
-    ] {
-      check_refusal_keeps_journal(command, 1, lacks_rock)
-    }
-
-    write_file(journal_path, latest)
-    check_refusal_keeps_journal(
-      "move rig shoulder 200",
-      3,
-      "refused: that move risks rock (shoulder at 100)",
-    )
-    check_done("allow rig rock")
-    write_file(journal_path, older)
-    make_moves(["shoulder 200"])
-    expect check_rules()
   })
 }

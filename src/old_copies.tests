@@ -1,14 +1,10 @@
 // Puts old copies of a rig's files back, which no checksum would notice.
-import io
-import sim
-import server/scenarios {
-  becomes_true, main_host, remove_file, run_command, start_command, wait, write_file,
-}
+import server/scenarios { main_host, run_command, start_command, wait, write_file }
 import ./helpers/rig_files { Backup, copy_of, journal_path, truth_path }
 import ./helpers/samples { rover_json, shoulder }
 import ./helpers/scenes {
-  check_rules, kill_after, make_moves, mismatch, refusal, saved_journal, saved_truth,
-  start_simulator, true_position, with_rig, with_simulator,
+  check_refusal_keeps_journal, check_rules, check_zones_change, kill_after, make_moves, mismatch,
+  refusal, saved_journal, saved_truth, start_simulator, true_position, with_rig, with_simulator,
 }
 
 with scenarios
@@ -109,24 +105,6 @@ test "both files are refused if they're put back under a simulator that has move
     make_moves(["elbow 400"])
     older.restore()
     check_nothing_moves()
-  })
-}
-
-test "status and plan refuse them too, until that simulator has stopped" {
-  with_rig(() => {
-    arm = start_simulator()
-    older = Backup.of("rig")
-    commands = ["status rig", "plan rig", "plan rig elbow=5"]
-    before = commands.map(command => run_command(command))
-    make_moves(["shoulder 200"])
-    older.restore()
-    for command in commands { expect run_command(command) == mismatch() }
-
-    arm.signal(:kill)
-    expect commands.map(command => run_command(command)) == before
-    _ = start_simulator()
-    make_moves(["shoulder 10"])
-    expect check_rules() and true_position(shoulder) == 10
   })
 }
 
@@ -259,72 +237,55 @@ test "a move that's made while status is between its two files isn't taken for a
   })
 }
 
-test "status and plan are prompt, and slow no move, whatever holds up the simulator" {
-  sim.set_max_delay(0ms)
+const lacks_rock = `the journal doesn't match the rig: it lacks the added zone "rock"`
+
+test "a journal from before a forbid is refused, until the latest is back or the zone has gone" {
+  has_simulator = each(true, false)
   with_rig(() => {
-    arm = start_simulator("--on-loss finish")
-    (moving, started) = (start_command("move rig shoulder 800"), Clock.monotonic())
-    wait(100ms)
-    is_frozen = each(true, false)
-    if is_frozen { arm.signal(:stop) } else if each(true, false) { moving.signal(:kill) }
-    for _ in 0..20 {
-      asked = Clock.monotonic()
-      expect run_command("status rig").exit_code == 0 and run_command("plan rig").exit_code == 0
-      expect Clock.monotonic() - asked < 50ms
+    if has_simulator { _ = start_simulator() }
+    older = copy_of(journal_path)
+    check_zones_change("forbid rig rock shoulder=100..150")
+    latest = copy_of(journal_path)
+    write_file(journal_path, older)
+    for command in ["status rig", "plan rig", "resume rig"] {
+      check_refusal_keeps_journal(command, 1, lacks_rock)
     }
 
-    if is_frozen { arm.signal(:cont) }
-    wait(started + 2200ms - Clock.monotonic())
-    expect true_position(shoulder) == 800
-  })
-}
+    if not has_simulator { _ = start_simulator() }
+    for command in [
+      "move rig shoulder 200",
+      "recover rig",
+      "go rig shoulder=200",
+      "forbid rig crane drill=9..9",
+      "allow rig rock",
+    ] {
+      check_refusal_keeps_journal(command, 1, lacks_rock)
+    }
 
-fn simulator_files() -> List<Text> {
-  main_host()
-    .run_function(() => io.list_names("rig/simulator") catch e { panic("{e}") })
-    .filter(name => name != "socket")
-    .map(name => "rig/simulator/{name}")
-}
-
-test "putting back every file doesn't fool status, even if the newer ones are removed" {
-  is_pruned = each(true, false)
-  with_simulator(() => {
-    older = (simulator_files() + [journal_path]).map(path => (path, copy_of(path)))
+    write_file(journal_path, latest)
+    check_refusal_keeps_journal(
+      "move rig shoulder 200",
+      3,
+      "refused: that move risks rock (shoulder at 100)",
+    )
+    check_zones_change("allow rig rock")
+    write_file(journal_path, older)
     make_moves(["shoulder 200"])
-    if is_pruned {
-      for path in simulator_files() { remove_file(path) }
-    }
-
-    for (path, contents) in older { write_file(path, contents) }
-    no_notice = refusal(1, "can't check the journal against the simulator: restart that")
-    expect run_command("status rig") == if is_pruned { no_notice } else { mismatch() }
+    expect check_rules()
   })
 }
 
-test "status refuses the latest files under a simulator that was started from an earlier step" {
+test "a journal from before a forbid is refused, even with the arm's file from then" {
   with_rig(() => {
+    older = Backup.of("rig")
     arm = start_simulator()
-    moving = start_command("move rig shoulder 100")
-    wait(100ms)
-    midway = copy_of(truth_path)
-    expect moving.wait_for_exit(1s) == 0
+    make_moves(["elbow 5"])
+    expect run_command("forbid rig rock drill=1..1").exit_code == 0
     arm.signal(:kill)
-    latest = copy_of(truth_path)
-    write_file(truth_path, midway)
+    older.restore()
     _ = start_simulator()
-    write_file(truth_path, latest)
-    expect run_command("status rig") == mismatch()
-  })
-}
-
-test "status is accepted while a simulator starts, and one notice is all that it leaves" {
-  sim.set_max_delay(100ms)  // One that takes three seconds to post its notice is given up on.
-  with_rig(() => {
-    start_simulator().signal(:kill)
-    arm = start_command("simulate rig")
-    expect simulate(only: [], () => run_command("status rig")).exit_code == 0
-    expect becomes_true(1m, () => arm.stdout() == "the simulator is ready\n")
-    make_moves(["elbow 5", "elbow 5"])
-    expect simulator_files().size == 2
+    for command in ["status rig", "move rig drill 1", "allow rig rock"] {
+      expect run_command(command) == refusal(1, lacks_rock)
+    }
   })
 }

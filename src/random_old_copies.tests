@@ -1,11 +1,11 @@
-// Holds random rehearsals, and gives a rig a journal or an arm from any point in them.
+// Holds random rehearsals, and puts back a journal, an arm or both from any point in them.
 import random
 import server/scenarios { HostProcess, run_command, start_command, wait, write_file }
-import ./helpers/rig_files { Backup }
+import ./helpers/rig_files { Backup, copy_of, journal_path }
 import ./helpers/samples { rover_json }
 import ./helpers/scenes {
-  check_rules, kill_after, make_moves, mismatch, saved_journal, saved_truth, start_simulator,
-  with_rig,
+  check_rules, forbidden_drill_positions, kill_after, make_moves, mismatch, saved_journal,
+  saved_truth, start_simulator, with_rig,
 }
 
 with scenarios
@@ -204,5 +204,48 @@ test "that holds of 100 fixed restores, of which some are believed and most aren
   with_rig(() => {
     believed = List.filled_by(100, seed => check_running_restore(u64(seed))).count(each => each)
     expect 5 <= believed <= 50
+  })
+}
+
+// Returns how many journals were put back and believed, and how many were refused.
+fn check_zone_history(seed: u64) -> (Int, Int) {
+  var rng = random.new(seed), obstacles = Map<Text, Int>(), believed = 0, refused = 0
+  var copies: List<List<u8>> = [copy_of(journal_path)]
+  for _ in 0..20 {
+    (name, position) = (["a", "b"][rng.below(2)], 1 + rng.below(3))
+    match rng.below(3) {
+      0 => if run_command("forbid rig {name} drill={position}..{position}").exit_code == 0 {
+        obstacles[name] = position
+      }
+      1 => if run_command("allow rig {name}").exit_code == 0 { _ = obstacles.swap_remove(name) }
+      else => {
+        latest = copy_of(journal_path)
+        write_file(journal_path, copies[rng.below(copies.size)])
+        if run_command("status rig").exit_code == 1 {
+          write_file(journal_path, latest)
+          refused += 1
+        } else {
+          believed += 1
+        }
+      }
+    }
+
+    forbidden = forbidden_drill_positions()
+    expect obstacles.values().all(each => forbidden.has(each))
+    copies.push(copy_of(journal_path))
+  }
+
+  for name in ["a", "b"] { _ = run_command("allow rig {name}") }
+  (believed, refused)
+}
+
+test "whichever journal is put back, it's refused or keeps clear of every obstacle" (seed: u64) {
+  with_rig(() => _ = check_zone_history(seed))
+}
+
+test "that holds in fixed histories, in which some journals are believed and some aren't" {
+  with_rig(() => {
+    counts = List.filled_by(20, seed => check_zone_history(u64(seed)))
+    expect counts.sum(count => count.0) >= 20 and counts.sum(count => count.1) >= 20
   })
 }

@@ -9,6 +9,7 @@ import ../mechanism { Mechanism }
 import ../rig
 import ../store { Store }
 import ./random_worlds { World }
+import ./rig_files { copy_of, journal_path }
 import ./samples { bulkhead_json, floor_json, gate_json, rover_json }
 
 pub const recovery_warning =
@@ -110,4 +111,26 @@ pub fn check_rules() -> Bool {
   }
 
   saved.ranges().all(range => range.is_exact())
+}
+
+// A `forbid` or an `allow` succeeds quietly, and changes no range, travel or goal.
+pub fn check_zones_change(command: Str) {
+  before = (saved_journal().tracks, saved_journal().goal)
+  expect run_command(command) == CommandResult {}
+  expect (saved_journal().tracks, saved_journal().goal) == before
+}
+
+pub fn check_refusal_keeps_journal(command: Str, exit_code: Int, message: Str) {
+  before = copy_of(journal_path)
+  expect run_command(command) == refusal(exit_code, message)
+  expect copy_of(journal_path) == before
+}
+
+// Which of the drill's positions 1, 2 and 3 are forbidden.
+pub fn forbidden_drill_positions() -> List<Int> {
+  [1, 2, 3].filter(position => {
+    planned = run_command("plan rig drill={position}")
+    expect planned.exit_code is 0 | 3
+    planned.stderr.contains("(drill at {position})")
+  })
 }
