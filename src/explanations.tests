@@ -132,7 +132,7 @@ test "every joint that a plan leaves uncertain has an explanation that's true" (
   _ = check_plan(if each(true, false) { random_world(seed) } else { random_maze(seed) })
 }
 
-test "that holds in fixed worlds, where the way is closed by no zone, by one, and by many" {
+test "explanations are true in fixed worlds that are closed by no zone, by one, and by many" {
   var counts = List<Int>()
   for seed in 0..1000 { counts += check_plan(random_world(u64(seed))) }
   for seed in 0..300 { counts += check_plan(random_maze(u64(seed))) }

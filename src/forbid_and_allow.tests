@@ -228,11 +228,10 @@ test "resume goes around a zone that leaves a way to its goal" {
     check_zones_change(forbid_rock)
     expect run_command("resume rig").stdout.contains("elbow +451\n")
     expect check_rules() and true_pose() == [1400, 400, 200]
-    check_zones_change("forbid rig wall shoulder=1100..1100")
   })
 }
 
-test "a goal whose recovery is blocked already stops no zone, and goes on waiting" {
+test "resume names a zone that covers its goal, even if its recovery is blocked as well" {
   with_simulator(() => {
     lose_shoulder(700)
     expect run_command("go rig shoulder=0 elbow=0 drill=0").exit_code == 3

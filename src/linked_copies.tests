@@ -116,7 +116,7 @@ test "however rigs are linked, a command moves just the arm of the one that it n
   with_machine(() => _ = check_family(seed))
 }
 
-test "that holds in 40 fixed families, in which many moves are made" {
+test "in 40 fixed families of linked rigs, many moves are made, each by the rig that's named" {
   with_machine(() => {
     expect List.filled_by(40, seed => check_family(u64(seed))).sum() >= 100
   })

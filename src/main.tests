@@ -231,7 +231,7 @@ test "a known joint that moves aside onto its switch isn't announced as found" {
   })
 }
 
-test "a range that's too wide for that is explained, and nothing moves" {
+test "a range that's too wide to wait between the wheel and the mast is explained, and stays" {
   width = each(399, 700)
   with_simulator(() => {
     lose_shoulder(width)
@@ -282,7 +282,7 @@ test "plan warns only if the shoulder has no step to spare between the wheel and
   })
 }
 
-test "a known joint that moves aside is risky too, if a kill could leave it with no way" {
+test "a known joint that moves aside is risky if a kill could leave it with no way" {
   (has_floor, warning) = each((false, ""), (true, recovery_warning))
   with_machine(() => {
     write_file(

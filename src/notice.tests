@@ -13,7 +13,7 @@ import ./helpers/scenes {
 
 with scenarios
 
-test "status and plan refuse them too, until that simulator has stopped" {
+test "status and plan refuse files that are put back under a simulator, until it has stopped" {
   with_rig(() => {
     arm = start_simulator()
     older = Backup.of("rig")

@@ -34,7 +34,7 @@ test "a way is found, or else zones that close every way with none to spare" (
   _ = check_sample(random_sample(seed, zones % 80))
 }
 
-test "that holds on fixed trips, which are open, or closed by one zone or by many" {
+test "a way or the closing zones are found on fixed trips: open, or closed by one zone or many" {
   counts = List.filled_by(1000, seed => check_sample(random_sample(u64(seed), seed % 80)))
   expect counts.count(zones => zones == 0) >= 200 and counts.count(zones => zones == 1) >= 10
   expect counts.count(zones => zones > 5) >= 20

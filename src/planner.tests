@@ -34,7 +34,7 @@ test "a joint with no room to search either way is blocked by its hard stops" {
     == [(Motion.by(-900), :hard_stop(elbow)), (Motion.by(300), :hard_stop(elbow))]
 }
 
-test "such a joint still looks as far as it safely can each way" {
+test "a joint with no room to search either way still looks as far as it safely can" {
   expect plan(rover(), [span(0, 0), span(-400, 800), span(0, 0)]).stages
     == [Stage { joint: elbow, moves: [seek(elbow, -200), seek(elbow, 300)], is_sure: false }]
 }

@@ -131,7 +131,7 @@ test "a valid description is accepted, and both sides forbid just what it does" 
   with_machine(() => _ = check_description(seed))
 }
 
-test "that holds for 200 fixed descriptions, of which many are valid and many aren't"
+test "of 200 fixed descriptions, many are refused, and the valid ones keep their meaning"
     with scenarios {
   with_machine(() => {
     accepted = List.filled_by(200, seed => check_description(u64(seed))).count(is_valid => is_valid)

@@ -81,7 +81,7 @@ test "after kills with no warning, resume reaches any goal that plan could" (see
   with_machine(() => _ = check_seed(seed))
 }
 
-test "that holds on 400 fixed journeys, which end in every way" {
+test "resume keeps its promise after kills on 400 fixed journeys, which end in every way" {
   set_time_limit(120s)
   with_machine(() => {
     endings = List.filled_by(400, seed => check_seed(u64(seed)))

@@ -91,7 +91,7 @@ test "a journal from anywhere is refused or true, and the rig's latest is believ
   with_rig(() => _ = check_mixup(seed))
 }
 
-test "that holds in 300 fixed mix-ups, of which many are believed and many aren't" {
+test "of 300 fixed journals from anywhere, many are refused, and many are believed and true" {
   set_time_limit(120s)
   with_rig(() => {
     believed =
@@ -144,7 +144,7 @@ test "an arm from any moment is refused or in range, and believed beside its own
   with_rig(() => _ = check_arm_copy(seed))
 }
 
-test "that holds of 300 fixed copies, of which many are believed and many aren't" {
+test "of 300 fixed copies of the arm, many are refused, and many are believed and in range" {
   set_time_limit(120s)
   with_rig(() => {
     believed =
@@ -199,7 +199,7 @@ test "a rig that's restored while it runs is refused, or has the running arm in 
   with_rig(() => _ = check_running_restore(seed))
 }
 
-test "that holds of 100 fixed restores, of which some are believed and most aren't" {
+test "of 100 fixed restores of a running rig, most are refused, and the rest have it in range" {
   set_time_limit(120s)
   with_rig(() => {
     believed = List.filled_by(100, seed => check_running_restore(u64(seed))).count(each => each)
@@ -243,7 +243,7 @@ test "whichever journal is put back, it's refused or keeps clear of every obstac
   with_rig(() => _ = check_zone_history(seed))
 }
 
-test "that holds in fixed histories, in which some journals are believed and some aren't" {
+test "in fixed histories of zones, some old journals are refused, and the rest keep each zone" {
   with_rig(() => {
     counts = List.filled_by(20, seed => check_zone_history(u64(seed)))
     expect counts.sum(count => count.0) >= 20 and counts.sum(count => count.1) >= 20

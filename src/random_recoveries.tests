@@ -40,7 +40,7 @@ test "recovery is safe, and makes as many joints certain as any moves could" (se
   _ = check_planner(random_world(seed))
 }
 
-test "that holds in a thousand fixed worlds, of which many are blocked and most aren't" {
+test "the planner recovers all that it could in 1,000 fixed worlds, of which many are blocked" {
   blocked =
     List.filled_by(1000, seed => check_planner(random_world(u64(seed)))).count(left => left > 0)
   expect 50 <= blocked <= 500
@@ -92,22 +92,23 @@ fn check_program(world: World, seed: u64) -> Int {
   uncertain
 }
 
-test "the program itself does as well, at any stride and after a kill" (seed: u64) with scenarios {
+test "recover makes certain all that it could, at any stride and after a kill" (seed: u64)
+    with scenarios {
   with_machine(() => _ = check_program(random_world(seed), seed))
 }
 
-test "it does in 200 fixed worlds, of which many are blocked and most aren't" with scenarios {
+test "recover does all that it could in 200 fixed worlds, many of them blocked" with scenarios {
   with_machine(() => {
     left = List.filled_by(200, seed => check_program(random_world(u64(seed)), u64(seed)))
     expect 10 <= left.count(joints => joints > 0) <= 100
   })
 }
 
-test "the program does as well in a maze" (seed: u64) with scenarios {
+test "recover makes certain all that it could in a maze" (seed: u64) with scenarios {
   with_machine(() => _ = check_program(random_maze(seed), seed))
 }
 
-test "so does the planner, in 200 fixed mazes" {
+test "the planner recovers all that it could in 200 fixed mazes" {
   blocked =
     List.filled_by(200, seed => check_planner(random_maze(u64(seed)))).count(left => left > 0)
   expect 20 <= blocked <= 150

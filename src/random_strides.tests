@@ -126,7 +126,7 @@ test "each move is as long as it can be without risk, or one step after a warnin
   with_machine(() => _ = check_recovery(drawn_world(seed), stride))
 }
 
-test "that holds in 500 fixed worlds, of which many need shorter moves and many a warning" {
+test "recover's strides are right in 500 fixed worlds, where many are shortened and many warn" {
   with_machine(() => {
     cautions = List.filled_by(500, seed => check_recovery(drawn_world(u64(seed)), 2 + seed % 7))
     expect 20 <= cautions.count(caution => caution.shortened) <= 200
@@ -138,7 +138,7 @@ test "a plan ends with the warning exactly when one of its steps is risky" (seed
   with_machine(() => _ = check_plan(drawn_world(seed)))
 }
 
-test "that holds of 300 fixed plans, of which many warn and most don't" {
+test "of 300 fixed plans, just those with a risky step warn, and many do" {
   with_machine(() => {
     warnings = List.filled_by(300, seed => check_plan(drawn_world(u64(seed))))
     expect 20 <= warnings.count(has_warned => has_warned) <= 150
@@ -164,14 +164,14 @@ fn check_route(seed: u64, stride: Int) -> Caution? {
   caution
 }
 
-test "a route's moves are shortened, and plan and go warn of it, by the same rules" (
+test "a route's risky moves are shortened, and plan and go warn of a risky step" (
   seed: u64,
   stride: DrawnStride,
 ) {
   with_machine(() => _ = check_route(seed, stride))
 }
 
-test "that holds of fixed routes, of which many need shorter moves and many a warning" {
+test "go's strides are right on 400 fixed routes, where many are shortened and many warn" {
   set_time_limit(120s)
   with_machine(() => {
     cautions = List.filled_by(400, seed => check_route(u64(seed), 2 + seed % 7))

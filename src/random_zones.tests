@@ -15,7 +15,7 @@ import ./range { Range }
 
 with scenarios
 
-type Verdict = added | name_in_use | occupied | stops_goal | taken_away | not_added
+type Verdict = added | name_in_use | occupied | shuts_off_goal | taken_away | not_added
 
 // Returns a zone, and the words for it. Many are on the switches, as no description's can be.
 fn random_zone(arm: Arm, name: Str, edit rng: random.Rng) -> (Zone, Text) {
@@ -45,7 +45,7 @@ fn check_forbid(edit arm: Arm, world: World, name: Str, edit rng: random.Rng) ->
   } else if not shifts.is_clear(wider, world.journal.ranges(), arm.joints.map(_ => 0)) {
     (Verdict.occupied, 3)
   } else if is_sure_of_goal(arm, world) and not is_sure_of_goal(wider, world) {
-    (Verdict.stops_goal, 0)
+    (Verdict.shuts_off_goal, 0)
   } else {
     (Verdict.added, 0)
   }
@@ -117,7 +117,7 @@ test "zones come and go as the models say, and resume reaches any goal that they
   with_machine(() => _ = check_seed(seed))
 }
 
-test "that holds in 400 fixed worlds, in which every answer is common" {
+test "forbid and allow match the models in 400 fixed worlds, in which every answer is common" {
   set_time_limit(120s)
   with_machine(() => {
     verdicts = List.filled_by(400, seed => check_seed(u64(seed))).flat_map(each => each)

@@ -64,7 +64,7 @@ test "the route is safe, and among twelve zones or fewer it's the best" (seed: u
   _ = check_sample(random_sample(seed, zones % 15))
 }
 
-test "that holds on fixed trips, of which many need a detour, and some many turns" {
+test "the route is the best on fixed trips, of which many need a detour, and some many turns" {
   set_time_limit(120s)
   var detours = 0, winding = 0
   for seed in 0..4000 {
