@@ -1,64 +1,76 @@
 # Where the Arm Might Be
 
-A motion journal for a simulated rover arm, whose joints know their position only at a reference
-switch. Kill the controller in the middle of a move, and the journal gives a range for every joint,
-refuses any move that's unsafe anywhere in those ranges, and finds a safe way back to the switches
-or says why there's none. It also takes the arm to a pose, carries on there after a kill, and keeps
-clear of obstacles that turn up later. It runs on Linux.
+This program lets a mechanism engineer rehearse a reset on a simulated rover arm, whose joints know
+their position only at a reference switch. It runs on Linux.
+
+A *controller* saves each move in a *journal* before it sends that move to a *simulator*, which plays
+the arm. If the controller is killed in the middle of a move, the journal gives a range of positions
+for every joint. The program refuses any move that could enter a *zone* from anywhere in those ranges.
+A zone is a forbidden combination of positions, such as a drill against the deck. The program then
+finds a safe way back to the switches, or says why there's none. It can also take the arm to a pose,
+carry on there after a kill, and keep clear of obstacles that turn up later.
 
 ## Rehearse a reset
 
-Build it, make a rig from [an arm's description](examples/rover.json), and start the simulator:
+A *rig* is the folder that holds one rehearsal. From the top of this project, build the program, make
+a rig from [an arm's description](examples/rover.json), and start its simulator:
 
-    stet build && mkdir -p run && cp tmp/main run/arm && cd run
-    ./arm init rig ../examples/rover.json
-    ./arm simulate rig &
-    sleep 1
+    $ stet build && mkdir -p run && cp tmp/main run/arm && cd run
+    $ ./arm init rig ../examples/rover.json
+    $ ./arm simulate rig &
+    $ sleep 1
 
-Reach past the mast and over the wheel, put out the drill, and kill the controller in mid-swing:
+Reach past the mast and over the wheel, put out the drill, and kill the controller in mid-swing. The
+last move saves no progress, so that your numbers will be the ones shown here. The examples leave out
+what a command prints when it finishes moving the arm.
 
-    ./arm move rig shoulder 600
-    ./arm move rig elbow 400
-    ./arm move rig shoulder 500
-    ./arm move rig drill 200
-    timeout -s KILL 0.4 ./arm move rig shoulder 300
+    $ ./arm move rig shoulder 600
+    $ ./arm move rig elbow 400
+    $ ./arm move rig shoulder 500
+    $ ./arm move rig drill 200
+    $ timeout -s KILL 0.4 ./arm move rig shoulder 300 --save-every 1h
 
-Your numbers will depend on when the kill lands.
+Now the shoulder may be anywhere along that move, and a move has to be safe from all of those places:
 
     $ ./arm status rig
     joint       position  travel
-    shoulder  1204..1400    1400  unfinished: 104 confirmed of +300
+    shoulder  1100..1400    1400  unfinished: 0 confirmed of +300
     elbow            400     400
     drill            200     200
     $ ./arm move rig shoulder -550
-    arm: refused: that move risks drill against the deck (shoulder at 654, drill at 200)
+    arm: refused: that move risks drill against the deck (shoulder at 550, drill at 200)
+
+`plan` shows a safe way to the shoulder's switch, and `recover` carries it out:
+
     $ ./arm plan rig
     to find the switch of shoulder:
       drill -51
-      shoulder -703 or until its switch
+      shoulder -599 or until its switch
       elbow -201
-      shoulder -697 or until its switch
-
-`./arm recover rig` carries that out in moves of 25 steps, and you may kill it too. A move is *risky*
-if a kill during it could leave a joint that was exact, or had a sure way to its switch, with neither.
-Where a whole stride would be risky, `recover` makes the longest moves that aren't. Where even one step
-is, it goes a step at a time, and first prints this once. `plan` ends with it if it has such a step.
-
-    warning: a kill during this recovery may leave a joint with no safe way
+      shoulder -801 or until its switch
+    $ ./arm recover rig
 
 `./arm truth rig` shows where the simulator's joints really are, and counts its collisions. Had the
 interrupted move been 700 steps, the range would be too wide for the elbow to come down between the
-wheel and the mast:
+wheel and the mast, and `plan` would have said so:
 
-    shoulder has no safe way from 1204..1800 to its switch at 0:
-      moving -1204 risks drill against the deck (shoulder at 0, drill at 200)
+    shoulder has no safe way from 1100..1800 to its switch at 0:
+      moving -1100 risks drill against the deck (shoulder at 0, drill at 200)
       every way between the hard stops risks forearm against the mast or forearm against the wheel
+
+`recover` moves in *strides* of 25 steps, and you may kill it too. A move is *risky* if a kill during it
+could leave a joint that was exact, or had a sure way to its switch, with neither. Where a whole stride
+would be risky, `recover` makes the longest moves that aren't. Where even one step is, it goes a step at
+a time, and first prints this warning once. `plan` ends with the same warning if it has such a step.
+
+    warning: a kill during this recovery may leave a joint with no safe way
 
 ## Go to a pose
 
-`go` finds its own way around the zones. A joint that you don't name ends where it started, and an
-uncertain one has to be named. From a new rig:
+`go` finds its own way around the zones to a *goal*. A joint that you don't name ends where it started,
+and an uncertain one has to be named. Carrying on with the same rig, go home, and then kill a `go`:
 
+    $ ./arm go rig elbow=0 drill=0
     $ ./arm plan rig shoulder=1400 elbow=400 drill=200
     every joint is known exactly
     to reach the goal:
@@ -71,6 +83,7 @@ uncertain one has to be named. From a new rig:
     $ ./arm status rig | tail -1
     goal: shoulder 1400, elbow 400, drill 200
     $ ./arm resume rig
+    $ kill %1  # Stops the simulator.
 
 The goal waits until `go` or `resume` arrives, or another `go` replaces it, and plain `plan` shows the
 route to it. Both commands first recover if a joint is uncertain. A goal that's forbidden, or that no
@@ -86,32 +99,38 @@ with a risky step has a warning of its own:
 ## Keep clear of a new obstacle
 
 `forbid` adds a zone to a rig, and `allow` takes an added one away. Both ends of a range are included,
-and a joint that you don't name may be anywhere. Neither command needs a simulator. From a new rig:
+and a joint that you don't name may be anywhere. Neither command needs a simulator, so this example
+makes a new rig and starts none:
 
-    $ ./arm forbid rig "forearm against the rock" shoulder=1200..1300 elbow=-600..450
-    $ ./arm plan rig shoulder=1400 elbow=400
+    $ ./arm init site ../examples/rover.json
+    $ ./arm forbid site "forearm against the rock" shoulder=1200..1300 elbow=-600..450
+    $ ./arm plan site shoulder=1400 elbow=400
     every joint is known exactly
     to reach the goal:
       shoulder +899
       elbow +451
       shoulder +501
       elbow -51
-    $ ./arm allow rig "forearm against the rock"
-    $ ./arm forbid rig cradle shoulder=0..100 elbow=-50..0
+    $ ./arm allow site "forearm against the rock"
+    $ ./arm forbid site cradle shoulder=0..100 elbow=-50..0
     arm: refused: the arm may be in "cradle", at shoulder 0, elbow 0, drill 0
 
 A zone is refused if the arm may be in it, anywhere in its ranges, and never for the sake of a waiting
 goal. If it shuts that goal off, or blocks the recovery, `plan` and `resume` say so and exit with 3.
 The goal goes on waiting, and after `allow`, `resume` carries on.
 
-The rig also lists its added zones in simulator/zones. A journal that lacks one is refused with exit
-code 1, like any other old copy, and putting the latest journal back mends that.
+The rig also lists its added zones in simulator/zones. A journal that lacks one is refused like any
+other old copy.
 
 ## Copy or restore a rig
 
 A copy of a rig, by `cp -a` or `cp -al`, is a rig of its own, and moves only once its own simulator has
-been started. To go back to a copy of a rig's files, stop its simulator first. While one runs whose arm
-has moved on, `status` and `plan` refuse those files with exit code 1, as `move` does.
+been started.
+
+If you put back an old copy of controller/journal or simulator/truth that no longer fits the rest of
+the rig, commands refuse it with exit code 1, and putting the latest file back mends that. To go back
+to a copy of a whole rig, stop its simulator first. While one runs whose arm has moved on, `status` and
+`plan` refuse those files, as `move` does.
 
 ## Options and exit codes
 
@@ -130,27 +149,6 @@ Positions are motor steps, within a billion of zero, and a range includes both e
 `limits`, a `switch` where it starts, and a `speed` of up to a million steps a second. An entry in
 `forbidden` rules out every pose in which all the joints that it names are in their ranges.
 
-These are the worst times for `plan` on seeds 0 to 29 of [test/mazes.py](test/mazes.py), whose arms
-have seven joints, and 100 random zones that each name two. Most plans took under half a second, and
-none on 270 more seeds took over 4 seconds.
-
-| To | Seconds | Seed |
-|-|-|-|
-| find a recovery | 3.7 | 25 |
-| say that a wall blocks it | 0.9 | 1 |
-| refuse a goal | 1.4 | 4 |
-| find a route | 0.2 | 14 |
-
-The search is exhaustive, so a dense maze of several hundred zones can take 20 seconds or far longer.
-Time and memory also multiply with each joint that has to move aside, however few the zones are. Ten
-such joints took 8 seconds and 300 MB, and twenty had taken 14 GB when stopped after 30 seconds.
-Weighing the risks takes more searches: about one for each joint that moves where there's room to
-spare, and several for each planned move where there isn't.
-
-Finding the best route among twelve random zones took over a second on 2 of 60,000 such arms, and at
-most 4 seconds. That search doubles or worse with each moving joint that zones of three or more joints
-tie together: a detour around one zone of sixteen joints took 1.5 seconds and 500 MB.
-
 ## Limits
 
 - A rig whose latest journal is lost or damaged can't be used again.
@@ -166,10 +164,45 @@ tie together: a detour around one zone of sixteen joints took 1.5 seconds and 50
 - While the waiting goal is shut off, plain `plan` only refuses that goal, and shows no recovery.
 - If `forbid` is given no name, it takes the first range for one.
 
-## How sure it is
+Planning is exhaustive, and has no time limit. The table gives the worst times for `plan` on seeds 0 to
+29 of [test/mazes.py](test/mazes.py), whose arms have seven joints, and 100 random zones that each name
+two. Most plans took under half a second, and none on 270 more seeds took over 4 seconds.
 
-**Proved** of the journal and the simulated arm, through any history of moves, goals, saves, kills and
-changes of zones ([rehearsal.stet](src/rehearsal.stet)):
+| To | Seconds | Seed |
+|-|-|-|
+| find a recovery | 3.7 | 25 |
+| say that a wall blocks it | 0.9 | 1 |
+| refuse a goal | 1.4 | 4 |
+| find a route | 0.2 | 14 |
+
+Some arms take much longer:
+- A dense maze of several hundred zones can take 20 seconds or far more.
+- A recovery's time and memory multiply with each joint that has to move aside, however few the zones
+  are. Ten such joints took 8 seconds and 300 MB, and twenty had taken 14 GB when they were stopped
+  after 30 seconds. Weighing the risks repeats that search about once for each joint that moves, or
+  several times for each move where there's no room to spare.
+- The search for the best route doubles or worse with each moving joint that zones of three or more
+  joints tie together. A detour around one zone of sixteen joints took 1.5 seconds and 500 MB. Among
+  twelve random zones, it took over a second on 2 of 60,000 arms, and at most 4 seconds.
+
+## Older builds
+
+A rig that an older build saved still opens, with these differences:
+- Restart a running simulator after an upgrade that changes its messages. Until then, the controller
+  loses contact with it, and nothing moves. If its build posts no notice of its moves, the other
+  commands that read the journal exit with 1 too.
+- Early builds didn't count the steps of the arm's last move. A copy of simulator/truth that one of
+  them saved in mid-move is believed, until the journal has saved progress in a later move, or its end.
+- A build with no simulator/zones didn't list the zones that it added. A journal that lacks one of them
+  is refused only once the next `forbid` or `allow` has listed it.
+
+Going back to a build from before `forbid` works only after every added zone has been taken away. Until
+then, that build takes the journal for damaged.
+
+## What is proved, and what is only tested
+
+These rules are **proved** of the journal and the simulated arm, through any history of moves, goals,
+saves, kills and changes of zones ([rehearsal.stet](src/rehearsal.stet)):
 - Each joint is inside its range, and its recorded travel is no less than its real travel.
 - The arm never hits a hard stop, or enters a zone that the journal has at the time. The description's
   zones are never lost or altered.
@@ -188,7 +221,7 @@ That proof has no processes, files or socket in it. It supposes that a file is r
 saved, that the arm is saved before it reports, and that one move stops before the next starts. Once
 a copy of the arm's file has been accepted, it covers only the copies that are made from then on.
 
-**Proved** of the program's parts:
+These rules are **proved** of the program's parts:
 - The journal accepts a move if, and only if, every step of it is clear of the zones and hard stops
   from every pose in the ranges. A refusal gives a pose on the move's way, and what's hit there. No
   move changes a zone, the goal or another joint's record ([journal.stet](src/journal.stet)).
@@ -219,50 +252,50 @@ The proofs don't cover the command line: that a move, a goal, a zone or a stride
 typed is only tested. Nor do they limit how long planning takes, or rule out a panic, which acts as a
 kill.
 
-**Only tested:**
-- That the two processes, their files and their socket act as those proofs suppose. Tests inject
-  kills, power cuts and disk faults into moves, recoveries and routes, and scripts send real SIGKILLs.
-- That recovery makes as many joints certain as any safe moves could. The real `recover` is compared
-  with a model that tries every sequence of steps, on arms of two or three joints. That includes
-  small strides, a kill on the way, and mazes of up to about 150 zones.
-- That a kill during `recover` costs no joint its way unless it has warned. On those arms, each move
-  that it makes, and each step that `plan` prints, is put to a model. No move is shorter than it has
-  to be, and the warning comes exactly when a step is risky.
-- That a route is found whenever there is one, and is the best among twelve zones or fewer. It's
-  compared with a model that tries every move, on arms of two to four joints. So are the zones that
-  are said to close every way to a goal.
-- That routes are shortened and warned of as recoveries are, and that if `plan` exited with 0, `resume`
-  reaches the goal after kills with no warning, unless a zone that was added since is in the way. The
-  real commands are killed on small random arms.
-- That a zone's words are read with their meaning, and that `resume` reaches any waiting goal that
-  the zones leave open. Random zones are put to the models on small random arms, where
-  `recover` or `resume` then has to keep clear of them.
-- That a killed `forbid` or `allow` makes its change whole or not at all, by injected faults and real
+These rules are **only tested:**
+- The two processes, their files and their socket act as those proofs suppose. Tests inject kills,
+  power cuts and disk faults into moves, recoveries and routes, and scripts send real SIGKILLs.
+- Recovery makes as many joints certain as any safe moves could. The real `recover` is compared with a
+  model that tries every sequence of steps, on arms of two or three joints. That includes small
+  strides, a kill on the way, and mazes of up to about 150 zones.
+- A kill during `recover` costs no joint its way unless it has warned. On those arms, each move that it
+  makes, and each step that `plan` prints, is put to a model. No move is shorter than it has to be, and
+  the warning comes exactly when a step is risky.
+- A route is found whenever there is one, and is the best among twelve zones or fewer. It's compared
+  with a model that tries every move, on arms of two to four joints. So are the zones that are said to
+  close every way to a goal.
+- Routes are shortened and warned of as recoveries are. If `plan` exited with 0, `resume` reaches the
+  goal after kills with no warning, unless a zone that was added since is in the way. The real commands
+  are killed on small random arms.
+- A zone's words are read with their meaning, and `resume` reaches any waiting goal that the zones
+  leave open. Random zones are put to the models on small random arms, where `recover` or `resume` then
+  has to keep clear of them.
+- A killed `forbid` or `allow` makes its change whole or not at all, under injected faults and real
   SIGKILLs.
-- That a printed explanation is true on those arms: its pose is on the straight way and hits what it
-  names, and its zones close every way, with none to spare.
-- That every valid description is accepted, and reaches both saved files with its meaning.
-- That every command refuses a damaged file that it reads, and that the controller refuses reports
-  that stop short, go backward or come out of turn.
-- That a journal from another rig, or from a copy of this one that went another way, is refused.
-- That a command moves only the arm of the rig that it names, among rigs that are copied by hard links
-  or given each other's sockets.
-- That each command that reads the journal refuses a simulator/truth that's behind it.
-- That `status` and `plan` refuse files that are put back under a running simulator, unless its arm is
-  in their ranges, and that they neither wait for a move nor slow it.
-- All else that's printed.
+- A printed explanation is true on those arms: its pose is on the straight way and hits what it names,
+  and its zones close every way, with none to spare.
+- Every valid description is accepted, and reaches both saved files with its meaning.
+- Every command refuses a damaged file that it reads, and the controller refuses reports that stop
+  short, go backward or come out of turn.
+- A journal from another rig, or from a copy of this one that went another way, is refused. So is a
+  simulator/truth that's behind the journal, by each command that reads the journal.
+- A command moves only the arm of the rig that it names, among rigs that are copied by hard links or
+  given each other's sockets.
+- `status` and `plan` refuse files that are put back under a running simulator, unless its arm is in
+  their ranges. They neither wait for a move nor slow it.
 
-**Checked at run time:** each file's checksum, the journal against the arm's moves and steps and the
-rig's added zones, each report against what the journal already knows, and each planned move, by the
-same proved test as any other move.
+All else that's printed is only tested too. The tests are in src/ and test/, the slow models that they
+use are in src/models/, and their helpers are in src/helpers/. To check everything, run
+`stet prove --thorough`, and then `stet test --thorough --scripts`.
 
-**Where the guarantees stop:**
+As it runs, the program **checks** each file's checksum, the journal against the arm's moves and steps
+and the rig's added zones, and each report against what the journal already knows. It puts each planned
+move to the same proved test as any other move.
+
+The guarantees **stop** in these places:
 - A journal that's edited and given a new checksum may be believed, or make a command panic.
-- A copy of simulator/truth that an older build saved in mid-move is believed, until the journal has
-  saved progress in a later move.
 - A goal isn't waiting until it has been saved, or after the arrival has been. A `go` that's killed
   just before the one leaves the earlier goal, and one that's killed just after the other leaves none.
 - `truth` counts no collision with an added zone.
-- If simulator/zones is removed or put back, a lost zone may go unnoticed. So may one that an older
-  build added, until the next `forbid` or `allow` has listed it.
+- If simulator/zones is removed or put back, a lost zone may go unnoticed.
 - A false report that could have been true is believed.
