@@ -61,8 +61,7 @@ pub fn Flood.new(grid: Grid, take pose: List<Int>, to_go: fn([Int]) -> Int) -> F
 pub fn Flood.next_place(edit self) -> Place? { @frontier.pop(goes_first) }
 
 // Takes each of these legs from a pose, unless it leads to one that has been reached.
-pub fn Flood.spread(edit self, from: [Int], legs: [Leg], rank_of: fn([Int], Leg) -> Rank) {
-  var pose = copy from
+pub fn Flood.spread(edit self, take pose: List<Int>, legs: [Leg], rank_of: fn([Int], Leg) -> Rank) {
   for leg in legs {
     pose[leg.joint] += leg.offset
     if not @came_by.has(pose) {

@@ -118,7 +118,8 @@ fn Problem.any_way(self, grid: Grid, edit reach: Range) -> List<Leg>? {
   loop {
     Place { pose, rank } = try flood.next_place()
     if rank.to_go == 0 { return way.merged(flood.way_to(pose)) }
-    flood.spread(pose, @explore(grid, pose, edit reach), (next, leg) => {
+    legs = @explore(grid, pose, edit reach)
+    flood.spread(pose, legs, (next, leg) => {
       Rank { to_go: @to_go(next), cost: rank.cost + leg.offset.abs() }
     })
   }
